@@ -1,0 +1,12 @@
+// Who may do what. A handler names one of these callers as its first parameter.
+import server/http
+
+// `rank` is the role that server/members stores.
+pub table Role  | rank: Int {
+  clerk         | 0
+  supervisor    | 1
+  administrator | 2
+}
+
+// main makes the administrator's rank the server's `staff_role`.
+pub type Administrator = http.Staff<Text>

@@ -1,0 +1,19 @@
+// These tests break each rule in `State.rules` on purpose. The routes never do, so nothing else
+// would notice if a rule were weakened or removed.
+import json
+import ./center { election_json }
+
+// Returns the name of the rule that this edit breaks, or "" if it may be saved.
+fn broken_rule(before: State, role: Role, make_edit: fn(edit State)) -> Text {
+  var after = copy before, tx = saved_state.fake_tx("ann", Moment.epoch(), role.rank)
+  make_edit(edit after)
+  saved_state.run_rules(before, after, edit tx)
+  if tx.broken_rule is some(rule) { "{rule}" } else { "" }
+}
+
+test "only an administrator sets up the election" {
+  election = json.decode<Election>(election_json)
+  expect broken_rule(State {}, :administrator, state => state.set_election(election)) == ""
+  expect broken_rule(State {}, :supervisor, state => state.set_election(election))
+    == "only an administrator sets up the election"
+}
