@@ -1,14 +1,59 @@
 // The accounts of the results center's workers. Observers need none.
-import server/http { Anyone, NoLimit, Request, Response, SignedIn }
-import server/members
+//
+// Nobody can sign up, or one person could enter a sheet as two clerks. An account's role never
+// changes, so a supervisor who has seen a clerk's figures can't go on to enter them.
+import error
+import json { Json }
+import server/account { Password }
+import server/http { Anyone, Created, NoLimit, Reply, Request, Response, SignedIn }
+import server/members { Member }
 import server/verbs { Verbs }
+import ./access { Administrator, Role }
 import ./state { database }
 
 pub fn add_routes(edit router: http.Router<Text>) {
+  router.read("GET /accounts", list)
+  router.write("POST /accounts/:id/disable", disable)
   router.write("POST /logout", log_out)
 
   // These hash a password, so they get a longer time limit.
-  router.with(members.slow, group => { group.write("POST /login", log_in) })
+  router.with(members.slow, group => {
+    group.write("POST /accounts", add)
+    group.write("POST /login", log_in)
+    group.write("POST /password", change_password)
+  })
+}
+
+data Account is Json { id: Text, name: Text, role: Role, disabled: Bool }
+data Accounts is Json { accounts: List<Account> }
+
+fn Account.of(member: Member) -> Account {
+  role = Role.of_rank(member.role)
+  Account { id: member.id, name: member.name, role, disabled: member.disabled }
+}
+
+fn list(_: Administrator) -> Accounts {
+  Accounts { accounts: database.members().list().items.map(member => Account.of(member)) }
+}
+
+data NewAccount is Json { name: Text, password: Text, role: Role }
+
+fn add(caller: Administrator, request: Request, new: NewAccount) -> Response {
+  error.check(new.role is not :administrator, "The role must be clerk or supervisor.")
+  password = members.hash_password(new.password, database)
+  database.write(request, caller, (_, tx) => {
+    member = members.add_account(edit tx, new.name, password, database)
+    members.set_role(edit tx, member.id, new.role.rank, members.as_staff(caller), database)
+    Created(Account { id: member.id, name: member.name, role: new.role, disabled: false }).respond()
+  })
+}
+
+// An account is never removed, because the record of the count names it.
+fn disable(caller: Administrator, request: Request, id: Str) -> Response {
+  database.write(request, caller, (_, tx) => {
+    members.disable(edit tx, id, members.as_staff(caller), database)
+    http.empty(204)
+  })
 }
 
 // server/members limits guesses itself.
@@ -18,4 +63,17 @@ fn log_in(_: Anyone<NoLimit>, request: Request) -> Response {
 
 fn log_out(caller: SignedIn<Text>, request: Request) -> Response {
   members.log_out(request, caller, database)
+}
+
+data NewPassword is Json { old_password: Password, new_password: Password }
+
+fn change_password(caller: SignedIn<Text>, request: Request, sent: NewPassword) -> Response {
+  members.new_password(
+    request,
+    caller,
+    sent.old_password,
+    sent.new_password,
+    database,
+    (_, member) => { http.json_of(200, Account.of(member)) },
+  )
 }

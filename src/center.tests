@@ -1,4 +1,5 @@
 // Helpers for the scenes, which run the real server on a simulated network, disk and clock.
+import json
 import server/scenarios { TestClient, anonymous, as_user }
 
 pub const admin_settings: List<Text> = ["ADMIN_NAME=admin", "ADMIN_PASSWORD=admin password"]
@@ -6,6 +7,16 @@ pub const admin_settings: List<Text> = ["ADMIN_NAME=admin", "ADMIN_PASSWORD=admi
 pub fn log_in(name: Str) -> TestClient {
   as_user(name)
     .with_login(anonymous().post("/login", "name={name}&password={name}+password", :form))
+}
+
+pub fn account_json(name: Str, role: Str) -> Text {
+  json.object().put("name", name).put("password", "{name} password").put("role", role).finish()
+}
+
+// Adds an account, and logs in to it.
+pub fn hire(admin: TestClient, name: Str, role: Str) -> TestClient {
+  expect admin.post("/accounts", account_json(name, role)).status() == 201
+  log_in(name)
 }
 
 // To win takes a quarter of the votes in both regions.

@@ -1,6 +1,6 @@
 // These tests run the real server on a simulated network, disk and clock.
 import server/scenarios { anonymous }
-import ./center { admin_settings, election_json, log_in }
+import ./center { account_json, admin_settings, election_json, hire, log_in }
 
 fn with_server(scene: fn()) { scenarios.run(main, settings: admin_settings, scene) }
 
@@ -26,5 +26,45 @@ test "an election that makes no sense is refused" with scenarios {
     ] {
       expect admin.put("/election", election_json.replace(right, wrong)).status() == 400
     }
+  })
+}
+
+// ## Accounts
+
+test "only an administrator adds accounts, and only for clerks and supervisors" with scenarios {
+  with_server(() => {
+    admin = log_in("admin")
+    for worker in [hire(admin, "ann", "clerk"), hire(admin, "sue", "supervisor")] {
+      expect worker.post("/accounts", account_json("eve", "clerk")).status() == 403
+    }
+
+    expect anonymous().post("/accounts", account_json("eve", "clerk")).status() == 401
+    expect admin.post("/accounts", account_json("eve", "administrator")).status() == 400
+    expect admin.post("/accounts", account_json("Ann", "clerk")).status() == 409
+
+    listed = admin.get("/accounts")
+    expect listed.int_at("accounts.size") == 3
+    expect listed.text_at("accounts.2.role") == "supervisor"
+  })
+}
+
+test "a disabled account is shut out at once" with scenarios {
+  with_server(() => {
+    admin = log_in("admin")
+    ann = hire(admin, "ann", "clerk")
+    id = admin.get("/accounts").text_at("accounts.1.id")
+    expect admin.post("/accounts/{id}/disable", "").status() == 204
+    expect ann.post("/logout", "").status() == 401
+    expect anonymous().post("/login", "name=ann&password=ann+password", :form).status() == 403
+  })
+}
+
+test "a worker replaces the password that the administrator chose" with scenarios {
+  with_server(() => {
+    ann = hire(log_in("admin"), "ann", "clerk")
+    change = `{"old_password": "ann password", "new_password": "only ann knows"}`
+    expect ann.post("/password", change).status() == 200
+    expect anonymous().post("/login", "name=ann&password=ann+password", :form).status() == 401
+    expect anonymous().post("/login", "name=ann&password=only+ann+knows", :form).status() == 200
   })
 }
