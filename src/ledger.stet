@@ -1,0 +1,73 @@
+// The stations and their totals. Only this module edits either, so that they can't drift apart.
+import server/store
+import ./station { Station }
+import ./tally { Area, Column, Tally, contribution }
+
+pub data StationIndexes { district: store.Index<(Text, Text)> }
+
+pub StationIndexes is store.Indexes<Text, Station> {
+  fn add_keys(edit self, _code: Text, station: Station) {
+    @district.add((station.region, station.district))
+  }
+}
+
+// An area that has no stations has no row in `totals`.
+pub type Ledger {
+  pub readonly stations: store.Table<Text, Station, store.InMemory, StationIndexes> = store.Table(),
+  pub readonly totals: store.Table<AreaKey, Tally> = store.Table(),
+}
+
+pub Ledger is store.Tables
+
+// A region and a district, with "" for all of them. No Code is empty.
+pub type AreaKey = (Text, Text)
+
+pub fn key_of(area: Area) -> AreaKey {
+  match area {
+    :nation => ("", "")
+    :region(region) => (region, "")
+    :district(region, district) => (region, district)
+  }
+}
+
+pub proof fn empty_ledger_is_exact() { claim Ledger {}.is_exact() }
+
+// Whether every figure of every area is the sum of what its stations contribute.
+pub spec fn Ledger.is_exact(self) -> Bool {
+  every area: Area, column: Column {
+    (@totals.row(key_of(area)) else Tally {}).figure(column)
+      == @stations.sum(station => if area.contains(station) {
+        contribution(station, column)
+      } else {
+        0
+      })
+  }
+}
+
+pub fn Ledger.total(self, area: Area) -> Tally { @totals.get(key_of(area)) else Tally {} }
+
+pub fn Ledger.insert(edit self, code: Str, take station: Station) {
+  claim if (old self).is_exact() { @is_exact() }
+
+  @adjust_totals(station, Tally {}, Tally.of(station))
+  @stations.insert(code, station)
+}
+
+pub fn Ledger.remove(edit self, code: Str) {
+  claim if (old self).is_exact() { @is_exact() }
+
+  station = @stations.get(code) else return
+  @adjust_totals(station, Tally.of(station), Tally {})
+  @stations.remove(code)
+}
+
+fn Ledger.adjust_totals(edit self, station: Station, old_part: Tally, new_part: Tally) {
+  @adjust(:nation, old_part, new_part)
+  @adjust(:region(station.region), old_part, new_part)
+  @adjust(:district(station.region, station.district), old_part, new_part)
+}
+
+fn Ledger.adjust(edit self, area: Area, old_part: Tally, new_part: Tally) {
+  total = @total(area).replacing(old_part, new_part)
+  if total == Tally {} { @totals.remove(key_of(area)) } else { @totals.put(key_of(area), total) }
+}
