@@ -1,6 +1,6 @@
 // Helpers for the scenes, which run the real server on a simulated network, disk and clock.
 import json
-import server/scenarios { TestClient, anonymous, as_user }
+import server/scenarios { Reply, TestClient, anonymous, as_user }
 
 pub const admin_settings: List<Text> = ["ADMIN_NAME=admin", "ADMIN_PASSWORD=admin password"]
 
@@ -27,3 +27,22 @@ pub const election_json = """
    "regions": ["north", "south"],
    "rule": \{"min_share_basis_points": 2500, "min_regions": 2}}
   """
+
+pub fn put_district(
+  admin: TestClient,
+  region: Str,
+  district: Str,
+  stations: [(Str, Int)],
+) -> Reply {
+  items =
+    stations.map(((code, registered)) => "\{\"code\": \"{code}\", \"registered\": {registered}}")
+  admin.put("/regions/{region}/districts/{district}", "\{\"stations\": [{items.join(", ")}]}")
+}
+
+// Describes the election, and registers four stations with 300 voters between them.
+pub fn set_up(admin: TestClient) {
+  expect admin.put("/election", election_json).status() == 200
+  expect put_district(admin, "north", "hills", [("n1", 100), ("n2", 60)]).status() == 204
+  expect put_district(admin, "north", "lakes", [("n3", 40)]).status() == 204
+  expect put_district(admin, "south", "coast", [("s1", 100)]).status() == 204
+}

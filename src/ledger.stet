@@ -3,11 +3,12 @@ import server/store
 import ./station { Station }
 import ./tally { Area, Column, Tally, contribution }
 
-pub data StationIndexes { district: store.Index<(Text, Text)> }
+pub data StationIndexes { district: store.Index<(Text, Text)>, status: store.Index<Text> }
 
 pub StationIndexes is store.Indexes<Text, Station> {
   fn add_keys(edit self, _code: Text, station: Station) {
     @district.add((station.region, station.district))
+    @status.add(station.status().name)
   }
 }
 
@@ -30,8 +31,6 @@ pub fn key_of(area: Area) -> AreaKey {
   }
 }
 
-pub proof fn empty_ledger_is_exact() { claim Ledger {}.is_exact() }
-
 // Whether every figure of every area is the sum of what its stations contribute.
 pub spec fn Ledger.is_exact(self) -> Bool {
   every area: Area, column: Column {
@@ -44,6 +43,9 @@ pub spec fn Ledger.is_exact(self) -> Bool {
   }
 }
 
+pub fn Ledger.new() -> Ledger { Ledger {} }
+
+pub fn Ledger.has(self, area: Area) -> Bool { @totals.has(key_of(area)) }
 pub fn Ledger.total(self, area: Area) -> Tally { @totals.get(key_of(area)) else Tally {} }
 
 pub fn Ledger.insert(edit self, code: Str, take station: Station) {

@@ -11,12 +11,16 @@ import server/members
 import server/saved_state
 import ./access { Role }
 import ./accounts
+import ./results
 import ./setup
 import ./state { database }
+import ./stations
 
 fn add_routes(edit router: http.Router<Text>) {
   accounts.add_routes(edit router)
   setup.add_routes(edit router)
+  stations.add_routes(edit router)
+  results.add_routes(edit router)
   router.health("/healthz", () => true)
 }
 

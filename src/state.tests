@@ -17,3 +17,17 @@ test "only an administrator sets up the election" {
   expect broken_rule(State {}, :supervisor, state => state.set_election(election))
     == "only an administrator sets up the election"
 }
+
+fn registered() -> State {
+  var state = State {}
+  state.set_election(json.decode<Election>(election_json))
+  state.set_district("north", "hills", [("n1", 100), ("n2", 60)])
+  state.set_district("south", "coast", [("s1", 100)])
+  state
+}
+
+test "only an administrator changes the register" {
+  expect broken_rule(registered(), :supervisor, state => state.set_district("south", "coast", [
+    ("s1", 99),
+  ])) == "only an administrator sets up the election"
+}

@@ -42,6 +42,20 @@ pub fn Station.new(take region: Code, take district: Code, registered: Registere
   Station { region, district, registered }
 }
 
+// A Stage without its figures.
+pub type Status = awaiting | entered_once | held | accepted | annulled
+pub Status is Json
+
+pub fn Station.status(self) -> Status {
+  match @stage {
+    :awaiting => :awaiting
+    :entered_once(_) => :entered_once
+    :held(_) => :held
+    :accepted(_, _) => :accepted
+    :annulled => :annulled
+  }
+}
+
 // What a worker does to a station. A recount and an annulment each have a reason.
 pub type Act = entry(Sheet) | recount(Reason) | annulment(Reason)
 

@@ -1,0 +1,79 @@
+// The routes that show polling stations to anyone.
+import error
+import json { Json }
+import server/http { Anyone, Request }
+import server/verbs { Verbs }
+import ./election { Code }
+import ./state { database }
+import ./station { Station, Status }
+
+pub fn add_routes(edit router: http.Router<Text>) {
+  router.read("GET /stations", list)
+  router.read("GET /stations/:code", show)
+  router.read("GET /regions/:region/districts/:district/stations", list_in_district)
+}
+
+pub data StationView is Json {
+  code: Text,
+  region: Text,
+  district: Text,
+  registered: Int,
+  round: Int,
+  status: Status,
+}
+
+pub fn StationView.of(code: Str, station: Station) -> StationView {
+  StationView {
+    code,
+    region: station.region,
+    district: station.district,
+    registered: station.registered,
+    round: station.round,
+    status: station.status(),
+  }
+}
+
+fn show(_: Anyone, request: Request, code: Str) -> StationView {
+  database.read(
+    request,
+    state => StationView.of(code, error.found(state.ledger.stations.get(code))),
+  )
+}
+
+pub type PageSize = Int where 1 <= it <= 500
+
+// `from` is the `next` of the page before.
+pub data Paging is http.Query { from: Text = "", limit: PageSize = 100 }
+
+data Filter is http.Query { status: Status? }
+data StationPage is Json { stations: List<StationView>, next: Text? }
+
+fn list(_: Anyone, request: Request, filter: Filter, paging: Paging) -> StationPage {
+  database.read(request, state => {
+    stations = state.ledger.stations
+    page = match filter.status {
+      some(status) => stations
+        .all_with_key(it => it.status, status.name)
+        .page(paging.from, paging.limit, (code, station) => StationView.of(code, station))
+      none => stations.all()
+        .page(paging.from, paging.limit, (code, station) => StationView.of(code, station))
+    }
+
+    StationPage { stations: page.items, next: page.next }
+  })
+}
+
+fn list_in_district(
+  _: Anyone,
+  request: Request,
+  region: Code,
+  district: Code,
+  paging: Paging,
+) -> StationPage {
+  database.read(request, state => {
+    if not state.ledger.has(:district(region, district)) { fail error.not_found() }
+    rows = state.ledger.stations.all_with_key(it => it.district, (region, district))
+    page = rows.page(paging.from, paging.limit, (code, station) => StationView.of(code, station))
+    StationPage { stations: page.items, next: page.next }
+  })
+}
