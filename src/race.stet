@@ -1,0 +1,141 @@
+// What the outstanding voters can and can't still change. Each of them may vote for any candidate,
+// spoil their ballot or stay at home.
+part proofs/race
+
+import ./election { WinningRule }
+import ./tally { Tally }
+
+// The count at one moment. A candidate is a number below `candidates`.
+pub data Race { candidates: Size, rule: WinningRule, regions: List<Tally> } where candidates >= 2
+
+// `no_winner` means that nobody can meet the winning rule any more.
+pub type Verdict = undecided | winner(Size) | no_winner
+
+pub fn Race.verdict(self) -> Verdict {
+  claim match result {
+    :winner(candidate) => candidate < @candidates and @wins_at_worst(candidate)
+    :no_winner => every candidate in 0..@candidates { not @wins_at_best(candidate) }
+    :undecided => any candidate in 0..@candidates {
+      @wins_at_best(candidate) and not @wins_at_worst(candidate)
+    }
+  }
+
+  votes = @national_votes()
+  for candidate in 0..@candidates {
+    invariant every earlier in 0..candidate { not @wins_at_best(earlier) }
+
+    if @can_win(votes, candidate) {
+      // If this one could still lose, then nobody else is sure to win either.
+      return if @has_won(votes, candidate) { :winner(candidate) } else { :undecided }
+    }
+  }
+
+  :no_winner
+}
+
+fn Race.national_votes(self) -> List<Int> {
+  claim @are_national(result)
+
+  List.filled_by(@candidates, candidate => @regions.sum(region => Int(region.votes_for(candidate))))
+}
+
+fn Race.outstanding(self) -> Int { @regions.sum(region => Int(region.outstanding_voters)) }
+
+// The best that can happen to a candidate is that every outstanding voter chooses them.
+fn Race.can_win(self, votes: [Int], candidate: Size) -> Bool {
+  proved require @are_national(votes) and candidate < @candidates
+  claim result == @wins_at_best(candidate)
+
+  leads(votes, candidate, votes[candidate] + @outstanding())
+    and @most_regions(candidate) >= @rule.min_regions
+}
+
+// The worst is that they all choose the closest rival.
+fn Race.has_won(self, votes: [Int], candidate: Size) -> Bool {
+  proved require @are_national(votes) and candidate < @candidates
+  claim result == @wins_at_worst(candidate)
+
+  leads(votes, candidate, votes[candidate] - @outstanding())
+    and @fewest_regions(candidate) >= @rule.min_regions
+}
+
+// Whether `own` is more than the votes of each of this candidate's rivals.
+fn leads(votes: [Int], candidate: Size, own: Int) -> Bool {
+  claim result == every rival in 0..votes.size { rival == candidate or votes[rival] < own }
+
+  for rival, theirs in votes {
+    if rival != candidate and theirs >= own { return false }
+  }
+
+  true
+}
+
+fn Race.most_regions(self, candidate: Size) -> Int {
+  @regions.count(
+    region => has_share(@rule, region, region.votes_for(candidate) + region.outstanding_voters)
+  )
+}
+
+fn Race.fewest_regions(self, candidate: Size) -> Int {
+  @regions.count(region => has_share(@rule, region, region.votes_for(candidate)))
+}
+
+// Whether these votes are enough in this region, if every outstanding voter casts a valid vote.
+fn has_share(rule: WinningRule, region: Tally, votes: Int) -> Bool {
+  valid = region.votes.sum(each => Int(each)) + region.outstanding_voters
+  votes > 0 and votes * 10_000 >= rule.min_share_basis_points * valid
+}
+
+// ## The winning rule, for claims
+// An allocation is one way for the count to end. `allocation[region][candidate]` is how many more
+// votes that candidate gets there.
+
+pub spec fn Race.allows(self, allocation: [List<Int>]) -> Bool {
+  allocation.size == @regions.size and every at in 0..@regions.size {
+    allocation[at].size == @candidates
+      and allocation[at].all(votes => votes >= 0)
+      and allocation[at].sum() <= @regions[at].outstanding_voters
+  }
+}
+
+pub spec fn Race.is_won_by(self, allocation: [List<Int>], candidate: Int) -> Bool {
+  @final_regions(allocation, candidate) >= @rule.min_regions and every rival in 0..@candidates {
+    rival == candidate or @final_votes(allocation, rival) < @final_votes(allocation, candidate)
+  }
+}
+
+spec fn Race.final_votes(self, allocation: [List<Int>], candidate: Int) -> Int {
+  range_list(0, @regions.size).sum(at => @final_votes_in(allocation, at, candidate))
+}
+
+spec fn Race.final_regions(self, allocation: [List<Int>], candidate: Int) -> Int {
+  range_list(0, @regions.size).count(at => @carries(allocation, at, candidate))
+}
+
+spec fn Race.final_votes_in(self, allocation: [List<Int>], at: Int, candidate: Int) -> Int {
+  region = @regions.get(at) else return 0
+  further = allocation.get(at) else return 0
+  region.figure(:votes(candidate)) + (further.get(candidate) else 0)
+}
+
+spec fn Race.carries(self, allocation: [List<Int>], at: Int, candidate: Int) -> Bool {
+  region = @regions.get(at) else return false
+  further = allocation.get(at) else return false
+  is_enough(@rule, @final_votes_in(allocation, at, candidate), region.votes.sum() + further.sum())
+}
+
+// Nobody has a share of a region that has no valid votes.
+spec fn is_enough(rule: WinningRule, votes: Int, valid: Int) -> Bool {
+  valid > 0 and votes * 10_000 >= rule.min_share_basis_points * valid
+}
+
+// However the count ends, a declared winner wins, and after `no_winner` nobody does.
+pub proof fn no_allocation_changes_a_verdict(race: Race, allocation: [List<Int>]) {
+  require race.allows(allocation)
+  claim if race.verdict() is :winner(candidate) { race.is_won_by(allocation, candidate) }
+  claim if race.verdict() is :no_winner {
+    every candidate in 0..race.candidates { not race.is_won_by(allocation, candidate) }
+  }
+
+  all_between_extremes(race, allocation)
+}
