@@ -2,6 +2,7 @@
 // spoil their ballot or stay at home.
 part proofs/race
 
+import json { Json }
 import ./election { WinningRule }
 import ./tally { Tally }
 
@@ -31,6 +32,72 @@ pub fn Race.verdict(self) -> Verdict {
   }
 
   :no_winner
+}
+
+// `place` is by national votes, and candidates who tie share the better place. `regions` is how
+// many give the candidate the minimum share.
+pub data Finish is Json { place: Int, votes: Int, regions: Int }
+
+pub data Prospect { best: Finish, worst: Finish, can_win: Bool }
+
+// Returns a Prospect for each candidate.
+pub fn Race.prospects(self) -> List<Prospect> {
+  claim result.size == @candidates
+  claim every candidate in 0..@candidates { @has_prospect(candidate, result[candidate]) }
+
+  votes = @national_votes()
+  List.filled_by(@candidates, candidate => @prospect(votes, candidate))
+}
+
+fn Race.prospect(self, votes: [Int], candidate: Size) -> Prospect {
+  proved require @are_national(votes) and candidate < @candidates
+  claim @has_prospect(candidate, result)
+
+  own = votes[candidate]
+  outstanding = @outstanding()
+
+  // The outstanding voters push the most rivals past a candidate by starting with the closest.
+  // Nobody can pass themselves.
+  costs = List.filled_by(@candidates, rival => if rival == candidate {
+    outstanding + 1
+  } else {
+    max(own + 1 - votes[rival], 0)
+  })
+
+  Prospect {
+    best: Finish {
+      place: 1 + votes.count(theirs => theirs > own + outstanding),
+      votes: own + outstanding,
+      regions: @most_regions(candidate),
+    },
+    worst: Finish {
+      place: 1 + most_affordable(costs, outstanding),
+      votes: own,
+      regions: @fewest_regions(candidate),
+    },
+    can_win: @can_win(votes, candidate),
+  }
+}
+
+// Returns the largest number of these costs that the budget covers together.
+fn most_affordable(costs: [Int], budget: Int) -> Int {
+  proved require budget >= 0
+  claim affords_at_most(costs, budget, result)
+
+  cheapest_first = costs.sorted()
+  var left = budget
+  for paid, cost in cheapest_first {
+    invariant 0 <= left == budget - cheapest_first[..paid].sum()
+
+    if cost > left {
+      proof stopping_is_a_limit(costs, cheapest_first, budget, paid)
+      return paid
+    }
+
+    left -= cost
+  }
+
+  costs.size
 }
 
 fn Race.national_votes(self) -> List<Int> {
@@ -71,12 +138,16 @@ fn leads(votes: [Int], candidate: Size, own: Int) -> Bool {
 }
 
 fn Race.most_regions(self, candidate: Size) -> Int {
+  claim result == @regions_at_best(candidate)
+
   @regions.count(
     region => has_share(@rule, region, region.votes_for(candidate) + region.outstanding_voters)
   )
 }
 
 fn Race.fewest_regions(self, candidate: Size) -> Int {
+  claim result == @regions_at_worst(candidate)
+
   @regions.count(region => has_share(@rule, region, region.votes_for(candidate)))
 }
 
@@ -102,6 +173,11 @@ pub spec fn Race.is_won_by(self, allocation: [List<Int>], candidate: Int) -> Boo
   @final_regions(allocation, candidate) >= @rule.min_regions and every rival in 0..@candidates {
     rival == candidate or @final_votes(allocation, rival) < @final_votes(allocation, candidate)
   }
+}
+
+spec fn Race.final_place(self, allocation: [List<Int>], candidate: Int) -> Int {
+  1 + range_list(0, @candidates)
+    .count(rival => @final_votes(allocation, rival) > @final_votes(allocation, candidate))
 }
 
 spec fn Race.final_votes(self, allocation: [List<Int>], candidate: Int) -> Int {
@@ -138,4 +214,19 @@ pub proof fn no_allocation_changes_a_verdict(race: Race, allocation: [List<Int>]
   }
 
   all_between_extremes(race, allocation)
+}
+
+// However the count ends, each candidate finishes between their best and their worst.
+pub proof fn every_finish_was_foreseen(race: Race, allocation: [List<Int>], candidate: Int) {
+  require race.allows(allocation), 0 <= candidate < race.candidates
+
+  spec prospect = race.prospects()[candidate]
+  claim prospect.worst.votes <= race.final_votes(allocation, candidate) <= prospect.best.votes
+  claim prospect.worst.regions <= race.final_regions(allocation, candidate) <= prospect.best.regions
+  claim prospect.best.place <= race.final_place(allocation, candidate) <= prospect.worst.place
+  claim prospect.can_win or not race.is_won_by(allocation, candidate)
+
+  all_between_extremes(race, allocation)
+  place_at_best(race, allocation, candidate)
+  place_at_worst(race, allocation, candidate, prospect.worst.place - 1)
 }

@@ -112,3 +112,38 @@ test "there's a verdict exactly when every ending has the same result" (
       :no_winner
     }
 }
+
+test "the outstanding voters can't lift every close rival at once" {
+  for (outstanding, place) in [(5, 1), (6, 2), (12, 2), (13, 3)] {
+    expect race_of(2500, 1, [([50, 45, 44], outstanding)]).prospects()[0].worst.place == place
+  }
+}
+
+fn finish_in(race: Race, ending: Ending, candidate: Size) -> Finish {
+  votes = votes_in(ending, candidate)
+  var place = 1
+  for rival in 0..race.candidates {
+    if votes_in(ending, rival) > votes { place += 1 }
+  }
+
+  Finish { place, votes, regions: regions_in(race, ending, candidate) }
+}
+
+test "the best and the worst finish each happen in some ending, and none is beyond them" (
+  shape: Shape,
+  regions: SmallRegions,
+) {
+  race = small_race(shape, regions)
+  all_endings = endings(race)
+  for candidate, prospect in race.prospects() {
+    finishes = all_endings.map(ending => finish_in(race, ending, candidate))
+    expect finishes.has(prospect.best) and finishes.has(prospect.worst)
+    expect finishes.all(finish => {
+      prospect.best.place <= finish.place <= prospect.worst.place
+        and prospect.worst.votes <= finish.votes <= prospect.best.votes
+        and prospect.worst.regions <= finish.regions <= prospect.best.regions
+    })
+
+    expect prospect.can_win == all_endings.any(ending => winner_in(race, ending) == candidate)
+  }
+}

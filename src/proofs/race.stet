@@ -95,3 +95,131 @@ proof fn all_between_extremes(race: Race, allocation: [List<Int>]) {
     between_extremes(race, allocation, candidate, race.regions.size)
   }
 }
+
+// ## Places
+
+spec fn Race.has_prospect(self, candidate: Int, prospect: Prospect) -> Bool {
+  prospect.best.votes == @counted(candidate) + @uncounted()
+    and prospect.best.regions == @regions_at_best(candidate)
+    and prospect.best.place == 1 + @out_of_reach(candidate)
+    and prospect.worst.votes == @counted(candidate)
+    and prospect.worst.regions == @regions_at_worst(candidate)
+    and affords_at_most(@costs_to_pass(candidate), @uncounted(), prospect.worst.place - 1)
+    and prospect.can_win == @wins_at_best(candidate)
+}
+
+spec fn Race.out_of_reach(self, candidate: Int) -> Int {
+  range_list(0, @candidates).count(rival => @counted(rival) > @counted(candidate) + @uncounted())
+}
+
+spec fn Race.cost_to_pass(self, candidate: Int, rival: Int) -> Int {
+  if rival == candidate {
+    @uncounted() + 1
+  } else {
+    max(@counted(candidate) + 1 - @counted(rival), 0)
+  }
+}
+
+spec fn Race.costs_to_pass(self, candidate: Int) -> [Int] {
+  range_list(0, @candidates).map(rival => @cost_to_pass(candidate, rival))
+}
+
+// A reason why the budget can't cover more than `count` of the costs: it wouldn't even if each cost
+// `price`, and all that's saved on the cheaper ones were added to it.
+spec fn is_limit(costs: [Int], budget: Int, count: Int, price: Int) -> Bool {
+  price > 0 and budget + costs.sum(cost => max(price - cost, 0)) < (count + 1) * price
+}
+
+spec fn affords_at_most(costs: [Int], budget: Int, count: Int) -> Bool {
+  count == costs.size or any price: Int { is_limit(costs, budget, count, price) }
+}
+
+// The first cost that can't be paid is such a price.
+proof fn stopping_is_a_limit(costs: [Int], sorted: [Int], budget: Int, paid: Int) {
+  require is_permutation(costs, sorted), sorted.is_sorted(), 0 <= paid < sorted.size
+  require 0 <= budget - sorted[..paid].sum() < sorted[paid]
+  claim is_limit(costs, budget, paid, sorted[paid])
+
+  spec price = sorted[paid]
+  permutation_sum(costs, sorted, cost => max(price - cost, 0))
+  savings_of_cheaper(sorted[..paid], price)
+  sum_bounds(sorted[paid..], cost => max(price - cost, 0), 0, 0)
+  sum_join(sorted[..paid], sorted[paid..], cost => max(price - cost, 0))
+}
+
+proof fn savings_of_cheaper(costs: [Int], price: Int) {
+  require every cost in costs { cost <= price }
+  claim costs.sum(cost => max(price - cost, 0)) == costs.size * price - costs.sum()
+
+  if costs.size > 0 { savings_of_cheaper(costs[..costs.size - 1], price) }
+}
+
+proof fn place_at_best(race: Race, allocation: [List<Int>], candidate: Int) {
+  require race.allows(allocation), 0 <= candidate < race.candidates
+  claim 1 + race.out_of_reach(candidate) <= race.final_place(allocation, candidate)
+
+  all_between_extremes(race, allocation)
+}
+
+proof fn place_at_worst(race: Race, allocation: [List<Int>], candidate: Int, count: Int) {
+  require race.allows(allocation), 0 <= candidate < race.candidates
+  require affords_at_most(race.costs_to_pass(candidate), race.uncounted(), count)
+  claim race.final_place(allocation, candidate) <= 1 + count
+
+  gains_are_limited(race, allocation, race.regions.size)
+  prove every price: Int {
+    if is_limit(race.costs_to_pass(candidate), race.uncounted(), count, price) {
+      race.final_place(allocation, candidate) <= 1 + count
+    }
+  } by {
+    passing_has_a_price(race, allocation, candidate, price, race.candidates)
+  }
+}
+
+// What a candidate gains in the first `n` regions.
+spec fn Race.gain(self, allocation: [List<Int>], candidate: Int, n: Int) -> Int {
+  allocation.first_items(max(n, 0)).sum(further => further.get(candidate) else 0)
+}
+
+proof fn gains_are_limited(race: Race, allocation: [List<Int>], n: Int) {
+  require race.allows(allocation), 0 <= n <= race.regions.size
+  decreases n
+  claim range_list(0, race.candidates).sum(rival => race.gain(allocation, rival, n))
+    <= race.regions[..n].sum(region => region.outstanding_voters)
+
+  if n > 0 { gains_are_limited(race, allocation, n - 1) }
+}
+
+proof fn gain_adds_up(race: Race, allocation: [List<Int>], candidate: Int, n: Int) {
+  require race.allows(allocation), 0 <= candidate < race.candidates, 0 <= n <= race.regions.size
+  decreases n
+  claim range_list(0, n).sum(at => race.final_votes_in(allocation, at, candidate))
+    == race.regions[..n].sum(region => region.figure(:votes(candidate)))
+      + race.gain(allocation, candidate, n)
+
+  if n > 0 { gain_adds_up(race, allocation, candidate, n - 1) }
+}
+
+// Each of the first `n` candidates who ends up ahead of this one uses up `price`, less their
+// saving.
+proof fn passing_has_a_price(
+  race: Race,
+  allocation: [List<Int>],
+  candidate: Int,
+  price: Int,
+  n: Int,
+) {
+  require race.allows(allocation), 0 <= candidate < race.candidates, 0 <= n <= race.candidates
+  decreases n
+  claim range_list(0, n).count(
+    rival => race.final_votes(allocation, rival) > race.final_votes(allocation, candidate)
+  ) * price
+    <= range_list(0, n).sum(rival => race.gain(allocation, rival, race.regions.size))
+      + race.costs_to_pass(candidate)[..n].sum(cost => max(price - cost, 0))
+
+  if n > 0 {
+    passing_has_a_price(race, allocation, candidate, price, n - 1)
+    gain_adds_up(race, allocation, n - 1, race.regions.size)
+    all_between_extremes(race, allocation)
+  }
+}
