@@ -117,3 +117,53 @@ test "every station is registered once, in a region of the election" with scenar
     expect admin.get("/stations/n1").status() == 200  // A refusal changes nothing.
   })
 }
+
+// ## Opening the count
+
+test "the count opens once every region has a station, and then the setup is fixed" with scenarios {
+  with_server(() => {
+    admin = log_in("admin")
+    expect admin.post("/election/open", "").status() == 404
+    _ = admin.put("/election", election_json)
+    _ = put_district(admin, "north", "hills", [("n1", 100)])
+    expect admin.post("/election/open", "").text_at("error") == "empty_region"
+
+    set_up(admin)
+    expect admin.post("/election/open", "").status() == 204
+    for reply in [
+      admin.post("/election/open", ""),
+      admin.put("/election", election_json),
+      put_district(admin, "north", "woods", [("n4", 1)]),
+      admin.delete("/regions/north/districts/hills"),
+    ] {
+      expect reply.text_at("error") == "already_open"
+    }
+  })
+}
+
+test "the first publication has every voter outstanding" with scenarios {
+  with_server(() => {
+    admin = log_in("admin")
+    set_up(admin)
+    expect anonymous().get("/results").status() == 404
+    _ = admin.post("/election/open", "")
+
+    results = anonymous().get("/results")
+    expect results.int_at("publication") == 1 and results.text_at("verdict.status") == "undecided"
+    expect results.json_at("total.votes") == `{"ada":0,"bo":0,"cy":0}`
+    expect results.json_at("candidates.2.best") == `{"place":1,"votes":300,"regions":2}`
+    expect results.json_at("candidates.2.worst") == `{"place":3,"votes":0,"regions":0}`
+    expect results.int_at("regions.0.total.registered.outstanding") == 200
+
+    north = anonymous().get("/regions/north?limit=1")
+    expect north.text_at("districts.0.code") == "hills"
+    expect anonymous()
+        .get("/regions/north?from={north.text_at("next")}")
+        .text_at("districts.0.code")
+      == "lakes"
+    expect anonymous().get("/regions/north/districts/hills").int_at("total.stations.outstanding")
+      == 2
+    expect anonymous().get("/regions/west").status() == 404
+    expect anonymous().get("/regions/south/districts/hills").status() == 404
+  })
+}

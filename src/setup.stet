@@ -15,6 +15,7 @@ pub fn add_routes(edit router: http.Router<Text>) {
   })
 
   router.write("DELETE /regions/:region/districts/:district", remove_district)
+  router.write("POST /election/open", open_count)
 }
 
 fn set_election(caller: Administrator, request: Request, election: Election) -> Response {
@@ -50,6 +51,13 @@ fn remove_district(
 ) -> Response {
   database.write(request, caller, (state, _) => {
     state.set_district(region, district, [])
+    http.empty(204)
+  })
+}
+
+fn open_count(caller: Administrator, request: Request) -> Response {
+  database.write(request, caller, (state, tx) => {
+    state.open_count(tx.now)
     http.empty(204)
   })
 }

@@ -5,14 +5,19 @@ import server/store
 import ./access { Role }
 import ./election { Code, Election }
 import ./ledger { Ledger }
+import ./race { Race, Verdict }
 import ./station { Registered, Station }
 
 // A server counts one election. It's a row and not a field, since every change copies the fields.
 const election_key = 0
 
+// What was announced at one moment. Publications are numbered from 1, which opens the count.
+pub data Publication { at: Moment, verdict: Verdict }
+
 pub type State {
   elections: store.Table<Int, Election> = store.Table(),
   pub readonly ledger: Ledger = Ledger(),
+  pub readonly publications: store.Table<Int, Publication> = store.Table(),
 }
 
 pub State is store.Tables
@@ -23,9 +28,33 @@ pub const database = saved_state.Database<State>.new()
 
 pub fn State.election(self) -> Election? { @elections.get(election_key) }
 
+// The number of the latest publication, or 0 before the count opens.
+pub fn State.latest(self) -> Size { @publications.size() }
+pub fn State.is_open(self) -> Bool { @latest() > 0 }
+
+pub fn State.race(self, election: Election) -> Race {
+  Race {
+    candidates: election.candidates.size,
+    rule: election.rule,
+    regions: election.regions.map(region => @ledger.total(:region(region))),
+  }
+}
+
+fn State.publish(edit self, now: Moment) {
+  election = @election() else panic("the count only opens once there's an election")
+  @publications.insert(@latest() + 1, Publication { at: now, verdict: @race(election).verdict() })
+}
+
 // ## Setting up
 
+fn State.check_not_open(self) {
+  if @is_open() {
+    fail error.conflict("The count is already open.", code: "already_open")
+  }
+}
+
 pub fn State.set_election(edit self, take election: Election) {
+  @check_not_open()
   if @election() is some(earlier) {
     for region in earlier.regions {
       if @ledger.has(:region(region)) and not election.regions.has(region) {
@@ -41,6 +70,7 @@ pub fn State.set_election(edit self, take election: Election) {
 pub fn State.set_district(edit self, region: Code, district: Code, stations: [(Code, Registered)]) {
   claim if (old @ledger).is_exact() { @ledger.is_exact() }
 
+  @check_not_open()
   if not error.found(@election()).regions.has(region) { fail error.not_found() }
   for code in @ledger.stations.all_with_key(it => it.district, (region, district)).keys() {
     invariant if (old @ledger).is_exact() { @ledger.is_exact() }
@@ -59,6 +89,17 @@ pub fn State.set_district(edit self, region: Code, district: Code, stations: [(C
   }
 }
 
+// Fixes the election and the register for good. A station that was added later would bring voters
+// whom no earlier verdict had allowed for.
+pub fn State.open_count(edit self, now: Moment) {
+  @check_not_open()
+  if not error.found(@election()).regions.all(region => @ledger.has(:region(region))) {
+    fail error.conflict("Every region needs at least one station.", code: "empty_region")
+  }
+
+  @publish(now)
+}
+
 // ## The rules
 
 pub State is saved_state.Stored {
@@ -66,16 +107,34 @@ pub State is saved_state.Stored {
 
   // This runs after every change, whichever route made it. If a rule is broken, nothing is saved.
   fn rules(before: State, after: State, edit tx: Tx) {
-    State { elections, ledger } = after
+    State { elections, ledger, publications } = after
 
     is_same_setup = elections.all_changes(before.elections, (_, _, _) => false)
       and ledger.stations.all_changes(
         before.ledger.stations,
         (_, was, now) => is_same_place(was, now),
       )
+    is_opening = after.is_open() and not before.is_open()
     tx.guard_rule(
       "only an administrator sets up the election",
-      is_same_setup or tx.role == Role.administrator.rank,
+      (is_same_setup and not is_opening) or tx.role == Role.administrator.rank,
+    )
+    tx.guard_rule(
+      "the setup is fixed once the count is open",
+      is_same_setup or not before.is_open(),
+    )
+
+    tx.guard_rule(
+      "a publication never changes",
+      publications.all_old_rows(before.publications, _ => false),
+    )
+    tx.guard_rule(
+      "a verdict follows from all of the stations",
+      publications.all_new_values(
+        before.publications,
+        row => row.verdict,
+        verdict => after.supports(verdict),
+      ),
     )
 
     // A new Ledger is exact, so this proves that every saved one is.
@@ -92,4 +151,12 @@ fn is_same_place(was: Station?, now: Station?) -> Bool {
     and a.region == b.region
     and a.district == b.district
     and a.registered == b.registered
+}
+
+fn State.supports(self, verdict: Verdict) -> Bool {
+  race = @race(@election() else return false)
+  covered = race.regions.sum(
+    it => Int(it.accepted_stations) + it.outstanding_stations + it.annulled_stations
+  )
+  covered == @ledger.stations.size() and race.verdict() == verdict
 }

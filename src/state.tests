@@ -31,3 +31,42 @@ test "only an administrator changes the register" {
     ("s1", 99),
   ])) == "only an administrator sets up the election"
 }
+
+fn opened() -> State {
+  var state = registered()
+  state.open_count(Moment.epoch())
+  state
+}
+
+test "only an administrator opens the count" {
+  expect broken_rule(registered(), :supervisor, state => state.open_count(Moment.epoch()))
+    == "only an administrator sets up the election"
+}
+
+test "the setup is fixed once the count is open" {
+  rule = "the setup is fixed once the count is open"
+  expect broken_rule(opened(), :administrator, state => state.elections.remove(election_key))
+    == rule
+  expect broken_rule(opened(), :administrator, state => state.ledger.remove("n1")) == rule
+  expect broken_rule(
+    opened(),
+    :administrator,
+    state => state.ledger.insert("n9", Station("north", "hills", 5)),
+  ) == rule
+}
+
+test "a publication never changes" {
+  expect broken_rule(opened(), :administrator, state => state.publications.remove(1))
+    == "a publication never changes"
+}
+
+test "a verdict follows from all of the stations" {
+  rule = "a verdict follows from all of the stations"
+  expect broken_rule(opened(), :administrator, state => {
+    state.publications.insert(2, Publication { at: Moment.epoch(), verdict: :winner(0) })
+  }) == rule
+
+  var stray = registered()
+  stray.ledger.insert("w1", Station("west", "plains", 5))
+  expect broken_rule(stray, :administrator, state => state.open_count(Moment.epoch())) == rule
+}
