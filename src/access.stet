@@ -1,6 +1,9 @@
 // Who may do what. A handler names one of these callers as its first parameter.
+import error
 import json { Json }
 import server/http
+import server/verbs
+import ./station { Act }
 
 // `rank` is the role that server/members stores.
 pub table Role  | rank: Int {
@@ -15,5 +18,23 @@ pub fn Role.of_rank(rank: Int) -> Role {
   Role.all.first_where(role => role.rank == rank) else panic("every account is given a Role")
 }
 
+pub fn may_post(rank: Int, act: Act) -> Bool {
+  match act {
+    :entry(_) => rank == Role.clerk.rank
+    :recount(_) | :annulment(_) => rank >= Role.supervisor.rank
+  }
+}
+
 // main makes the administrator's rank the server's `staff_role`.
 pub type Administrator = http.Staff<Text>
+
+// A higher rank doesn't include this one, since those who oversee the clerks can see their entries.
+pub check Clerk { pub caller: http.SignedIn<Text> }
+
+pub Clerk is verbs.Caller<Text> {
+  checks = ["clerk"]
+  fn admit(take by: http.SignedIn<Text>, _given: (), edit _tx: verbs.NoDatabase) -> Clerk {
+    if by.role != Role.clerk.rank { fail error.forbidden("Only a clerk can enter a sheet.") }
+    Clerk { caller: by }
+  }
+}

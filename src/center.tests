@@ -46,3 +46,38 @@ pub fn set_up(admin: TestClient) {
   expect put_district(admin, "north", "lakes", [("n3", 40)]).status() == 204
   expect put_district(admin, "south", "coast", [("s1", 100)]).status() == 204
 }
+
+pub data Center { admin: TestClient, ann: TestClient, bob: TestClient, sue: TestClient }
+
+// Opens the count, with the clerks Ann and Bob, and Sue as their supervisor.
+pub fn open_center() -> Center {
+  admin = log_in("admin")
+  set_up(admin)
+  expect admin.post("/election/open", "").status() == 204
+  Center {
+    admin,
+    ann: hire(admin, "ann", "clerk"),
+    bob: hire(admin, "bob", "clerk"),
+    sue: hire(admin, "sue", "supervisor"),
+  }
+}
+
+// A sheet's own total is right unless `cast` is given.
+pub fn sheet_json(votes: [Int; 3], invalid: Int = 0, round: Int = 1, cast: Int? = none) -> Text {
+  json.object()
+    .put("round", round)
+    .object("votes", json.object().put("ada", votes[0]).put("bo", votes[1]).put("cy", votes[2]))
+    .put("invalid", invalid)
+    .put("cast", cast else (votes.sum() + invalid))
+    .finish()
+}
+
+pub fn enter(clerk: TestClient, station: Str, sheet: Str) -> Reply {
+  clerk.post("/stations/{station}/entries", sheet)
+}
+
+// Has both clerks enter a sheet, and returns the second's reply.
+pub fn Center.enter_twice(self, station: Str, sheet: Str) -> Reply {
+  expect enter(@ann, station, sheet).text_at("status") == "entered_once"
+  enter(@bob, station, sheet)
+}

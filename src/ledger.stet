@@ -63,6 +63,21 @@ pub fn Ledger.remove(edit self, code: Str) {
   @stations.remove(code)
 }
 
+// Moves a station to another stage. Returns whether that changed the totals.
+pub fn Ledger.replace(edit self, code: Str, take station: Station) -> Bool {
+  claim if (old self).is_exact() { @is_exact() }
+
+  earlier = @stations.get(code) else panic("only a registered station is replaced")
+  if earlier.region != station.region or earlier.district != station.district {
+    panic("a station stays in its district")
+  }
+
+  (old_part, new_part) = (Tally.of(earlier), Tally.of(station))
+  if old_part != new_part { @adjust_totals(station, old_part, new_part) }
+  @stations.put(code, station)
+  old_part != new_part
+}
+
 fn Ledger.adjust_totals(edit self, station: Station, old_part: Tally, new_part: Tally) {
   @adjust(:nation, old_part, new_part)
   @adjust(:region(station.region), old_part, new_part)

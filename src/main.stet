@@ -11,6 +11,7 @@ import server/members
 import server/saved_state
 import ./access { Role }
 import ./accounts
+import ./counting
 import ./results
 import ./setup
 import ./state { database }
@@ -19,6 +20,7 @@ import ./stations
 fn add_routes(edit router: http.Router<Text>) {
   accounts.add_routes(edit router)
   setup.add_routes(edit router)
+  counting.add_routes(edit router)
   stations.add_routes(edit router)
   results.add_routes(edit router)
   router.health("/healthz", () => true)

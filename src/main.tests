@@ -1,6 +1,10 @@
 // These tests run the real server on a simulated network, disk and clock.
+import tasks
 import server/scenarios { anonymous }
-import ./center { account_json, admin_settings, election_json, hire, log_in, put_district, set_up }
+import ./center {
+  account_json, admin_settings, election_json, enter, hire, log_in, open_center, put_district,
+  set_up, sheet_json,
+}
 
 fn with_server(scene: fn()) { scenarios.run(main, settings: admin_settings, scene) }
 
@@ -165,5 +169,88 @@ test "the first publication has every voter outstanding" with scenarios {
       == 2
     expect anonymous().get("/regions/west").status() == 404
     expect anonymous().get("/regions/south/districts/hills").status() == 404
+  })
+}
+
+// ## Entering sheets
+
+test "a sheet is hidden until a second clerk agrees, and then counts at every level"
+    with scenarios {
+  with_server(() => {
+    center = open_center()
+    sheet = sheet_json([57, 31, 9], invalid: 2)
+    expect enter(center.ann, "n1", sheet).status() == 201
+    expect enter(center.ann, "n1", sheet).text_at("error") == "same_clerk"
+    expect not center.bob.get("/stations/n1").body.contains("57")
+    expect anonymous().get("/results").int_at("publication") == 1
+
+    expect enter(center.bob, "n1", sheet).text_at("status") == "accepted"
+    expect anonymous().get("/stations/n1").int_at("sheet.cast") == 99
+    for path in ["/results", "/regions/north", "/regions/north/districts/hills"] {
+      reply = anonymous().get(path)
+      expect reply.int_at("publication") == 2 and reply.int_at("total.invalid") == 2
+      expect reply.json_at("total.votes") == `{"ada":57,"bo":31,"cy":9}`
+    }
+  })
+}
+
+test "doubtful sheets are held, and their voters stay outstanding" with scenarios {
+  with_server(() => {
+    center = open_center()
+    _ = enter(center.ann, "n1", sheet_json([57, 31, 9]))
+    expect enter(center.bob, "n1", sheet_json([31, 57, 9])).text_at("doubt") == "entries_differ"
+    expect center.enter_twice("n2", sheet_json([1, 2, 3], cast: 7)).text_at("doubt")
+      == "does_not_add_up"
+    expect center.enter_twice("n3", sheet_json([41, 0, 0])).text_at("doubt") == "exceeds_register"
+
+    held = anonymous().get("/stations?status=held")
+    expect held.int_at("stations.size") == 3 and not held.body.contains("votes")
+    expect anonymous().get("/results").int_at("total.registered.outstanding") == 300
+  })
+}
+
+test "only a clerk enters a sheet, and only a complete one for a station in an open count"
+    with scenarios {
+  with_server(() => {
+    sheet = sheet_json([1, 2, 3])
+    cat = hire(log_in("admin"), "cat", "clerk")
+    expect enter(cat, "n1", sheet).text_at("error") == "not_open"
+
+    center = open_center()
+    expect enter(anonymous(), "n1", sheet).status() == 401
+    expect enter(center.sue, "n1", sheet).status() == 403
+    expect enter(center.admin, "n1", sheet).status() == 403
+    expect enter(cat, "n9", sheet).status() == 404
+    for wrong in [`"dee":3`, `"cy":3,"dee":0`, `"cy":-3`, `"cy":3,"cy":4`] {
+      expect enter(cat, "n1", sheet.replace(`"cy":3`, wrong)).status() == 400
+    }
+  })
+}
+
+test "a winner is declared before the last station, once the regions are safe too" with scenarios {
+  with_server(() => {
+    center = open_center()
+    _ = center.enter_twice("n1", sheet_json([100, 0, 0]))
+    _ = center.enter_twice("n2", sheet_json([55, 5, 0]))
+    leading = anonymous().get("/results")
+    expect leading.int_at("candidates.0.worst.place") == 1
+    expect leading.text_at("verdict.status") == "undecided"
+
+    _ = center.enter_twice("s1", sheet_json([25, 50, 25]))
+    expect anonymous().get("/results").json_at("verdict") == `{"status":"won","winner":"ada"}`
+  })
+}
+
+test "of clerks who enter a sheet at the same time, two different ones count it once"
+    with scenarios {
+  with_server(() => {
+    center = open_center()
+    clerks = [center.ann, center.ann, center.bob, hire(center.admin, "cat", "clerk")]
+    statuses = simulate(
+      only: [],
+      () => tasks.map_index(4, at => enter(clerks[at], "n1", sheet_json([5, 0, 0])).status()),
+    )
+    expect statuses.sorted() == [201, 201, 409, 409] and statuses[..2].has(409)
+    expect anonymous().get("/results").int_at("total.votes.ada") == 5
   })
 }

@@ -6,7 +6,7 @@ import ./access { Role }
 import ./election { Code, Election }
 import ./ledger { Ledger }
 import ./race { Race, Verdict }
-import ./station { Registered, Station }
+import ./station { Fact, Refusal, Registered, Station }
 
 // A server counts one election. It's a row and not a field, since every change copies the fields.
 const election_key = 0
@@ -17,6 +17,7 @@ pub data Publication { at: Moment, verdict: Verdict }
 pub type State {
   elections: store.Table<Int, Election> = store.Table(),
   pub readonly ledger: Ledger = Ledger(),
+  pub readonly facts: store.Table<(Text, Int), Fact> = store.Table(),  // by station, and in order
   pub readonly publications: store.Table<Int, Publication> = store.Table(),
 }
 
@@ -40,8 +41,7 @@ pub fn State.race(self, election: Election) -> Race {
   }
 }
 
-fn State.publish(edit self, now: Moment) {
-  election = @election() else panic("the count only opens once there's an election")
+fn State.publish(edit self, election: Election, now: Moment) {
   @publications.insert(@latest() + 1, Publication { at: now, verdict: @race(election).verdict() })
 }
 
@@ -93,11 +93,37 @@ pub fn State.set_district(edit self, region: Code, district: Code, stations: [(C
 // whom no earlier verdict had allowed for.
 pub fn State.open_count(edit self, now: Moment) {
   @check_not_open()
-  if not error.found(@election()).regions.all(region => @ledger.has(:region(region))) {
+  election = error.found(@election())
+  if not election.regions.all(region => @ledger.has(:region(region))) {
     fail error.conflict("Every region needs at least one station.", code: "empty_region")
   }
 
-  @publish(now)
+  @publish(election, now)
+}
+
+// ## Counting
+
+pub fn State.open_election(self) -> Election {
+  if not @is_open() {
+    fail error.conflict("The count isn't open yet.", code: "not_open")
+  }
+
+  @election() else panic("the count only opens once there's an election")
+}
+
+// Records a fact about a station, and publishes the totals if it changes them. Returns the station
+// as it now is.
+pub fn State.post(edit self, code: Code, fact: Fact) -> Station {
+  claim if (old @ledger).is_exact() { @ledger.is_exact() }
+
+  election = @open_election()
+  station = error.found(@ledger.stations.get(code)).after(fact) catch Refusal(refusal) {
+    fail refusal.to_error()
+  }
+
+  @facts.insert((code, @facts.count_under(code) + 1), fact)
+  if @ledger.replace(code, station) { @publish(election, fact.at) }
+  station
 }
 
 // ## The rules
@@ -107,7 +133,7 @@ pub State is saved_state.Stored {
 
   // This runs after every change, whichever route made it. If a rule is broken, nothing is saved.
   fn rules(before: State, after: State, edit tx: Tx) {
-    State { elections, ledger, publications } = after
+    State { elections, ledger, facts, publications } = after
 
     is_same_setup = elections.all_changes(before.elections, (_, _, _) => false)
       and ledger.stations.all_changes(
@@ -122,6 +148,29 @@ pub State is saved_state.Stored {
     tx.guard_rule(
       "the setup is fixed once the count is open",
       is_same_setup or not before.is_open(),
+    )
+
+    tx.guard_rule("a fact never changes", facts.all_old_rows(before.facts, _ => false))
+    tx.guard_rule(
+      "a fact is posted in its author's name, and suits their role",
+      facts.all_new_values(
+        before.facts,
+        fact => fact,
+        fact => fact.by == tx.user_id and access.may_post(tx.role, fact.act),
+      ),
+    )
+
+    follows_facts = ledger.stations.all_changes(before.ledger.stations, (code, was, now) => {
+      facts.get((code, before.facts.count_under(code) + 1)) is some(fact)
+        and leads_to(was, fact, now)
+    })
+
+    tx.guard_rule("a station only changes by a new fact", follows_facts or not before.is_open())
+
+    is_same_totals = ledger.totals.all_changes(before.ledger.totals, (_, was, now) => was == now)
+    tx.guard_rule(
+      "every change to the totals is published",
+      is_same_totals or not before.is_open() or after.latest() == before.latest() + 1,
     )
 
     tx.guard_rule(
@@ -151,6 +200,11 @@ fn is_same_place(was: Station?, now: Station?) -> Bool {
     and a.region == b.region
     and a.district == b.district
     and a.registered == b.registered
+}
+
+fn leads_to(was: Station?, fact: Fact, now: Station?) -> Bool {
+  station = was else return false
+  (station.after(fact) catch _ { return false }) == now
 }
 
 fn State.supports(self, verdict: Verdict) -> Bool {

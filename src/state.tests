@@ -2,6 +2,7 @@
 // would notice if a rule were weakened or removed.
 import json
 import ./center { election_json }
+import ./station { Act, Sheet }
 
 // Returns the name of the rule that this edit breaks, or "" if it may be saved.
 fn broken_rule(before: State, role: Role, make_edit: fn(edit State)) -> Text {
@@ -69,4 +70,48 @@ test "a verdict follows from all of the stations" {
   var stray = registered()
   stray.ledger.insert("w1", Station("west", "plains", 5))
   expect broken_rule(stray, :administrator, state => state.open_count(Moment.epoch())) == rule
+}
+
+const entry = Act.entry(Sheet { votes: [3, 2, 1], invalid: 0, cast: 6 })
+
+fn fact(by: Str, take act: Act) -> Fact { Fact { by, at: Moment.epoch(), round: 1, act } }
+
+// Bob has made the first entry for n1.
+fn counting() -> State {
+  var state = opened()
+  _ = state.post("n1", fact("bob", entry))
+  state
+}
+
+test "a fact is posted in its author's name, and suits their role" {
+  rule = "a fact is posted in its author's name, and suits their role"
+  expect broken_rule(counting(), :clerk, state => _ = state.post("n1", fact("ann", entry))) == ""
+  expect broken_rule(counting(), :clerk, state => _ = state.post("n1", fact("cat", entry))) == rule
+  expect broken_rule(counting(), :supervisor, state => _ = state.post("n1", fact("ann", entry)))
+    == rule
+  expect broken_rule(
+    counting(),
+    :clerk,
+    state => _ = state.post("n1", fact("ann", :annulment("No"))),
+  ) == rule
+}
+
+test "a fact never changes" {
+  expect broken_rule(counting(), :administrator, state => state.facts.remove(("n1", 1)))
+    == "a fact never changes"
+}
+
+test "a station only changes by a new fact" {
+  expect broken_rule(
+    counting(),
+    :clerk,
+    state => _ = state.ledger.replace("n1", Station("north", "hills", 100)),
+  ) == "a station only changes by a new fact"
+}
+
+test "every change to the totals is published" {
+  expect broken_rule(counting(), :clerk, state => {
+    _ = state.post("n1", fact("ann", entry))
+    state.publications.remove(2)
+  }) == "every change to the totals is published"
 }

@@ -1,4 +1,5 @@
 // A polling station, and the decision whether its tally sheet counts.
+import error
 import json { Json }
 import server/store
 import ./election { Code }
@@ -67,6 +68,17 @@ pub type Reason = Text
 pub data Fact { by: Text, at: Moment, round: Size, act: Act }
 
 pub type Refusal = wrong_round | same_clerk | entries_complete | annulled
+
+pub fn Refusal.to_error(self) -> error.Error {
+  message: error.Sentence = match self {
+    :wrong_round => "The station is in another round."
+    :same_clerk => "A different clerk has to make the second entry."
+    :entries_complete => "This round already has its two entries."
+    :annulled => "The station has been annulled."
+  }
+
+  error.conflict(message, code: "{self}")
+}
 
 // Returns the station as it is once this fact has been posted. Fails with a Refusal if it can't be.
 pub fn Station.after(self, fact: Fact) -> Station {

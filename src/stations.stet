@@ -3,9 +3,10 @@ import error
 import json { Json }
 import server/http { Anyone, Request }
 import server/verbs { Verbs }
-import ./election { Code }
+import ./election { Code, Election }
 import ./state { database }
-import ./station { Station, Status }
+import ./station { Doubt, Station, Status }
+import ./views { SheetView }
 
 pub fn add_routes(edit router: http.Router<Text>) {
   router.read("GET /stations", list)
@@ -13,6 +14,7 @@ pub fn add_routes(edit router: http.Router<Text>) {
   router.read("GET /regions/:region/districts/:district/stations", list_in_district)
 }
 
+// It only has the figures of an accepted sheet, so that no clerk can copy another's entry.
 pub data StationView is Json {
   code: Text,
   region: Text,
@@ -20,9 +22,11 @@ pub data StationView is Json {
   registered: Int,
   round: Int,
   status: Status,
+  doubt: Doubt?,
+  sheet: SheetView?,
 }
 
-pub fn StationView.of(code: Str, station: Station) -> StationView {
+pub fn StationView.of(election: Election, code: Str, station: Station) -> StationView {
   StationView {
     code,
     region: station.region,
@@ -30,14 +34,20 @@ pub fn StationView.of(code: Str, station: Station) -> StationView {
     registered: station.registered,
     round: station.round,
     status: station.status(),
+    doubt: if station.stage is :held(doubt) { doubt } else { none },
+    sheet: if station.stage is :accepted(entry, _) {
+      SheetView.of(election, entry.sheet)
+    } else {
+      none
+    },
   }
 }
 
 fn show(_: Anyone, request: Request, code: Str) -> StationView {
-  database.read(
-    request,
-    state => StationView.of(code, error.found(state.ledger.stations.get(code))),
-  )
+  database.read(request, state => {
+    station = error.found(state.ledger.stations.get(code))
+    StationView.of(error.found(state.election()), code, station)
+  })
 }
 
 pub type PageSize = Int where 1 <= it <= 500
@@ -50,13 +60,14 @@ data StationPage is Json { stations: List<StationView>, next: Text? }
 
 fn list(_: Anyone, request: Request, filter: Filter, paging: Paging) -> StationPage {
   database.read(request, state => {
+    election = error.found(state.election())
     stations = state.ledger.stations
     page = match filter.status {
       some(status) => stations
         .all_with_key(it => it.status, status.name)
-        .page(paging.from, paging.limit, (code, station) => StationView.of(code, station))
+        .page(paging.from, paging.limit, (code, station) => StationView.of(election, code, station))
       none => stations.all()
-        .page(paging.from, paging.limit, (code, station) => StationView.of(code, station))
+        .page(paging.from, paging.limit, (code, station) => StationView.of(election, code, station))
     }
 
     StationPage { stations: page.items, next: page.next }
@@ -72,8 +83,13 @@ fn list_in_district(
 ) -> StationPage {
   database.read(request, state => {
     if not state.ledger.has(:district(region, district)) { fail error.not_found() }
+    election = error.found(state.election())
     rows = state.ledger.stations.all_with_key(it => it.district, (region, district))
-    page = rows.page(paging.from, paging.limit, (code, station) => StationView.of(code, station))
+    page = rows.page(
+      paging.from,
+      paging.limit,
+      (code, station) => StationView.of(election, code, station),
+    )
     StationPage { stations: page.items, next: page.next }
   })
 }

@@ -3,12 +3,23 @@
 import json { Json }
 import ./election { Election }
 import ./race { Verdict }
+import ./station { Sheet }
 import ./tally { Tally }
 
-pub fn by_candidate(election: Election, votes_of: fn(Size) -> Int) -> Map<Text, Int> {
+fn by_candidate(election: Election, votes_of: fn(Size) -> Int) -> Map<Text, Int> {
   var votes = Map<Text, Int>()
   for at, candidate in election.candidates { votes[candidate.code] = votes_of(at) }
   votes
+}
+
+pub data SheetView is Json { votes: Map<Text, Int>, invalid: Int, cast: Int }
+
+pub fn SheetView.of(election: Election, sheet: Sheet) -> SheetView {
+  SheetView {
+    votes: by_candidate(election, at => sheet.votes[at]),
+    invalid: sheet.invalid,
+    cast: sheet.cast,
+  }
 }
 
 pub data Breakdown is Json { accepted: Int, outstanding: Int, annulled: Int }
