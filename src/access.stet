@@ -28,6 +28,10 @@ pub fn may_post(rank: Int, act: Act) -> Bool {
 // main makes the administrator's rank the server's `staff_role`.
 pub type Administrator = http.Staff<Text>
 
+// A supervisor or an administrator.
+pub type Supervisor = verbs.HasRole<Text, 1>
+expect Role.supervisor.rank == 1
+
 // A higher rank doesn't include this one, since those who oversee the clerks can see their entries.
 pub check Clerk { pub caller: http.SignedIn<Text> }
 

@@ -81,3 +81,9 @@ pub fn Center.enter_twice(self, station: Str, sheet: Str) -> Reply {
   expect enter(@ann, station, sheet).text_at("status") == "entered_once"
   enter(@bob, station, sheet)
 }
+
+// `kind` is "recounts" or "annulments".
+pub fn order(supervisor: TestClient, kind: Str, station: Str, round: Int = 1) -> Reply {
+  body = json.object().put("round", round).put("reason", "A complaint").finish()
+  supervisor.post("/stations/{station}/{kind}", body)
+}

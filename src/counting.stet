@@ -4,14 +4,18 @@ import json { Json }
 import server/http { Created, Reply, Request, Response }
 import server/saved_state { Tx }
 import server/verbs { Verbs }
-import ./access { Clerk }
+import ./access { Clerk, Supervisor }
 import ./election { Code, Election }
 import ./state { database, State }
-import ./station { Act, Fact, Figure, Sheet }
-import ./stations { StationView }
+import ./station { Act, Fact, Figure, Reason, Sheet }
+import ./stations { Paging, StationView }
+import ./views { SheetView }
 
 pub fn add_routes(edit router: http.Router<Text>) {
   router.write("POST /stations/:code/entries", enter_sheet)
+  router.write("POST /stations/:code/recounts", order_recount)
+  router.write("POST /stations/:code/annulments", annul)
+  router.read("GET /stations/:code/facts", list_facts)
 }
 
 data NewEntry is Json { round: Size, votes: Map<Text, Figure>, invalid: Figure, cast: Figure }
@@ -37,7 +41,55 @@ fn NewEntry.sheet(self, election: Election) -> Sheet {
   Sheet { votes, invalid: @invalid, cast: @cast }
 }
 
+data Order is Json { round: Size, reason: Reason }
+
+fn order_recount(supervisor: Supervisor, request: Request, code: Code, order: Order) -> Response {
+  database.write(request, supervisor.caller, (state, tx) => {
+    post(edit state, tx, code, order.round, :recount(order.reason))
+  })
+}
+
+fn annul(supervisor: Supervisor, request: Request, code: Code, order: Order) -> Response {
+  database.write(request, supervisor.caller, (state, tx) => {
+    post(edit state, tx, code, order.round, :annulment(order.reason))
+  })
+}
+
 fn post(edit state: State, tx: Tx, code: Code, round: Size, take act: Act) -> Response {
   station = state.post(code, Fact { by: tx.user_id, at: tx.now, round, act })
   Created(StationView.of(state.open_election(), code, station)).respond()
+}
+
+type FactKind = entry | recount | annulment
+
+data FactView is Json {
+  kind: FactKind,
+  by: Text,
+  at: Moment,
+  round: Int,
+  sheet: SheetView? = none,
+  reason: Text? = none,
+}
+
+data FactPage is Json { facts: List<FactView>, next: Text? }
+
+// This is the only route that shows figures that haven't been accepted.
+fn list_facts(_: Supervisor, request: Request, code: Code, paging: Paging) -> FactPage {
+  (election, page) = database.read(request, state => {
+    if not state.ledger.stations.has(code) { fail error.not_found() }
+    facts = state.facts.all().under(code)
+    (error.found(state.election()), facts.page(paging.from, paging.limit, (_, fact) => fact))
+  })
+
+  FactPage { facts: page.items.map(fact => FactView.of(election, fact)), next: page.next }
+}
+
+fn FactView.of(election: Election, fact: Fact) -> FactView {
+  author = database.members().get(fact.by) else panic("an account is never removed")
+  view = FactView { kind: :entry, by: author.name, at: fact.at, round: fact.round }
+  match fact.act {
+    :entry(sheet) => FactView { ..view, sheet: SheetView.of(election, sheet) }
+    :recount(reason) => FactView { ..view, kind: :recount, reason }
+    :annulment(reason) => FactView { ..view, kind: :annulment, reason }
+  }
 }
