@@ -322,3 +322,42 @@ test "an entry that races with a recount never counts toward the recounted sheet
     expect anonymous().get("/results").int_at("total.votes.ada") == 0
   })
 }
+
+// ## Earlier totals
+
+test "every earlier publication reads as it did, and says what caused it" with scenarios {
+  with_server(() => {
+    center = open_center()
+    paths = ["/results", "/regions/north", "/regions/south", "/regions/south/districts/coast"]
+    var seen = List<List<Text>>()
+    for step in 0..5 {
+      match step {
+        1 => _ = center.enter_twice("s1", sheet_json([100, 0, 0]))
+        2 => _ = center.enter_twice("n1", sheet_json([98, 1, 0]))
+        3 => _ = order(center.sue, "recounts", "s1")
+        4 => _ = order(center.sue, "annulments", "n1")
+        else => {}
+      }
+
+      seen.push(paths.map(path => anonymous().get(path).body))
+    }
+
+    for step, bodies in seen {
+      expect paths.map(path => anonymous().get("{path}?at={step + 1}").body) == bodies
+    }
+
+    for number in [-1, 0, 6] {
+      expect anonymous().get("/results?at={number}").status() == 404
+    }
+
+    feed = anonymous().get("/publications?after=2&limit=2")
+    expect feed.int_at("publications.size") == 2 and feed.int_at("latest") == 5
+    expect feed.text_at("publications.0.event") == "accepted"
+      and feed.int_at("publications.0.sheet.votes.ada") == 98
+    expect feed.int_at("publications.0.total.votes.ada") == 198
+    expect feed.text_at("publications.0.verdict.winner") == "ada"
+    expect feed.text_at("publications.1.event") == "recount"
+      and feed.text_at("publications.1.station") == "s1"
+    expect feed.text_at("publications.1.verdict.status") == "undecided"
+  })
+}

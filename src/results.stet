@@ -6,14 +6,15 @@ import server/verbs { Verbs }
 import ./election { Code, Election }
 import ./ledger
 import ./race { Finish }
-import ./state { database, State }
-import ./stations { Paging }
-import ./tally { Area }
-import ./views { TotalView, VerdictView }
+import ./state { database, Publication, State }
+import ./stations { PageSize, Paging }
+import ./tally { Area, Tally }
+import ./views { SheetView, TotalView, VerdictView }
 
 pub fn add_routes(edit router: http.Router<Text>) {
   router.read("GET /election", show_election)
   router.read("GET /results", show_results)
+  router.read("GET /publications", list_publications)
   router.read("GET /regions/:region", show_region)
   router.read("GET /regions/:region/districts/:district", show_district)
 }
@@ -22,10 +23,15 @@ fn show_election(_: Anyone, request: Request) -> Election {
   database.read(request, state => error.found(state.election()))
 }
 
-// Returns the number of the latest publication. There are no totals to show before the first.
-fn published(state: State) -> Int {
-  if not state.is_open() { fail error.not_found("Nothing has been published yet.") }
-  state.latest()
+// `at` is a publication's number. It's the latest if it's left out.
+data When is http.Query { at: Int? }
+
+fn When.publication(self, state: State) -> (Int, Publication) {
+  number = @at else state.latest()
+  (
+    number,
+    state.publications.get(number) else fail error.not_found("There's no such publication yet."),
+  )
 }
 
 data CandidateView is Json { code: Text, name: Text, can_win: Bool, best: Finish, worst: Finish }
@@ -40,12 +46,11 @@ data Results is Json {
   regions: List<AreaView>,
 }
 
-fn show_results(_: Anyone, request: Request) -> Results {
+fn show_results(_: Anyone, request: Request, when: When) -> Results {
   database.read(request, state => {
-    number = published(state)
-    publication = error.found(state.publications.get(number))
+    (number, publication) = when.publication(state)
     election = error.found(state.election())
-    race = state.race(election)
+    race = state.race_at(election, number)
 
     var candidates = List<CandidateView>(), regions = List<AreaView>()
     for at, prospect in race.prospects() {
@@ -67,16 +72,16 @@ fn show_results(_: Anyone, request: Request) -> Results {
       publication: number,
       published_at: publication.at,
       verdict: VerdictView.of(election, publication.verdict),
-      total: TotalView.of(election, state.ledger.total(:nation)),
+      total: TotalView.of(election, state.total_at(:nation, number)),
       candidates,
       regions,
     }
   })
 }
 
-fn total_of(state: State, election: Election, area: Area) -> TotalView {
+fn total_of(state: State, election: Election, area: Area, number: Int) -> TotalView {
   if not state.ledger.has(area) { fail error.not_found() }
-  TotalView.of(election, state.ledger.total(area))
+  TotalView.of(election, state.total_at(area, number))
 }
 
 data RegionResults is Json {
@@ -86,15 +91,21 @@ data RegionResults is Json {
   next: Text?,
 }
 
-fn show_region(_: Anyone, request: Request, region: Code, paging: Paging) -> RegionResults {
+fn show_region(
+  _: Anyone,
+  request: Request,
+  region: Code,
+  when: When,
+  paging: Paging,
+) -> RegionResults {
   database.read(request, state => {
-    number = published(state)
+    (number, _) = when.publication(state)
     election = error.found(state.election())
-    total = total_of(state, election, :region(region))
+    total = total_of(state, election, :region(region), number)
     districts = state.ledger.totals.all().under(region).after(ledger.key_of(:region(region)))
     page = districts.page(paging.from, paging.limit, ((_, code), _) => {
       district = Code.of(code) else panic("a district's key has its code")
-      AreaView { code, total: total_of(state, election, :district(region, district)) }
+      AreaView { code, total: total_of(state, election, :district(region, district), number) }
     })
 
     RegionResults { publication: number, total, districts: page.items, next: page.next }
@@ -103,10 +114,77 @@ fn show_region(_: Anyone, request: Request, region: Code, paging: Paging) -> Reg
 
 data DistrictResults is Json { publication: Int, total: TotalView }
 
-fn show_district(_: Anyone, request: Request, region: Code, district: Code) -> DistrictResults {
+fn show_district(
+  _: Anyone,
+  request: Request,
+  region: Code,
+  district: Code,
+  when: When,
+) -> DistrictResults {
   database.read(request, state => {
-    number = published(state)
-    total = total_of(state, error.found(state.election()), :district(region, district))
+    (number, _) = when.publication(state)
+    total = total_of(state, error.found(state.election()), :district(region, district), number)
     DistrictResults { publication: number, total }
+  })
+}
+
+type Event = opened | accepted | recount | annulment
+
+// It has enough for an observer to add up any earlier total for themselves.
+data PublicationView is Json {
+  publication: Int,
+  published_at: Moment,
+  event: Event,
+  station: Text? = none,
+  sheet: SheetView? = none,
+  reason: Text? = none,
+  verdict: VerdictView,
+  total: TotalView,
+}
+
+fn PublicationView.of(
+  election: Election,
+  number: Int,
+  publication: Publication,
+  total: Tally,
+) -> PublicationView {
+  view = PublicationView {
+    publication: number,
+    published_at: publication.at,
+    event: :opened,
+    verdict: VerdictView.of(election, publication.verdict),
+    total: TotalView.of(election, total),
+  }
+
+  :fact(station, act) = publication.cause else return view
+  match act {
+    :entry(sheet) => PublicationView {
+      ..view,
+      event: :accepted,
+      station,
+      sheet: SheetView.of(election, sheet),
+    }
+    :recount(reason) => PublicationView { ..view, event: :recount, station, reason }
+    :annulment(reason) => PublicationView { ..view, event: :annulment, station, reason }
+  }
+}
+
+// An observer follows the count by passing the last number that they've seen as `after`.
+data Since is http.Query { after: Size = 0, limit: PageSize = 100 }
+data PublicationPage is Json { publications: List<PublicationView>, latest: Int }
+
+fn list_publications(_: Anyone, request: Request, since: Since) -> PublicationPage {
+  database.read(request, state => {
+    election = error.found(state.election())
+    rows = state.publications.all().after(Int(since.after)).limit(since.limit)
+    publications = rows.map(
+      row => PublicationView.of(
+        election,
+        row.key(),
+        row.value(),
+        state.total_at(:nation, row.key()),
+      )
+    )
+    PublicationPage { publications, latest: state.latest() }
   })
 }

@@ -6,19 +6,26 @@ import ./access { Role }
 import ./election { Code, Election }
 import ./ledger { Ledger }
 import ./race { Race, Verdict }
-import ./station { Fact, Refusal, Registered, Station }
+import ./station { Act, Fact, Refusal, Registered, Station }
+import ./tally { Area, Tally }
 
 // A server counts one election. It's a row and not a field, since every change copies the fields.
 const election_key = 0
 
 // What was announced at one moment. Publications are numbered from 1, which opens the count.
-pub data Publication { at: Moment, verdict: Verdict }
+pub data Publication { at: Moment, cause: Cause, verdict: Verdict }
+
+// An entry only causes a publication if its sheet is accepted, so anyone may see this Act.
+pub type Cause = opening | fact(Code, Act)
 
 pub type State {
   elections: store.Table<Int, Election> = store.Table(),
   pub readonly ledger: Ledger = Ledger(),
   pub readonly facts: store.Table<(Text, Int), Fact> = store.Table(),  // by station, and in order
   pub readonly publications: store.Table<Int, Publication> = store.Table(),
+
+  // Each area's earlier totals, by its key and the number of the publication that replaced them.
+  superseded: store.Table<(Text, Text, Int), Tally> = store.Table(),
 }
 
 pub State is store.Tables
@@ -33,16 +40,31 @@ pub fn State.election(self) -> Election? { @elections.get(election_key) }
 pub fn State.latest(self) -> Size { @publications.size() }
 pub fn State.is_open(self) -> Bool { @latest() > 0 }
 
-pub fn State.race(self, election: Election) -> Race {
-  Race {
-    candidates: election.candidates.size,
-    rule: election.rule,
-    regions: election.regions.map(region => @ledger.total(:region(region))),
-  }
+// Returns an area's total as it stood in the publication with this number.
+pub fn State.total_at(self, area: Area, number: Int) -> Tally {
+  (region, district) = ledger.key_of(area)
+  later = @superseded.all().under((region, district)).after((region, district, number))
+  later.limit(1).values().first() else @ledger.total(area)
 }
 
-fn State.publish(edit self, election: Election, now: Moment) {
-  @publications.insert(@latest() + 1, Publication { at: now, verdict: @race(election).verdict() })
+pub fn State.race_at(self, election: Election, number: Int) -> Race {
+  race_of(election, election.regions.map(region => @total_at(:region(region), number)))
+}
+
+fn State.race(self, election: Election) -> Race {
+  race_of(election, election.regions.map(region => @ledger.total(:region(region))))
+}
+
+fn race_of(election: Election, take regions: List<Tally>) -> Race {
+  Race { candidates: election.candidates.size, rule: election.rule, regions }
+}
+
+fn State.publish(edit self, election: Election, now: Moment, take cause: Cause) {
+  @publications.insert(@latest() + 1, Publication {
+    at: now,
+    cause,
+    verdict: @race(election).verdict(),
+  })
 }
 
 // ## Setting up
@@ -98,7 +120,7 @@ pub fn State.open_count(edit self, now: Moment) {
     fail error.conflict("Every region needs at least one station.", code: "empty_region")
   }
 
-  @publish(election, now)
+  @publish(election, now, :opening)
 }
 
 // ## Counting
@@ -122,7 +144,15 @@ pub fn State.post(edit self, code: Code, fact: Fact) -> Station {
   }
 
   @facts.insert((code, @facts.count_under(code) + 1), fact)
-  if @ledger.replace(code, station) { @publish(election, fact.at) }
+  areas = [Area.nation, :region(station.region), :district(station.region, station.district)]
+  earlier = areas.map(area => (ledger.key_of(area), @ledger.total(area)))
+  if @ledger.replace(code, station) {
+    @publish(election, fact.at, :fact(code, fact.act))
+    for ((region, district), total) in take earlier {
+      @superseded.insert((region, district, @latest()), total)
+    }
+  }
+
   station
 }
 
@@ -133,7 +163,7 @@ pub State is saved_state.Stored {
 
   // This runs after every change, whichever route made it. If a rule is broken, nothing is saved.
   fn rules(before: State, after: State, edit tx: Tx) {
-    State { elections, ledger, facts, publications } = after
+    State { elections, ledger, facts, publications, superseded } = after
 
     is_same_setup = elections.all_changes(before.elections, (_, _, _) => false)
       and ledger.stations.all_changes(
@@ -167,16 +197,23 @@ pub State is saved_state.Stored {
 
     tx.guard_rule("a station only changes by a new fact", follows_facts or not before.is_open())
 
-    is_same_totals = ledger.totals.all_changes(before.ledger.totals, (_, was, now) => was == now)
-    tx.guard_rule(
-      "every change to the totals is published",
-      is_same_totals or not before.is_open() or after.latest() == before.latest() + 1,
-    )
+    is_published = ledger.totals.all_changes(before.ledger.totals, ((region, district), was, _) => {
+      after.latest() == before.latest() + 1
+        and superseded.get((region, district, after.latest())) == was
+    })
 
     tx.guard_rule(
-      "a publication never changes",
-      publications.all_old_rows(before.publications, _ => false),
+      "every change to a total is published, and the old one is kept",
+      is_published or not before.is_open(),
     )
+
+    is_history_fixed = publications.all_old_rows(before.publications, _ => false)
+      and superseded.all_changes(
+        before.superseded,
+        ((_, _, number), _, _) => number > before.latest(),
+      )
+    tx.guard_rule("a publication never changes", is_history_fixed)
+
     tx.guard_rule(
       "a verdict follows from all of the stations",
       publications.all_new_values(

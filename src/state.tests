@@ -64,7 +64,11 @@ test "a publication never changes" {
 test "a verdict follows from all of the stations" {
   rule = "a verdict follows from all of the stations"
   expect broken_rule(opened(), :administrator, state => {
-    state.publications.insert(2, Publication { at: Moment.epoch(), verdict: :winner(0) })
+    state.publications.insert(2, Publication {
+      at: Moment.epoch(),
+      cause: :opening,
+      verdict: :winner(0),
+    })
   }) == rule
 
   var stray = registered()
@@ -109,9 +113,25 @@ test "a station only changes by a new fact" {
   ) == "a station only changes by a new fact"
 }
 
-test "every change to the totals is published" {
+test "every change to a total is published, and the old one is kept" {
+  drops_publication = each(true, false)
   expect broken_rule(counting(), :clerk, state => {
     _ = state.post("n1", fact("ann", entry))
-    state.publications.remove(2)
-  }) == "every change to the totals is published"
+    if drops_publication {
+      state.publications.remove(2)
+    } else {
+      state.superseded.remove(("north", "", 2))
+    }
+  }) == "every change to a total is published, and the old one is kept"
+}
+
+test "an earlier total can't be added, changed or removed" {
+  var state = counting()
+  _ = state.post("n1", fact("ann", entry))
+  rule = "a publication never changes"
+  expect broken_rule(state, :administrator, it => it.superseded.put(("south", "", 2), Tally {}))
+    == rule
+  expect broken_rule(state, :administrator, it => it.superseded.put(("north", "", 2), Tally {}))
+    == rule
+  expect broken_rule(state, :administrator, it => it.superseded.remove(("north", "", 2))) == rule
 }
