@@ -1,6 +1,9 @@
 // These tests run the real server on a simulated network, disk and clock.
 import tasks
-import server/scenarios { anonymous }
+import server/access_test { Customer }
+import server/request_search
+import server/scenarios { Reply, TestClient, anonymous, kill, start }
+import server/two_worlds
 import ./center {
   account_json, admin_settings, election_json, enter, hire, log_in, open_center, order,
   put_district, set_up, sheet_json,
@@ -359,5 +362,223 @@ test "every earlier publication reads as it did, and says what caused it" with s
     expect feed.text_at("publications.1.event") == "recount"
       and feed.text_at("publications.1.station") == "s1"
     expect feed.text_at("publications.1.verdict.status") == "undecided"
+  })
+}
+
+// ## Against a plain list of stations
+
+type Place = n1 | n2 | n3 | s1
+type Paper = for_ada | for_bo | miscounted | stuffed
+
+type Step =
+  | by_ann(Place, Paper)
+  | by_bob(Place, Paper)
+  | by_both(Place, Paper)
+  | recount(Place)
+  | annul(Place)
+  | crash
+
+type Steps = List<Step> where it.size <= 14
+
+// A row has `set_up`'s area and voters, and the entries of the current round.
+data ModelStation {
+  areas: List<Text>,
+  voters: Int,
+  round: Int = 1,
+  entries: List<(Text, Paper)> = [],
+  is_annulled: Bool = false,
+}
+
+fn model_station(region: Str, district: Str, voters: Int) -> ModelStation {
+  ModelStation {
+    areas: ["/results", "/regions/{region}", "/regions/{region}/districts/{district}"],
+    voters,
+  }
+}
+
+fn Paper.votes(self, voters: Int) -> [Int; 3] {
+  match self {
+    :for_ada => [voters - 3, 1, 1]
+    :for_bo => [1, voters - 10, 0]
+    :miscounted => [1, 2, 3]
+    :stuffed => [voters, 0, 0]  // The invalid ballot makes one too many.
+  }
+}
+
+fn ModelStation.accepted_votes(self) -> [Int; 3]? {
+  [(_, first), (_, second)] = @entries[..] else return none
+  if @is_annulled or first != second or first is :miscounted | :stuffed { return none }
+  first.votes(@voters)
+}
+
+fn ModelStation.enter(edit self, clerk: TestClient, place: Place, paper: Paper) {
+  is_taken = not @is_annulled and @entries.size < 2 and @entries.all(entry => entry.0 != clerk.name)
+  sheet = sheet_json(paper.votes(@voters), 1, @round, if paper is :miscounted { 8 } else { none })
+  expect enter(clerk, place.name, sheet).status() == if is_taken { 201 } else { 409 }
+  if is_taken { @entries.push((clerk.name, paper)) }
+}
+
+fn expect_totals(model: [ModelStation], query: Str) {
+  for area in Set.of(model.flat_map(station => station.areas)) {
+    reply = anonymous().get("{area}{query}")
+    inside = model.filter(station => station.areas.has(area))
+    sheets = inside.filter_map(station => station.accepted_votes())
+    for at, candidate in ["ada", "bo", "cy"] {
+      expect reply.int_at("total.votes.{candidate}") == sheets.sum(votes => votes[at])
+    }
+
+    outstanding =
+      inside.filter(station => not station.is_annulled and station.accepted_votes() is none)
+    expect reply.int_at("total.invalid") == sheets.size
+    expect reply.int_at("total.registered.outstanding")
+      == outstanding.sum(station => station.voters)
+  }
+}
+
+test "every total, now and earlier, is the sum of its accepted stations" (steps: Steps)
+    with scenarios {
+  set_time_limit(5m)
+  with_server(() => {
+    center = open_center()
+    var model: List<ModelStation> = [
+      model_station("north", "hills", 100),
+      model_station("north", "hills", 60),
+      model_station("north", "lakes", 40),
+      model_station("south", "coast", 100),
+    ]
+
+    var earlier = List<(Int, List<ModelStation>)>()
+    for step in steps {
+      earlier.push((anonymous().get("/results").int_at("publication"), model))
+      match step {
+        :by_ann(place, paper) => model[Int(place)].enter(center.ann, place, paper)
+        :by_bob(place, paper) => model[Int(place)].enter(center.bob, place, paper)
+        :by_both(place, paper) => for clerk in [center.ann, center.bob] {
+          model[Int(place)].enter(clerk, place, paper)
+        }
+        :recount(place) => {
+          edit station = model[Int(place)]
+          expect order(center.sue, "recounts", place.name, station.round).status() == 201
+          station = ModelStation {
+            areas: station.areas,
+            voters: station.voters,
+            round: station.round + 1,
+          }
+        }
+        :annul(place) => {
+          edit station = model[Int(place)]
+          status = order(center.sue, "annulments", place.name, station.round).status()
+          expect status == if station.is_annulled { 409 } else { 201 }
+          station.is_annulled = true
+        }
+        :crash => {
+          kill()
+          start([])
+        }
+      }
+    }
+
+    expect_totals(model, "")
+    for (number, then) in earlier { expect_totals(then, "?at={number}") }
+  })
+}
+
+// ## Failures and hostile callers
+
+fn confirm(clerk: TestClient, at: Int) -> Reply {
+  station = ["n1", "s1"][at]
+  enter(clerk.with_header("idempotency-key", station), station, sheet_json([100, 0, 0]))
+}
+
+test "whatever fails, an acknowledged sheet is kept and a retry doesn't count it twice"
+    with scenarios {
+  set_time_limit(5m)
+  with_server(() => {
+    center = open_center()
+    for at in 0..2 { _ = confirm(center.ann, at) }
+    replies = simulate(() => tasks.map_index(2, at => confirm(center.bob, at)))
+
+    accepted = anonymous().get("/stations?status=accepted")
+    for reply in replies {
+      if reply.end is :status(201) { expect accepted.contains(reply.text_at("code")) }
+    }
+
+    expect anonymous().get("/results").int_at("total.votes.ada")
+      == 100 * accepted.int_at("stations.size")
+
+    for at in 0..2 { expect confirm(center.bob, at).status() == 201 }
+    results = anonymous().get("/results")
+    expect results.int_at("publication") == 3 and results.int_at("total.votes.ada") == 200
+    expect results.text_at("verdict.winner") == "ada"
+  })
+}
+
+test "nobody but a supervisor can tell what a clerk entered" with scenarios {
+  set_time_limit(5m)
+  is_held = each(false, true)
+
+  // A second entry is meant to tell whether it matched the first.
+  two_worlds.run(with_server, except: ["POST /stations/:code/entries"], worlds => {
+    center = open_center()
+    if is_held { _ = enter(center.ann, "n1", sheet_json([1, 1, 1])) }
+    _ = worlds.secretly_either(
+      owner: center.sue,
+      outsiders: [center.ann, anonymous()],
+      () => enter(center.bob, "n1", sheet_json([57, 31, 9])),
+      () => enter(center.bob, "n1", sheet_json([20, 60, 3])),
+    )
+  })
+}
+
+fn with_open_count(scene: fn()) {
+  with_server(() => {
+    center = open_center()
+    _ = center.enter_twice("n1", sheet_json([100, 0, 0]))
+    _ = enter(center.ann, "s1", sheet_json([30, 0, 0]))
+    _ = order(center.sue, "annulments", "n3")
+    _ = order(center.sue, "recounts", "n3")
+    scene()
+  })
+}
+
+// Everyone works on the same count, so a "customer" is just another pair of workers.
+fn add_workers(name: Str) -> Customer {
+  admin = log_in("admin")
+  (supervisor, clerk) =
+    (hire(admin, "{name}-supervisor", "supervisor"), hire(admin, "{name}-clerk", "clerk"))
+  Customer {
+    people: [admin, supervisor, clerk],
+    refused: [
+      (clerk, "POST PUT DELETE /* except /stations/:code/entries /login /logout /password"),
+      (clerk, "/accounts/*"),
+      (clerk, "/stations/:code/facts"),
+      (
+        supervisor,
+        "POST PUT DELETE /* except /stations/:code/recounts /stations/:code/annulments /login /logout /password",
+      ),
+      (supervisor, "/accounts/*"),
+    ],
+  }
+}
+
+test "each route refuses the roles that it isn't for" with scenarios {
+  set_time_limit(5m)
+
+  // The reason for a recount or an annulment is published on purpose.
+  access_test.run(with_open_count, add_workers, [:shared("/*"), :shared_reply("GET /publications")])
+}
+
+// This fails if a request breaks a rule in state.stet, causes a panic or gets a 500.
+test "no sequence of requests breaks a rule" (seed: request_search.Seed) with scenarios {
+  request_search.run(with_open_count, seed, add_workers)
+}
+
+test "no sequence of requests breaks a rule during the setup" (seed: request_search.Seed)
+    with scenarios {
+  request_search.run(with_server, seed, name => {
+    admin = log_in("admin")
+    set_up(admin)
+    expect admin.delete("/regions/north/districts/lakes").status() == 204
+    add_workers(name)
   })
 }
