@@ -1,0 +1,120 @@
+"""Runs a whole election night against the built server, which is at PROGRAM and listens on PORT."""
+import http.client
+import json
+import os
+import random
+import socket
+import subprocess
+import threading
+import time
+from collections import Counter
+from concurrent.futures import ThreadPoolExecutor
+
+PORT = int(os.environ["PORT"])
+PASSWORD = "a long password"
+local = threading.local()
+
+
+def start():
+    settings = {**os.environ, "ADMIN_NAME": "admin", "ADMIN_PASSWORD": PASSWORD}
+    with open("server.log", "a") as log:
+        server = subprocess.Popen([os.environ["PROGRAM"]], env=settings, stdout=log, stderr=log)
+    while server.poll() is None:
+        try:
+            socket.create_connection(("127.0.0.1", PORT)).close()
+            local.connection = None
+            return server
+        except ConnectionRefusedError:
+            time.sleep(0.05)
+    raise AssertionError("the server didn't start: " + open("server.log").read())
+
+
+def call(method, path, body=None, token=None):
+    """Returns the JSON of a successful response."""
+    if getattr(local, "connection", None) is None:
+        local.connection = http.client.HTTPConnection("127.0.0.1", PORT, timeout=60)
+    headers = {"Content-Type": "application/json"}
+    if token:
+        headers["Authorization"] = f"Bearer {token}"
+    local.connection.request(method, path, body and json.dumps(body).encode(), headers)
+    response = local.connection.getresponse()
+    text = response.read()
+    assert response.status < 300, (method, path, response.status, text)
+    return json.loads(text) if text else None
+
+
+def timed(what, work):
+    began = time.monotonic()
+    result = work()
+    print(f"{time.monotonic() - began:8.3f} s  {what}", flush=True)
+    return result
+
+
+def log_in(name):
+    return call("POST", "/login", {"name": name, "password": PASSWORD})["token"]
+
+
+def hire(admin, name):
+    call("POST", "/accounts", {"name": name, "password": PASSWORD, "role": "clerk"}, admin)
+    return log_in(name)
+
+
+def run(candidates, districts, registered):
+    """`districts` has the stations' codes for each (region, district). The first candidate wins."""
+    server = start()
+    try:
+        admin = log_in("admin")
+        clerks = [hire(admin, "ann"), hire(admin, "bob")]
+        regions = list(dict.fromkeys(region for region, _ in districts))
+        call("PUT", "/election", {
+            "name": "President",
+            "candidates": [{"code": code, "name": "\N{BALLOT BOX WITH BALLOT}" * 200} for code in candidates],
+            "regions": regions,
+            "rule": {"min_share_basis_points": 2500, "min_regions": len(regions) * 2 // 3},
+        }, admin)
+
+        def register():
+            for (region, district), codes in districts.items():
+                stations = [{"code": code, "registered": registered} for code in codes]
+                call("PUT", f"/regions/{region}/districts/{district}", {"stations": stations}, admin)
+
+        timed("register the stations", register)
+        timed("register them again", register)
+        call("POST", "/election/open", token=admin)
+
+        def count(code):
+            draw = random.Random(code)
+            votes = {each: draw.randrange(registered // 2 // len(candidates)) for each in candidates}
+            votes[candidates[0]] += registered // 2
+            sheet = {"round": 1, "votes": votes, "invalid": 0, "cast": sum(votes.values())}
+            replies = [call("POST", f"/stations/{code}/entries", sheet, clerk) for clerk in clerks]
+            assert replies[1]["status"] == "accepted", replies
+            return votes
+
+        codes = [code for codes in districts.values() for code in codes]
+        random.Random(1).shuffle(codes)
+        with ThreadPoolExecutor(16) as desks:
+            sheets = timed(f"enter {len(codes)} sheets twice", lambda: list(desks.map(count, codes)))
+        expected = Counter()
+        for votes in sheets:
+            expected.update(votes)
+
+        results = timed("read the results", lambda: call("GET", "/results"))
+        assert results["total"]["votes"] == expected
+        assert results["verdict"] == {"status": "won", "winner": candidates[0]}
+        assert results["publication"] == len(codes) + 1
+        halfway = timed("read earlier results", lambda: call("GET", f"/results?at={len(codes) // 2 + 1}"))
+        assert halfway["total"]["stations"]["accepted"] == len(codes) // 2
+        for path in ["/publications", "/stations", f"/regions/{regions[0]}"]:
+            timed(f"read a page of {path}", lambda: call("GET", f"{path}?limit=500"))
+
+        server.kill()
+        server.wait()
+        server = timed("start again after a kill", start)
+        assert call("GET", "/results") == results
+        assert call("GET", f"/results?at={halfway['publication']}") == halfway
+
+        server.terminate()
+        assert server.wait(30) == 0
+    finally:
+        server.kill()
