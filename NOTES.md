@@ -13,6 +13,8 @@
 - **What share, of what, and in how many regions?** The spec gives no numbers, so the administrator
   sets them before the count. A share is of the region's valid votes. A national lead is more votes
   than any other candidate, and needn't be a majority.
+- **Who makes sure that two accounts are two people?** The administrator, who creates them and picks
+  their first passwords. The service can't tell if one person has both.
 
 ## Rules that must always hold
 1. Every district, regional and national total is the exact sum of its accepted stations.
@@ -25,3 +27,26 @@
 5. Nothing that was published or posted is ever changed or lost. A correction is a new fact.
 6. Once the count is open, nobody can change the candidates, the winning rule or the register.
 7. Only clerks enter sheets, and a clerk never sees figures that haven't been accepted.
+
+## Other rules
+- A round has exactly two entries, and neither can be corrected. A held sheet waits for a supervisor's
+  recount or annulment, even if the cause was a typing slip.
+- A sheet is only judged at its second entry. Its doubt is the first of these that applies:
+  `entries_differ`, `does_not_add_up` (votes and invalid ballots aren't `cast`), `exceeds_register`.
+- Invalid ballots count toward the register's limit, but not toward a share.
+- An entry must give a figure for every candidate.
+- An entry, a recount or an annulment that names any round but the station's current one gets 409.
+- A supervisor may recount or annul a station at any stage, but can't annul it twice in one round. The
+  same clerks may enter a recount.
+- The voters of a held or once-entered station are outstanding. Each may vote for anyone or for nobody.
+- A tie for the lead isn't a win. Candidates who tie share the better place, so a worst place of 1
+  doesn't by itself mean a sure lead.
+- Exactly the minimum share is enough. A region with no valid votes counts for nobody, and doesn't
+  lower the number of regions that a winner needs.
+- If a recount or an annulment changes the totals, its reason is published. Workers' names aren't.
+- A disabled clerk's entries stand. An account's role never changes, and no account is removed.
+- The count can't open until every region has a station, and a region with stations can't be dropped.
+- A code is 1 to 40 lower-case letters, digits or hyphens. A station's is unique in the country, and a
+  district's in its region.
+- The limits are 2 to 100 candidates, 200 regions, 5,000 stations in a district, 1,000,000 voters at a
+  station, 1,000,000,000 for a figure on a sheet, 200 characters for a name and 500 for a reason.
