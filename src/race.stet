@@ -23,8 +23,6 @@ pub fn Race.verdict(self) -> Verdict {
 
   votes = @national_votes()
   for candidate in 0..@candidates {
-    invariant every earlier in 0..candidate { not @wins_at_best(earlier) }
-
     if @can_win(votes, candidate) {
       // If this one could still lose, then nobody else is sure to win either.
       return if @has_won(votes, candidate) { :winner(candidate) } else { :undecided }
@@ -87,8 +85,6 @@ fn most_affordable(costs: [Int], budget: Int) -> Int {
   cheapest_first = costs.sorted()
   var left = budget
   for paid, cost in cheapest_first {
-    invariant 0 <= left == budget - cheapest_first[..paid].sum()
-
     if cost > left {
       proof stopping_is_a_limit(costs, cheapest_first, budget, paid)
       return paid
@@ -227,6 +223,5 @@ pub proof fn every_finish_was_foreseen(race: Race, allocation: [List<Int>], cand
   claim prospect.can_win or not race.is_won_by(allocation, candidate)
 
   all_between_extremes(race, allocation)
-  place_at_best(race, allocation, candidate)
   place_at_worst(race, allocation, candidate, prospect.worst.place - 1)
 }

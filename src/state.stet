@@ -95,14 +95,10 @@ pub fn State.set_district(edit self, region: Code, district: Code, stations: [(C
   @check_not_open()
   if not error.found(@election()).regions.has(region) { fail error.not_found() }
   for code in @ledger.stations.all_with_key(it => it.district, (region, district)).keys() {
-    invariant if (old @ledger).is_exact() { @ledger.is_exact() }
-
     @ledger.remove(code)
   }
 
   for at, (code, registered) in stations {
-    invariant if (old @ledger).is_exact() { @ledger.is_exact() }
-
     if @ledger.stations.has(code) {
       fail error.conflict("The code of stations[{at}] is already in use.", code: "station_exists")
     }

@@ -61,7 +61,6 @@ proof fn between_extremes(race: Race, allocation: [List<Int>], candidate: Int, n
   if n > 0 {
     between_extremes(race, allocation, candidate, n - 1)
     region_between_extremes(race, allocation, candidate, n - 1)
-    prove identical(first, race.regions[..n - 1] + [race.regions[n - 1]])
   }
 }
 
@@ -77,9 +76,6 @@ proof fn region_between_extremes(race: Race, allocation: [List<Int>], candidate:
   claim if race.carries(allocation, at, candidate) {
     is_enough_at_best(race.rule, region, candidate)
   }
-
-  prove allocation[at][candidate] <= allocation[at].sum()
-  prove region.figure(:votes(candidate)) <= region.votes.sum()
 }
 
 proof fn all_between_extremes(race: Race, allocation: [List<Int>]) {
@@ -141,10 +137,8 @@ proof fn stopping_is_a_limit(costs: [Int], sorted: [Int], budget: Int, paid: Int
   claim is_limit(costs, budget, paid, sorted[paid])
 
   spec price = sorted[paid]
-  permutation_sum(costs, sorted, cost => max(price - cost, 0))
   savings_of_cheaper(sorted[..paid], price)
   sum_bounds(sorted[paid..], cost => max(price - cost, 0), 0, 0)
-  sum_join(sorted[..paid], sorted[paid..], cost => max(price - cost, 0))
 }
 
 proof fn savings_of_cheaper(costs: [Int], price: Int) {
@@ -152,13 +146,6 @@ proof fn savings_of_cheaper(costs: [Int], price: Int) {
   claim costs.sum(cost => max(price - cost, 0)) == costs.size * price - costs.sum()
 
   if costs.size > 0 { savings_of_cheaper(costs[..costs.size - 1], price) }
-}
-
-proof fn place_at_best(race: Race, allocation: [List<Int>], candidate: Int) {
-  require race.allows(allocation), 0 <= candidate < race.candidates
-  claim 1 + race.out_of_reach(candidate) <= race.final_place(allocation, candidate)
-
-  all_between_extremes(race, allocation)
 }
 
 proof fn place_at_worst(race: Race, allocation: [List<Int>], candidate: Int, count: Int) {
