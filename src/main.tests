@@ -570,11 +570,13 @@ test "each route refuses the roles that it isn't for" with scenarios {
 
 // This fails if a request breaks a rule in state.stet, causes a panic or gets a 500.
 test "no sequence of requests breaks a rule" (seed: request_search.Seed) with scenarios {
+  set_time_limit(10m)
   request_search.run(with_open_count, seed, add_workers)
 }
 
 test "no sequence of requests breaks a rule during the setup" (seed: request_search.Seed)
     with scenarios {
+  set_time_limit(10m)
   request_search.run(with_server, seed, name => {
     admin = log_in("admin")
     set_up(admin)
