@@ -8,6 +8,7 @@ import ./center {
   account_json, admin_settings, election_json, enter, hire, log_in, open_center, order,
   put_district, set_up, sheet_json,
 }
+import ./model { Ballot, Paper, Place, Rule, Runner, Step }
 
 fn with_server(scene: fn()) { scenarios.run(main, settings: admin_settings, scene) }
 
@@ -365,122 +366,51 @@ test "every earlier publication reads as it did, and says what caused it" with s
   })
 }
 
-// ## Against a plain list of stations
+// ## Against a plain model
 
-type Place = n1 | n2 | n3 | s1
-type Paper = for_ada | for_bo | miscounted | stuffed
+fn all_for(runner: Runner) -> Paper { Paper { ballots: [:vote(runner); 3] } }
 
-type Step =
-  | by_ann(Place, Paper)
-  | by_bob(Place, Paper)
-  | by_both(Place, Paper)
-  | recount(Place)
-  | annul(Place)
-  | crash
+test "every reply is the model's, through a night with every kind of event" with scenarios {
+  set_time_limit(5m)
+  rule = each(Rule.all)
+  split = Paper { ballots: [:vote(:bo), :invalid, :vote(:cy)] }
+  with_server(() => model.expect_same_night(rule, [
+    :by_both(:n1, all_for(:ada)),
+    :by_ann(:s1, all_for(:ada)),
+    :by_ann(:s1, all_for(:ada)),
+    :by_bob(:s1, split),
+    :recount(:s1),
+    :by_both(:s1, all_for(:ada)),
+    :by_both(:n2, Paper { ..split, flaw: :stuffed }),
+    :by_both(:e1, all_for(:ada)),
+    :annul(:n2),
+    :annul(:n2),
+    :crash,
+    :recount(:n1),
+    :by_both(:n1, split),
+    :annul(:s1),
+    :by_both(:n3, split),
+    :recount(:n2),
+    :by_both(:n2, all_for(:bo)),
+    :recount(:e1),
+    :by_both(:e1, Paper { ..split, flaw: :miscounted }),
+    :recount(:n3),
+    :by_bob(:n3, split),
+  ]))
+}
 
 type Steps = List<Step> where it.size <= 14
 
-// A row has `set_up`'s area and voters, and the entries of the current round.
-data ModelStation {
-  areas: List<Text>,
-  voters: Int,
-  round: Int = 1,
-  entries: List<(Text, Paper)> = [],
-  is_annulled: Bool = false,
-}
-
-fn model_station(region: Str, district: Str, voters: Int) -> ModelStation {
-  ModelStation {
-    areas: ["/results", "/regions/{region}", "/regions/{region}/districts/{district}"],
-    voters,
-  }
-}
-
-fn Paper.votes(self, voters: Int) -> [Int; 3] {
-  match self {
-    :for_ada => [voters - 3, 1, 1]
-    :for_bo => [1, voters - 10, 0]
-    :miscounted => [1, 2, 3]
-    :stuffed => [voters, 0, 0]  // The invalid ballot makes one too many.
-  }
-}
-
-fn ModelStation.accepted_votes(self) -> [Int; 3]? {
-  [(_, first), (_, second)] = @entries[..] else return none
-  if @is_annulled or first != second or first is :miscounted | :stuffed { return none }
-  first.votes(@voters)
-}
-
-fn ModelStation.enter(edit self, clerk: TestClient, place: Place, paper: Paper) {
-  is_taken = not @is_annulled and @entries.size < 2 and @entries.all(entry => entry.0 != clerk.name)
-  sheet = sheet_json(paper.votes(@voters), 1, @round, if paper is :miscounted { 8 } else { none })
-  expect enter(clerk, place.name, sheet).status() == if is_taken { 201 } else { 409 }
-  if is_taken { @entries.push((clerk.name, paper)) }
-}
-
-fn expect_totals(model: [ModelStation], query: Str) {
-  for area in Set.of(model.flat_map(station => station.areas)) {
-    reply = anonymous().get("{area}{query}")
-    inside = model.filter(station => station.areas.has(area))
-    sheets = inside.filter_map(station => station.accepted_votes())
-    for at, candidate in ["ada", "bo", "cy"] {
-      expect reply.int_at("total.votes.{candidate}") == sheets.sum(votes => votes[at])
-    }
-
-    outstanding =
-      inside.filter(station => not station.is_annulled and station.accepted_votes() is none)
-    expect reply.int_at("total.invalid") == sheets.size
-    expect reply.int_at("total.registered.outstanding")
-      == outstanding.sum(station => station.voters)
-  }
-}
-
-test "every total, now and earlier, is the sum of its accepted stations" (steps: Steps)
-    with scenarios {
+// `last` is entered at each station that's still awaiting its sheet, so most nights reach a
+// verdict.
+test "every reply, now and earlier, is the model's" (
+  rule: Rule,
+  steps: Steps,
+  last: [[Ballot; 3]; 5],
+) with scenarios {
   set_time_limit(5m)
-  with_server(() => {
-    center = open_center()
-    var model: List<ModelStation> = [
-      model_station("north", "hills", 100),
-      model_station("north", "hills", 60),
-      model_station("north", "lakes", 40),
-      model_station("south", "coast", 100),
-    ]
-
-    var earlier = List<(Int, List<ModelStation>)>()
-    for step in steps {
-      earlier.push((anonymous().get("/results").int_at("publication"), model))
-      match step {
-        :by_ann(place, paper) => model[Int(place)].enter(center.ann, place, paper)
-        :by_bob(place, paper) => model[Int(place)].enter(center.bob, place, paper)
-        :by_both(place, paper) => for clerk in [center.ann, center.bob] {
-          model[Int(place)].enter(clerk, place, paper)
-        }
-        :recount(place) => {
-          edit station = model[Int(place)]
-          expect order(center.sue, "recounts", place.name, station.round).status() == 201
-          station = ModelStation {
-            areas: station.areas,
-            voters: station.voters,
-            round: station.round + 1,
-          }
-        }
-        :annul(place) => {
-          edit station = model[Int(place)]
-          status = order(center.sue, "annulments", place.name, station.round).status()
-          expect status == if station.is_annulled { 409 } else { 201 }
-          station.is_annulled = true
-        }
-        :crash => {
-          kill()
-          start([])
-        }
-      }
-    }
-
-    expect_totals(model, "")
-    for (number, then) in earlier { expect_totals(then, "?at={number}") }
-  })
+  closing = Place.all.map(place => Step.by_both(place, Paper { ballots: last[Int(place)] }))
+  with_server(() => model.expect_same_night(rule, steps + closing))
 }
 
 // ## Failures and hostile callers
