@@ -186,6 +186,25 @@ pub State is saved_state.Stored {
       ),
     )
 
+    // A figure that belonged to nobody would be shown nowhere, but would lower everyone's share.
+    fits_candidates = facts.all_new_values(
+      before.facts,
+      fact => fact.act,
+      act => { after.election() is some(election) and fits(act, election) },
+    )
+
+    kept_fits_candidates =
+      tx.keeps_rule("a sheet has one figure for each candidate", fits_candidates)
+    proved require kept_fits_candidates
+
+    starts_blank = ledger.stations.all_changes(before.ledger.stations, (_, _, now) => {
+      now is none or (now is some(station) and station.round == 1 and station.stage is :awaiting)
+    })
+
+    kept_starts_blank =
+      tx.keeps_rule("a station is registered without a sheet", starts_blank or before.is_open())
+    proved require kept_starts_blank
+
     follows_facts = ledger.stations.all_changes(before.ledger.stations, (code, was, now) => {
       facts.get((code, before.facts.count_under(code) + 1)) is some(fact)
         and leads_to(was, fact, now)
@@ -233,6 +252,11 @@ fn is_same_place(was: Station?, now: Station?) -> Bool {
     and a.region == b.region
     and a.district == b.district
     and a.registered == b.registered
+}
+
+fn fits(act: Act, election: Election) -> Bool {
+  :entry(sheet) = act else return true
+  sheet.votes.size == election.candidates.size
 }
 
 fn leads_to(was: Station?, fact: Fact, now: Station?) -> Bool {

@@ -2,7 +2,7 @@
 // would notice if a rule were weakened or removed.
 import json
 import ./center { election_json }
-import ./station { Act, Sheet }
+import ./station { Act, Figure, Sheet }
 
 // Returns the name of the rule that this edit breaks, or "" if it may be saved.
 fn broken_rule(before: State, role: Role, make_edit: fn(edit State)) -> Text {
@@ -98,6 +98,20 @@ test "a fact is posted in its author's name, and suits their role" {
     :clerk,
     state => _ = state.post("n1", fact("ann", :annulment("No"))),
   ) == rule
+}
+
+test "a sheet has one figure for each candidate" {
+  votes: List<Figure> = each([], [3, 3], [3, 2, 0, 1])
+  sheet = Sheet { votes, invalid: 0, cast: votes.sum() }
+  expect broken_rule(opened(), :clerk, state => _ = state.post("n1", fact("ann", :entry(sheet))))
+    == "a sheet has one figure for each candidate"
+}
+
+test "a station is registered without a sheet" {
+  once = Station("north", "hills", 10).after(fact("ann", entry))
+  station = each(once, once.after(fact("bob", entry)), once.after(fact("sue", :recount("Again"))))
+  expect broken_rule(registered(), :administrator, state => state.ledger.insert("n9", station))
+    == "a station is registered without a sheet"
 }
 
 test "a fact never changes" {
