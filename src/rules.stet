@@ -1,0 +1,139 @@
+// The rules that every change to the stored data follows.
+part of state
+
+pub State is saved_state.Stored {
+  keeps_members = true
+
+  // This runs after every change, whichever route made it. If a rule is broken, nothing is saved.
+  // Each `proved require` shows that no route can break the rule above it.
+  fn rules(before: State, after: State, edit tx: Tx) {
+    setup_rules(before, after, edit tx)
+    fact_rules(before, after, edit tx)
+    publication_rules(before, after, edit tx)
+
+    // A new Ledger is exact, so this proves that every saved one is.
+    if not tx.skips_proof {
+      proved require if before.ledger.is_exact() { after.ledger.is_exact() }
+    }
+  }
+}
+
+// ## The setup
+
+inline fn setup_rules(before: State, after: State, edit tx: Tx) {
+  stations = after.ledger.stations
+  is_same_setup = after.elections.all_changes(before.elections, (_, _, _) => false)
+    and stations.all_changes(before.ledger.stations, (_, was, now) => is_same_place(was, now))
+  is_opening = after.is_open() and not before.is_open()
+  tx.guard_rule(
+    "only an administrator sets up the election",
+    (is_same_setup and not is_opening) or tx.role == Role.administrator.rank,
+  )
+
+  kept_setup_fixed = tx.keeps_rule(
+    "the setup is fixed once the count is open",
+    is_same_setup or not before.is_open(),
+  )
+  proved require kept_setup_fixed
+
+  starts_blank = stations.all_changes(before.ledger.stations, (_, _, now) => {
+    now is none or (now is some(station) and station.round == 1 and station.stage is :awaiting)
+  })
+
+  kept_starts_blank =
+    tx.keeps_rule("a station is registered without a sheet", starts_blank or before.is_open())
+  proved require kept_starts_blank
+}
+
+// Whether a change leaves a station on the register just as it was.
+fn is_same_place(was: Station?, now: Station?) -> Bool {
+  was is some(a)
+    and now is some(b)
+    and a.region == b.region
+    and a.district == b.district
+    and a.registered == b.registered
+}
+
+// ## Facts
+
+inline fn fact_rules(before: State, after: State, edit tx: Tx) {
+  facts = after.facts
+  kept_facts_fixed =
+    tx.keeps_rule("a fact never changes", facts.all_old_rows(before.facts, _ => false))
+  proved require kept_facts_fixed
+
+  is_by_author = facts.all_new_values(
+    before.facts,
+    fact => fact,
+    fact => fact.by == tx.user_id and access.may_post(tx.role, fact.act),
+  )
+  tx.guard_rule("a fact is posted in its author's name, and suits their role", is_by_author)
+
+  // A figure that belonged to nobody would be shown nowhere, but would lower everyone's share.
+  fits_candidates = facts.all_new_values(
+    before.facts,
+    fact => fact.act,
+    act => after.election() is some(election) and fits(act, election),
+  )
+  kept_fits_candidates = tx.keeps_rule("a sheet has one figure for each candidate", fits_candidates)
+  proved require kept_fits_candidates
+
+  follows_facts = after.ledger.stations.all_changes(before.ledger.stations, (code, was, now) => {
+    facts.get((code, before.facts.count_under(code) + 1)) is some(fact) and leads_to(was, fact, now)
+  })
+
+  kept_follows_facts =
+    tx.keeps_rule("a station only changes by a new fact", follows_facts or not before.is_open())
+  proved require kept_follows_facts
+}
+
+fn fits(act: Act, election: Election) -> Bool {
+  :entry(sheet) = act else return true
+  sheet.votes.size == election.candidates.size
+}
+
+fn leads_to(was: Station?, fact: Fact, now: Station?) -> Bool {
+  station = was else return false
+  (station.after(fact) catch _ { return false }) == now
+}
+
+// ## Publications
+
+inline fn publication_rules(before: State, after: State, edit tx: Tx) {
+  State { ledger, publications, superseded, .. } = after
+
+  is_published = ledger.totals.all_changes(before.ledger.totals, ((region, district), was, _) => {
+    after.latest() == before.latest() + 1
+      and superseded.get((region, district, after.latest())) == was
+  })
+
+  tx.guard_rule(
+    "every change to a total is published, and the old one is kept",
+    is_published or not before.is_open(),
+  )
+
+  is_history_fixed = publications.all_old_rows(before.publications, _ => false)
+    and superseded.all_changes(
+      before.superseded,
+      ((_, _, number), _, _) => number > before.latest(),
+    )
+  kept_history_fixed = tx.keeps_rule("a publication never changes", is_history_fixed)
+  proved require kept_history_fixed
+
+  tx.guard_rule(
+    "a verdict follows from all of the stations",
+    publications.all_new_values(
+      before.publications,
+      row => row.verdict,
+      verdict => after.supports(verdict),
+    ),
+  )
+}
+
+fn State.supports(self, verdict: Verdict) -> Bool {
+  race = @race(@election() else return false)
+  covered = race.regions.sum(
+    it => Int(it.accepted_stations) + it.outstanding_stations + it.annulled_stations
+  )
+  covered == @ledger.stations.size() and race.verdict() == verdict
+}
