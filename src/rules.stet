@@ -85,6 +85,17 @@ inline fn fact_rules(before: State, after: State, edit tx: Tx) {
   kept_follows_facts =
     tx.keeps_rule("a station only changes by a new fact", follows_facts or not before.is_open())
   proved require kept_follows_facts
+
+  takes_effect = facts.all_changes(before.facts, ((code, position), _, now) => {
+    before.is_open()
+      and position == before.facts.count_under(code) + 1
+      and now is some(fact)
+      and leads_to(before.ledger.stations.get(code), fact, after.ledger.stations.get(code))
+  })
+
+  kept_takes_effect =
+    tx.keeps_rule("a fact is added after its station's last, and takes effect", takes_effect)
+  proved require kept_takes_effect
 }
 
 fn fits(act: Act, election: Election) -> Bool {
@@ -120,6 +131,22 @@ inline fn publication_rules(before: State, after: State, edit tx: Tx) {
   kept_history_fixed = tx.keeps_rule("a publication never changes", is_history_fixed)
   proved require kept_history_fixed
 
+  // Any other row would show up in the earlier publications of its area.
+  was_replaced = superseded.all_changes(before.superseded, ((region, district, number), _, now) => {
+    number == after.latest() and now == (before.ledger.totals.get((region, district)) else Tally {})
+  })
+
+  kept_was_replaced = tx.keeps_rule(
+    "only the total that a publication replaces is kept as an earlier one",
+    was_replaced,
+  )
+  proved require kept_was_replaced
+
+  is_next =
+    publications.all_changes(before.publications, (number, _, _) => number == before.latest() + 1)
+  kept_is_next = tx.keeps_rule("publications are numbered in order", is_next)
+  proved require kept_is_next
+
   tx.guard_rule(
     "a verdict follows from all of the stations",
     publications.all_new_values(
@@ -128,6 +155,27 @@ inline fn publication_rules(before: State, after: State, edit tx: Tx) {
       verdict => after.supports(verdict),
     ),
   )
+
+  has_cause = publications.all_new_values(
+    before.publications,
+    row => row.cause,
+    cause => is_cause(cause, before, after),
+  )
+  kept_has_cause = tx.keeps_rule(
+    "a publication names its cause, and shows no sheet that wasn't accepted",
+    has_cause,
+  )
+  proved require kept_has_cause
+}
+
+fn is_cause(cause: Cause, before: State, after: State) -> Bool {
+  :fact(code, act) = cause else return not before.is_open()
+  fact = after.facts.get((code, before.facts.count_under(code) + 1)) else return false
+  station = after.ledger.stations.get(code) else return false
+  fact.act == act and match act {
+    :entry(sheet) => station.stage is :accepted(first, _) and first.sheet == sheet
+    :recount(_) | :annulment(_) => true
+  }
 }
 
 fn State.supports(self, verdict: Verdict) -> Bool {

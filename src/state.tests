@@ -127,6 +127,25 @@ test "a station only changes by a new fact" {
   ) == "a station only changes by a new fact"
 }
 
+test "a fact is added after its station's last, and takes effect" {
+  rule = "a fact is added after its station's last, and takes effect"
+  key: (Text, Int) = each(("n1", 0), ("n1", 2), ("n1", 3), ("n9", 1))
+  expect broken_rule(counting(), :clerk, state => state.facts.insert(key, fact("ann", entry)))
+    == rule
+
+  // This one follows a good fact, as an extra entry at either end.
+  expect broken_rule(counting(), :clerk, state => {
+    _ = state.post("n1", fact("ann", entry))
+    state.facts.insert(("n1", each(0, 3)), fact("ann", entry))
+  }) == rule
+
+  expect broken_rule(
+    registered(),
+    :clerk,
+    state => state.facts.insert(("n1", 1), fact("ann", entry)),
+  ) == rule
+}
+
 test "every change to a total is published, and the old one is kept" {
   drops_publication = each(true, false)
   expect broken_rule(counting(), :clerk, state => {
@@ -148,4 +167,43 @@ test "an earlier total can't be added, changed or removed" {
   expect broken_rule(state, :administrator, it => it.superseded.put(("north", "", 2), Tally {}))
     == rule
   expect broken_rule(state, :administrator, it => it.superseded.remove(("north", "", 2))) == rule
+}
+
+// Ann confirms n1's sheet, which makes publication 2, and `spoil` is then part of the same change.
+fn broken_by_acceptance(spoil: fn(edit State)) -> Text {
+  broken_rule(counting(), :clerk, state => {
+    _ = state.post("n1", fact("ann", entry))
+    spoil(edit state)
+  })
+}
+
+// Each of these rows would change what publication 1 shows.
+test "only the total that a publication replaces is kept as an earlier one" {
+  rule = "only the total that a publication replaces is kept as an earlier one"
+  expect broken_by_acceptance(state => state.superseded.put(("south", "", 2), Tally {})) == rule
+  expect broken_by_acceptance(state => state.superseded.put(("south", "", 3), Tally {})) == rule
+  expect broken_rule(opened(), :clerk, state => state.superseded.put(("", "", 2), Tally {})) == rule
+}
+
+test "publications are numbered in order" {
+  opening = opened().publications.get(1) else panic("the count is open")
+  number = each(0, 2)
+  expect broken_rule(registered(), :administrator, state => state.publications.put(number, opening))
+    == "publications are numbered in order"
+}
+
+test "a publication names its cause, and shows no sheet that wasn't accepted" {
+  rule = "a publication names its cause, and shows no sheet that wasn't accepted"
+  cause: Cause = each(:opening, :fact("n2", entry), :fact("n1", :annulment("No")))
+  expect broken_by_acceptance(state => _ = state.publications.update(2, row => row.cause = cause))
+    == rule
+
+  expect broken_rule(opened(), :clerk, state => {
+    _ = state.post("n1", fact("ann", entry))
+    state.publish(state.open_election(), Moment.epoch(), :fact("n1", entry))
+  }) == rule
+
+  expect broken_rule(registered(), :administrator, state => {
+    state.publish(json.decode<Election>(election_json), Moment.epoch(), :fact("n1", entry))
+  }) == rule
 }
