@@ -178,10 +178,63 @@ fn is_cause(cause: Cause, before: State, after: State) -> Bool {
   }
 }
 
+// This works the verdict out a second time, from the stored rows. It mustn't call `State.race` or
+// race.stet, or a slip there would pass the rule.
 fn State.supports(self, verdict: Verdict) -> Bool {
-  race = @race(@election() else return false)
-  covered = race.regions.sum(
-    it => Int(it.accepted_stations) + it.outstanding_stations + it.annulled_stations
-  )
-  covered == @ledger.stations.size() and race.verdict() == verdict
+  election = @election() else return false
+  nation = @ledger.totals.get(("", "")) else return false
+  regions = election.regions.filter_map(region => @ledger.totals.get((region, "")))
+  covered =
+    regions.sum(it => Int(it.accepted_stations) + it.outstanding_stations + it.annulled_stations)
+  if covered != @ledger.stations.size() { return false }
+
+  hurdles = regions.map(region => votes_needed(election, region))
+  chances = List.filled_by(election.candidates.size, candidate => {
+    chance_of(election, nation, regions, hurdles, candidate)
+  })
+
+  match verdict {
+    :winner(candidate) => chances.get(candidate) == :certain
+    :no_winner => chances.all(chance => chance is :impossible)
+    :undecided => chances.has(:possible)
+  }
+}
+
+// The fewest votes that make the minimum share, if all of the region's outstanding voters vote.
+fn votes_needed(election: Election, region: Tally) -> Int {
+  valid = region.votes.sum(votes => Int(votes)) + region.outstanding_voters
+  max((valid * election.rule.min_share_basis_points).ceil_div(10_000), 1)
+}
+
+type Chance = certain | possible | impossible
+
+// `hurdles` has each region's `votes_needed`.
+fn chance_of(
+  election: Election,
+  nation: Tally,
+  regions: [Tally],
+  hurdles: [Int],
+  candidate: Size,
+) -> Chance {
+  var best_rival = 0
+  for rival, votes in nation.votes {
+    if rival != candidate { best_rival = max(best_rival, votes) }
+  }
+
+  lead = (nation.votes.get(candidate) else 0) - best_rival
+  if lead + nation.outstanding_voters <= 0 { return :impossible }
+
+  var safe = 0, in_reach = 0
+  for at, region in regions {
+    shortfall = hurdles[at] - (region.votes.get(candidate) else 0)
+    if shortfall <= 0 { safe += 1 }
+    if shortfall <= region.outstanding_voters { in_reach += 1 }
+  }
+
+  if in_reach < election.rule.min_regions { return :impossible }
+  if lead > nation.outstanding_voters and safe >= election.rule.min_regions {
+    :certain
+  } else {
+    :possible
+  }
 }

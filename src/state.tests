@@ -207,3 +207,44 @@ test "a publication names its cause, and shows no sheet that wasn't accepted" {
     state.publish(json.decode<Election>(election_json), Moment.epoch(), :fact("n1", entry))
   }) == rule
 }
+
+type Share = Int where 0 <= it <= 10
+type Count = outstanding | annulled | accepted([Share; 3])
+
+// Annuls a station, or accepts a sheet with votes in these thirtieths of its voters.
+fn State.settle(edit self, code: Code, count: Count) {
+  match count {
+    :outstanding => {}
+    :annulled => _ = @post(code, fact("sue", :annulment("No")))
+    :accepted(shares) => {
+      voters = @ledger.stations.get(code)?.registered else panic("it's registered")
+      votes = shares[..].map(share => Figure(share * voters / 30))
+      for clerk in ["ann", "bob"] {
+        _ = @post(code, fact(clerk, :entry(Sheet { votes, invalid: 0, cast: votes.sum() })))
+      }
+    }
+  }
+}
+
+test "the rule supports the verdict that's worked out, and no other" (counts: [Count; 3]) {
+  var state = opened()
+  for at, code in ["n1", "n2", "s1"] { state.settle(Code(code), counts[at]) }
+
+  right = state.race(state.open_election()).verdict()
+  for verdict in [Verdict.undecided, :no_winner, :winner(0), :winner(1), :winner(2), :winner(3)] {
+    expect state.supports(verdict) == (verdict == right)
+  }
+}
+
+test "the rule supports a winner only once their lead and their shares are safe" {
+  (north, south, is_safe) = each((86, 25, true), (85, 25, false), (100, 24, false))
+  var state = opened()
+  for (code, votes) in [("n1", [north, 0, 0]), ("s1", [south, 50, 50 - south])] {
+    sheet = Sheet { votes: votes[..].map(it => Figure(it)), invalid: 0, cast: votes.sum() }
+    for clerk in ["ann", "bob"] { _ = state.post(Code(code), fact(clerk, :entry(sheet))) }
+  }
+
+  expect state.supports(:winner(0)) == is_safe
+  expect state.supports(:undecided) == (north == 85)
+  expect state.supports(:no_winner) == (south == 24)
+}
