@@ -1,6 +1,6 @@
 // What the outstanding voters can and can't still change. Each of them may vote for any candidate,
 // spoil their ballot or stay at home.
-part proofs/race
+part proofs/race, proofs/counting_on
 
 import json { Json }
 import ./election { WinningRule }
@@ -13,13 +13,7 @@ pub data Race { candidates: Size, rule: WinningRule, regions: List<Tally> } wher
 pub type Verdict = undecided | winner(Size) | no_winner
 
 pub fn Race.verdict(self) -> Verdict {
-  claim match result {
-    :winner(candidate) => candidate < @candidates and @wins_at_worst(candidate)
-    :no_winner => every candidate in 0..@candidates { not @wins_at_best(candidate) }
-    :undecided => any candidate in 0..@candidates {
-      @wins_at_best(candidate) and not @wins_at_worst(candidate)
-    }
-  }
+  claim @has_verdict(result)
 
   votes = @national_votes()
   for candidate in 0..@candidates {
@@ -79,20 +73,22 @@ fn Race.prospect(self, votes: [Int], candidate: Size) -> Prospect {
 
 // Returns the largest number of these costs that the budget covers together.
 fn most_affordable(costs: [Int], budget: Int) -> Int {
-  proved require budget >= 0
-  claim affords_at_most(costs, budget, result)
+  proved require budget >= 0 and every cost in costs { cost >= 0 }
+  claim affords_at_most(costs, budget, result) and affords_at_least(costs, budget, result)
 
   cheapest_first = costs.sorted()
   var left = budget
   for paid, cost in cheapest_first {
     if cost > left {
       proof stopping_is_a_limit(costs, cheapest_first, budget, paid)
+      proof paying_is_enough(costs, cheapest_first, budget, paid)
       return paid
     }
 
     left -= cost
   }
 
+  proof paying_is_enough(costs, cheapest_first, budget, costs.size)
   costs.size
 }
 
@@ -224,4 +220,51 @@ pub proof fn every_finish_was_foreseen(race: Race, allocation: [List<Int>], cand
 
   all_between_extremes(race, allocation)
   place_at_worst(race, allocation, candidate, prospect.worst.place - 1)
+}
+
+// ## Counting further
+
+pub spec fn Race.continues(self, earlier: Race) -> Bool {
+  @candidates == earlier.candidates
+    and @rule == earlier.rule
+    and @regions.size == earlier.regions.size
+    and every at in 0..@regions.size { @regions[at].continues(earlier.regions[at]) }
+}
+
+// Counting further never changes a verdict that has been declared.
+pub proof fn a_declared_verdict_stands(earlier: Race, later: Race) {
+  require later.continues(earlier)
+  claim earlier.verdict() is :undecided or later.verdict() == earlier.verdict()
+
+  verdict_stands(earlier, later, earlier.verdict(), later.verdict())
+}
+
+// Nor does it widen a candidate's range, or bring back one who couldn't win.
+pub proof fn no_range_widens(earlier: Race, later: Race, candidate: Int) {
+  require later.continues(earlier), 0 <= candidate < earlier.candidates
+  claim later.prospects()[candidate].is_within(earlier.prospects()[candidate])
+
+  prove every was: Prospect, now: Prospect {
+    if earlier.has_prospect(candidate, was) and later.has_prospect(candidate, now) {
+      now.is_within(was)
+    }
+  } by {
+    range_narrows(earlier, later, candidate, was, now)
+  }
+}
+
+pub spec fn Prospect.is_within(self, earlier: Prospect) -> Bool {
+  earlier.worst.votes <= @worst.votes
+    and @best.votes <= earlier.best.votes
+    and earlier.worst.regions <= @worst.regions
+    and @best.regions <= earlier.best.regions
+    and earlier.best.place <= @best.place
+    and @worst.place <= earlier.worst.place
+    and (earlier.can_win or not @can_win)
+}
+
+// The count can't end without a verdict.
+pub proof fn a_finished_count_is_decided(race: Race) {
+  require every region in race.regions { region.outstanding_voters == 0 }
+  claim race.verdict() is not :undecided
 }

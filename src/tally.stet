@@ -108,3 +108,21 @@ pub spec fn Area.contains(self, station: Station) -> Bool {
     :district(region, district) => station.region == region and station.district == district
   }
 }
+
+// Whether this total could come of counting some of the earlier one's outstanding voters. No vote
+// is taken away, and each new one uses up an outstanding voter.
+pub spec fn Tally.continues(self, earlier: Tally) -> Bool {
+  @votes.sum() + @outstanding_voters <= earlier.votes.sum() + earlier.outstanding_voters
+    and every candidate: Int {
+      @figure(:votes(candidate)) >= earlier.figure(:votes(candidate))
+    }
+}
+
+// The first `n` candidates' columns have all of the votes that are listed for them.
+pub proof fn Tally.columns_add_up(self, n: Int) {
+  require n >= 0
+  decreases n
+  claim range_list(0, n).sum(at => @figure(:votes(at))) == @votes[..min(n, @votes.size)].sum()
+
+  if n > 0 { @columns_add_up(n - 1) }
+}

@@ -44,6 +44,16 @@ spec fn Race.wins_at_worst(self, candidate: Int) -> Bool {
   }
 }
 
+pub spec fn Race.has_verdict(self, verdict: Verdict) -> Bool {
+  match verdict {
+    :winner(candidate) => candidate < @candidates and @wins_at_worst(candidate)
+    :no_winner => every candidate in 0..@candidates { not @wins_at_best(candidate) }
+    :undecided => any candidate in 0..@candidates {
+      @wins_at_best(candidate) and not @wins_at_worst(candidate)
+    }
+  }
+}
+
 // Any allocation leaves a candidate between their extremes, over the first `n` regions.
 proof fn between_extremes(race: Race, allocation: [List<Int>], candidate: Int, n: Int) {
   require race.allows(allocation), 0 <= candidate < race.candidates, 0 <= n <= race.regions.size
@@ -101,6 +111,7 @@ spec fn Race.has_prospect(self, candidate: Int, prospect: Prospect) -> Bool {
     and prospect.worst.votes == @counted(candidate)
     and prospect.worst.regions == @regions_at_worst(candidate)
     and affords_at_most(@costs_to_pass(candidate), @uncounted(), prospect.worst.place - 1)
+    and affords_at_least(@costs_to_pass(candidate), @uncounted(), prospect.worst.place - 1)
     and prospect.can_win == @wins_at_best(candidate)
 }
 
@@ -146,6 +157,38 @@ proof fn savings_of_cheaper(costs: [Int], price: Int) {
   claim costs.sum(cost => max(price - cost, 0)) == costs.size * price - costs.sum()
 
   if costs.size > 0 { savings_of_cheaper(costs[..costs.size - 1], price) }
+}
+
+// What's saved by paying this cost instead of `price`, if the budget covers it at all.
+spec fn saving(cost: Int, budget: Int, price: Int) -> Int {
+  if cost <= budget { max(price - cost, 0) } else { 0 }
+}
+
+// The other direction: no price is a reason why the budget can't cover `count` of the costs.
+spec fn affords_at_least(costs: [Int], budget: Int, count: Int) -> Bool {
+  count <= costs.size and every price: Int {
+    count * price <= budget + costs.sum(cost => saving(cost, budget, price))
+  }
+}
+
+proof fn paying_is_enough(costs: [Int], sorted: [Int], budget: Int, paid: Int) {
+  require is_permutation(costs, sorted), every cost in costs { cost >= 0 }
+  require 0 <= paid <= sorted.size, sorted[..paid].sum() <= budget
+  claim affords_at_least(costs, budget, paid)
+
+  prove every price: Int {
+    paid * price <= budget + costs.sum(cost => saving(cost, budget, price))
+  } by {
+    savings_of_paid(sorted[..paid], budget, price)
+    permutation_sum(costs, sorted, cost => saving(cost, budget, price))
+  }
+}
+
+proof fn savings_of_paid(costs: [Int], budget: Int, price: Int) {
+  require costs.sum() <= budget, every cost in costs { cost >= 0 }
+  claim costs.size * price <= costs.sum() + costs.sum(cost => saving(cost, budget, price))
+
+  if costs.size > 0 { savings_of_paid(costs[..costs.size - 1], budget, price) }
 }
 
 proof fn place_at_worst(race: Race, allocation: [List<Int>], candidate: Int, count: Int) {
