@@ -11,9 +11,11 @@ pub State is saved_state.Stored {
     fact_rules(before, after, edit tx)
     publication_rules(before, after, edit tx)
 
-    // A new Ledger is exact, so this proves that every saved one is.
+    // A new State is exact and has a sound history, so this proves the same of every saved one.
     if not tx.skips_proof {
       proved require if before.ledger.is_exact() { after.ledger.is_exact() }
+      proved require if before.has_sound_history() { after.has_sound_history() }
+      proved require if before.has_sound_history() and before.is_open() { after.extends(before) }
     }
   }
 }

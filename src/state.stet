@@ -1,12 +1,12 @@
 // The stored data, and the changes that routes make to it. rules.stet says which may be saved.
-part rules
+part history, rules
 
 import error
 import server/saved_state { Tx }
 import server/store
 import ./access { Role }
 import ./election { Code, Election }
-import ./ledger { Ledger }
+import ./ledger { AreaKey, Ledger }
 import ./race { Race, Verdict }
 import ./station { Act, Fact, Refusal, Registered, Station }
 import ./tally { Area, Tally }
@@ -41,13 +41,6 @@ pub fn State.election(self) -> Election? { @elections.get(election_key) }
 // The number of the latest publication, or 0 before the count opens.
 pub fn State.latest(self) -> Size { @publications.size() }
 pub fn State.is_open(self) -> Bool { @latest() > 0 }
-
-// Returns an area's total as it stood in the publication with this number.
-pub fn State.total_at(self, area: Area, number: Int) -> Tally {
-  (region, district) = ledger.key_of(area)
-  later = @superseded.all().under((region, district)).after((region, district, number))
-  later.limit(1).values().first() else @ledger.total(area)
-}
 
 pub fn State.race_at(self, election: Election, number: Int) -> Race {
   race_of(election, election.regions.map(region => @total_at(:region(region), number)))
@@ -135,6 +128,16 @@ pub fn State.open_election(self) -> Election {
 // as it now is.
 pub fn State.post(edit self, code: Code, fact: Fact) -> Station {
   claim if (old @ledger).is_exact() { @ledger.is_exact() }
+  claim if succeeds and (old self).has_sound_history() {
+    @has_sound_history() and @extends(old self)
+  }
+
+  claim if succeeds {
+    every key: AreaKey, number: Int {
+      @replaced(key, number) == (old self).replaced(key, number)
+        or (number == @latest() and @replaced(key, number) == (old self).current(key))
+    }
+  }
 
   election = @open_election()
   station = error.found(@ledger.stations.get(code)).after(fact) catch Refusal(refusal) {
@@ -142,14 +145,22 @@ pub fn State.post(edit self, code: Code, fact: Fact) -> Station {
   }
 
   @facts.insert((code, @facts.count_under(code) + 1), fact)
-  areas = [Area.nation, :region(station.region), :district(station.region, station.district)]
-  earlier = areas.map(area => (ledger.key_of(area), @ledger.total(area)))
+  (region, district) =
+    (Area.region(station.region), Area.district(station.region, station.district))
+  (in_nation, in_region, in_district) =
+    (@ledger.total(:nation), @ledger.total(region), @ledger.total(district))
   if @ledger.replace(code, station) {
     @publish(election, fact.at, :fact(code, fact.act))
-    for ((region, district), total) in take earlier {
-      @superseded.insert((region, district, @latest()), total)
-    }
+    @supersede(:nation, in_nation)
+    @supersede(region, in_region)
+    @supersede(district, in_district)
   }
 
   station
+}
+
+// Keeps the total that the latest publication replaced.
+fn State.supersede(edit self, area: Area, take total: Tally) {
+  (region, district) = ledger.key_of(area)
+  @superseded.insert((region, district, @latest()), total)
 }
