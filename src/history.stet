@@ -59,8 +59,6 @@ pub proof fn an_earlier_publication_reads_the_same(
 
 // ## Terms for the claims
 
-spec fn State.current(self, key: AreaKey) -> Tally { @ledger.totals.row(key) else Tally {} }
-
 // The area's total that the publication with this number replaced, if it did.
 spec fn State.replaced(self, key: AreaKey, number: Int) -> Tally? {
   @superseded.row((key.0, key.1, number))
@@ -78,7 +76,7 @@ spec fn State.had_total(self, key: AreaKey, number: Int, total: Tally) -> Bool {
   (any next: Int {
     @is_next_replaced(key, number, next) and @replaced(key, next) == total
   })
-    or (total == @current(key) and every next: Int {
+    or (total == @ledger.current(key) and every next: Int {
       if number < next { @replaced(key, next) is none }
     })
 }
@@ -105,7 +103,7 @@ pub spec fn State.extends(self, before: State) -> Bool {
       if number <= before.latest() { @replaced(key, number) == before.replaced(key, number) }
     })
     and every key: AreaKey {
-      (@replaced(key, before.latest() + 1) else @current(key)) == before.current(key)
+      (@replaced(key, before.latest() + 1) else @ledger.current(key)) == before.ledger.current(key)
     }
 }
 

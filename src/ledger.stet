@@ -43,6 +43,13 @@ pub spec fn Ledger.is_exact(self) -> Bool {
   }
 }
 
+// Whether every total could come of counting some of its earlier outstanding voters.
+pub spec fn Ledger.continues(self, earlier: Ledger) -> Bool {
+  every key: AreaKey { @current(key).continues(earlier.current(key)) }
+}
+
+pub spec fn Ledger.current(self, key: AreaKey) -> Tally { @totals.row(key) else Tally {} }
+
 pub fn Ledger.new() -> Ledger { Ledger {} }
 
 pub fn Ledger.has(self, area: Area) -> Bool { @totals.has(key_of(area)) }
@@ -66,6 +73,12 @@ pub fn Ledger.remove(edit self, code: Str) {
 // Moves a station to another stage. Returns whether that changed the totals.
 pub fn Ledger.replace(edit self, code: Str, take station: Station) -> Bool {
   claim if (old self).is_exact() { @is_exact() }
+  claim result or identical(@totals, old @totals)
+  claim if (old self).stations.row(code) is some(was)
+      and was.stage is :awaiting | :entered_once(_)
+      and (old station).registered == was.registered {
+    @continues(old self)
+  }
 
   earlier = @stations.get(code) else panic("only a registered station is replaced")
   if earlier.region != station.region or earlier.district != station.district {
@@ -73,18 +86,33 @@ pub fn Ledger.replace(edit self, code: Str, take station: Station) -> Bool {
   }
 
   (old_part, new_part) = (Tally.of(earlier), Tally.of(station))
+  prove if earlier.stage is :awaiting | :entered_once(_)
+      and station.registered == earlier.registered {
+    new_part.continues(old_part)
+  }
+
   if old_part != new_part { @adjust_totals(station, old_part, new_part) }
   @stations.put(code, station)
   old_part != new_part
 }
 
 fn Ledger.adjust_totals(edit self, station: Station, old_part: Tally, new_part: Tally) {
+  claim if new_part.continues(old_part) { @continues(old self) }
+
   @adjust(:nation, old_part, new_part)
   @adjust(:region(station.region), old_part, new_part)
   @adjust(:district(station.region, station.district), old_part, new_part)
 }
 
 fn Ledger.adjust(edit self, area: Area, old_part: Tally, new_part: Tally) {
+  claim if new_part.continues(old_part) {
+    @current(key_of(area)).continues((old self).current(key_of(area)))
+  }
+
   total = @total(area).replacing(old_part, new_part)
+  proof if new_part.continues(old_part) {
+    tally.continues_with_its_part(@total(area), total, old_part, new_part)
+  }
+
   if total == Tally {} { @totals.remove(key_of(area)) } else { @totals.put(key_of(area), total) }
 }

@@ -16,6 +16,10 @@ pub State is saved_state.Stored {
       proved require if before.ledger.is_exact() { after.ledger.is_exact() }
       proved require if before.has_sound_history() { after.has_sound_history() }
       proved require if before.has_sound_history() and before.is_open() { after.extends(before) }
+      proved require if before.has_current_verdict() { after.has_current_verdict() }
+      proved require if before.is_open() and after.adds_only_entries(before) {
+        after.ledger.continues(before.ledger)
+      }
     }
   }
 }

@@ -1,5 +1,5 @@
 // The stored data, and the changes that routes make to it. rules.stet says which may be saved.
-part history, rules
+part history, rules, verdicts
 
 import error
 import server/saved_state { Tx }
@@ -43,10 +43,17 @@ pub fn State.latest(self) -> Size { @publications.size() }
 pub fn State.is_open(self) -> Bool { @latest() > 0 }
 
 pub fn State.race_at(self, election: Election, number: Int) -> Race {
+  claim result.candidates == election.candidates.size and result.rule == election.rule
+  claim result.regions.size == election.regions.size and every at, region in election.regions {
+    @had_total((region, ""), number, result.regions[at])
+  }
+
   race_of(election, election.regions.map(region => @total_at(:region(region), number)))
 }
 
 fn State.race(self, election: Election) -> Race {
+  claim identical(result, current_race(@ledger, election))
+
   race_of(election, election.regions.map(region => @ledger.total(:region(region))))
 }
 
@@ -132,10 +139,12 @@ pub fn State.post(edit self, code: Code, fact: Fact) -> Station {
     @has_sound_history() and @extends(old self)
   }
 
+  claim if succeeds and fact.act is :entry(_) { @ledger.continues(old @ledger) }
+  claim if succeeds and (old self).has_current_verdict() { @has_current_verdict() }
   claim if succeeds {
     every key: AreaKey, number: Int {
       @replaced(key, number) == (old self).replaced(key, number)
-        or (number == @latest() and @replaced(key, number) == (old self).current(key))
+        or (number == @latest() and @replaced(key, number) == (old @ledger).current(key))
     }
   }
 

@@ -21,6 +21,8 @@ pub fn Tally.votes_for(self, candidate: Int) -> Size { @votes.get(candidate) els
 
 pub fn Tally.of(station: Station) -> Tally {
   claim every column: Column { result.figure(column) == contribution(station, column) }
+  claim result.votes.sum() + result.outstanding_voters <= station.registered
+  claim if group_of(station) is :outstanding { result.votes.size == 0 }
 
   match station.stage {
     :accepted(entry, _) => Tally {
@@ -112,6 +114,10 @@ pub spec fn Area.contains(self, station: Station) -> Bool {
 // Whether this total could come of counting some of the earlier one's outstanding voters. No vote
 // is taken away, and each new one uses up an outstanding voter.
 pub spec fn Tally.continues(self, earlier: Tally) -> Bool {
+  opaque
+
+  claim if self == earlier { result }
+
   @votes.sum() + @outstanding_voters <= earlier.votes.sum() + earlier.outstanding_voters
     and every candidate: Int {
       @figure(:votes(candidate)) >= earlier.figure(:votes(candidate))
@@ -125,4 +131,34 @@ pub proof fn Tally.columns_add_up(self, n: Int) {
   claim range_list(0, n).sum(at => @figure(:votes(at))) == @votes[..min(n, @votes.size)].sum()
 
   if n > 0 { @columns_add_up(n - 1) }
+}
+
+// A total continues the earlier one if its one new part continues the old part.
+pub proof fn continues_with_its_part(
+  earlier: Tally,
+  later: Tally,
+  old_part: Tally,
+  new_part: Tally,
+) {
+  require new_part.continues(old_part)
+  require every column: Column {
+    later.figure(column)
+      == earlier.figure(column) - old_part.figure(column) + new_part.figure(column)
+  }
+
+  claim later.continues(earlier)
+
+  spec all = earlier.votes.size + later.votes.size + old_part.votes.size + new_part.votes.size
+  earlier.columns_add_up(all)
+  later.columns_add_up(all)
+  old_part.columns_add_up(all)
+  new_part.columns_add_up(all)
+  prove later.figure(:voters(:outstanding))
+    == earlier.figure(:voters(:outstanding))
+      - old_part.figure(:voters(:outstanding))
+      + new_part.figure(:voters(:outstanding))
+  prove range_list(0, all).sum(at => later.figure(:votes(at)))
+    == range_list(0, all).sum(at => earlier.figure(:votes(at)))
+      - range_list(0, all).sum(at => old_part.figure(:votes(at)))
+      + range_list(0, all).sum(at => new_part.figure(:votes(at)))
 }

@@ -82,6 +82,14 @@ pub proof fn verdict_stands(earlier: Race, later: Race, was: Verdict, now: Verdi
   if now is :winner(winner) { worst_is_no_better(later, winner, later.regions.size) }
 }
 
+pub proof fn has_one_verdict(race: Race, a: Verdict, b: Verdict) {
+  require race.has_verdict(a), race.has_verdict(b)
+  claim a == b
+
+  verdict_stands(race, race, a, b)
+  verdict_stands(race, race, b, a)
+}
+
 proof fn worst_is_no_better(race: Race, candidate: Int, n: Int) {
   require 0 <= n <= race.regions.size
   decreases n

@@ -45,6 +45,7 @@ spec fn Race.wins_at_worst(self, candidate: Int) -> Bool {
 }
 
 pub spec fn Race.has_verdict(self, verdict: Verdict) -> Bool {
+  opaque
   match verdict {
     :winner(candidate) => candidate < @candidates and @wins_at_worst(candidate)
     :no_winner => every candidate in 0..@candidates { not @wins_at_best(candidate) }
