@@ -31,6 +31,18 @@ fn enter_sheet(clerk: Clerk, request: Request, code: Code, new: NewEntry) -> Res
 
 // A candidate who was left out doesn't get 0, since that's more likely to be a slip.
 fn NewEntry.sheet(self, election: Election) -> Sheet {
+  claim succeeds
+    == (@votes.size == election.candidates.size
+      and every candidate in election.candidates { @votes.has(candidate.code) })
+  claim if succeeds {
+    result.invalid == @invalid
+      and result.cast == @cast
+      and result.votes.size == election.candidates.size
+      and every at, candidate in election.candidates {
+        @votes.get(candidate.code) == result.votes[at]
+      }
+  }
+
   votes = election.candidates.filter_map(candidate => @votes.get(candidate.code))
   error.check(
     votes.size == election.candidates.size and votes.size == @votes.size,
@@ -85,6 +97,14 @@ fn list_facts(_: Supervisor, request: Request, code: Code, paging: Paging) -> Fa
 }
 
 fn FactView.of(election: Election, fact: Fact) -> FactView {
+  claim result.at == fact.at and result.round == fact.round
+  claim match result.kind {
+    :entry =>
+      fact.act is :entry(sheet) and result.sheet is some(shown) and shown.shows(election, sheet)
+    :recount => fact.act is :recount(reason) and result.reason == reason
+    :annulment => fact.act is :annulment(reason) and result.reason == reason
+  }
+
   author = database.members().get(fact.by) else panic("an account is never removed")
   view = FactView { kind: :entry, by: author.name, at: fact.at, round: fact.round }
   match fact.act {

@@ -35,3 +35,8 @@ pub data Election { name: Name, candidates: Candidates, regions: Regions, rule: 
   where rule.min_regions <= regions.size, "needs more regions to win than it has"
 
 pub Election is Json
+
+// So a code and a position always name the same candidate.
+pub proof fn Election.codes_differ(self) {
+  claim every i in 0..@candidates.size, j in 0..i { @candidates[i].code != @candidates[j].code }
+}

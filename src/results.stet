@@ -5,7 +5,7 @@ import server/http { Anyone, Request }
 import server/verbs { Verbs }
 import ./election { Code, Election }
 import ./ledger
-import ./race { Finish }
+import ./race { Finish, Prospect, Race }
 import ./state { database, Publication, State }
 import ./stations { PageSize, Paging }
 import ./tally { Area, Tally }
@@ -47,39 +47,64 @@ data Results is Json {
 }
 
 fn show_results(_: Anyone, request: Request, when: When) -> Results {
-  database.read(request, state => {
-    (number, publication) = when.publication(state)
-    election = error.found(state.election())
-    race = state.race_at(election, number)
+  database.read(request, state => Results.of(state, when))
+}
 
-    var candidates = List<CandidateView>(), regions = List<AreaView>()
-    for at, prospect in race.prospects() {
-      candidate = election.candidates[at]
-      candidates.push(CandidateView {
-        code: candidate.code,
-        name: candidate.name,
-        can_win: prospect.can_win,
-        best: prospect.best,
-        worst: prospect.worst,
-      })
-    }
+fn Results.of(state: State, when: When) -> Results {
+  spec asked = when.at else state.latest()
+  claim succeeds == (state.publications.has(asked) and state.election() is not none)
+  claim if succeeds
+      and state.election() is some(election)
+      and state.publications.get(asked) is some(row) {
+    result.publication == asked
+      and result.published_at == row.at
+      and result.verdict.shows(election, row.verdict)
+      and result.total.shows(election, state.total_at(:nation, asked))
+      and result.shows_race(election, state.race_at(election, asked))
+      and result.shows_prospects(election, state.race_at(election, asked).prospects())
+  }
 
-    for at, total in race.regions {
-      regions.push(AreaView { code: election.regions[at], total: TotalView.of(election, total) })
-    }
+  (number, publication) = when.publication(state)
+  election = error.found(state.election())
+  race = state.race_at(election, number)
+  prospects = race.prospects()
+  Results {
+    publication: number,
+    published_at: publication.at,
+    verdict: VerdictView.of(election, publication.verdict),
+    total: TotalView.of(election, state.total_at(:nation, number)),
+    candidates: List.filled_by(prospects.size, at => CandidateView {
+      code: election.candidates[at].code,
+      name: election.candidates[at].name,
+      can_win: prospects[at].can_win,
+      best: prospects[at].best,
+      worst: prospects[at].worst,
+    }),
+    regions: List.filled_by(race.regions.size, at => AreaView {
+      code: election.regions[at],
+      total: TotalView.of(election, race.regions[at]),
+    }),
+  }
+}
 
-    Results {
-      publication: number,
-      published_at: publication.at,
-      verdict: VerdictView.of(election, publication.verdict),
-      total: TotalView.of(election, state.total_at(:nation, number)),
-      candidates,
-      regions,
-    }
-  })
+spec fn Results.shows_race(self, election: Election, race: Race) -> Bool {
+  @regions.size == election.regions.size == race.regions.size and every at, view in @regions {
+    view.code == election.regions[at] and view.total.shows(election, race.regions[at])
+  }
+}
+
+spec fn Results.shows_prospects(self, election: Election, prospects: [Prospect]) -> Bool {
+  @candidates.size == election.candidates.size == prospects.size and every at, view in @candidates {
+    view.code == election.candidates[at].code
+      and view.name == election.candidates[at].name
+      and prospects[at] == Prospect { best: view.best, worst: view.worst, can_win: view.can_win }
+  }
 }
 
 fn total_of(state: State, election: Election, area: Area, number: Int) -> TotalView {
+  claim succeeds == state.ledger.has(area)
+  claim if succeeds { result.shows(election, state.total_at(area, number)) }
+
   if not state.ledger.has(area) { fail error.not_found() }
   TotalView.of(election, state.total_at(area, number))
 }
@@ -148,6 +173,22 @@ fn PublicationView.of(
   publication: Publication,
   total: Tally,
 ) -> PublicationView {
+  claim result.publication == number and result.published_at == publication.at
+  claim result.verdict.shows(election, publication.verdict) and result.total.shows(election, total)
+  claim match result.event {
+    :opened => publication.cause is :opening and result.station is none
+    :accepted => publication.cause is :fact(code, :entry(sheet))
+      and result.station == code
+      and result.sheet is some(shown)
+      and shown.shows(election, sheet)
+    :recount => publication.cause is :fact(code, :recount(reason))
+      and result.station == code
+      and result.reason == reason
+    :annulment => publication.cause is :fact(code, :annulment(reason))
+      and result.station == code
+      and result.reason == reason
+  }
+
   view = PublicationView {
     publication: number,
     published_at: publication.at,
