@@ -12,6 +12,7 @@ import server/saved_state
 import ./access { Role }
 import ./accounts
 import ./counting
+import ./privacy
 import ./results
 import ./setup
 import ./state { database }

@@ -379,12 +379,14 @@ test "every reply is the model's, through a night with every kind of event" with
     :by_ann(:s1, all_for(:ada)),
     :by_ann(:s1, all_for(:ada)),
     :by_bob(:s1, split),
+    :by_ann(:s1, split),
     :recount(:s1),
     :by_both(:s1, all_for(:ada)),
     :by_both(:n2, Paper { ..split, flaw: :stuffed }),
     :by_both(:e1, all_for(:ada)),
     :annul(:n2),
     :annul(:n2),
+    :by_ann(:n2, split),
     :crash,
     :recount(:n1),
     :by_both(:n1, split),

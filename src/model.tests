@@ -307,9 +307,16 @@ fn Night.enter(edit self, clerk: TestClient, place: Place, paper: Paper) {
     ),
   )
 
-  if row.is_annulled or row.entries.size == 2 or row.entries.any(entry => entry.0 == clerk.name) {
-    expect reply.status() == 409
-    return
+  if row.is_annulled {
+    return expect_refusal(reply, "annulled", "The station has been annulled.")
+  }
+
+  if row.entries.size == 2 {
+    return expect_refusal(reply, "entries_complete", "This round already has its two entries.")
+  }
+
+  if row.entries.any(entry => entry.0 == clerk.name) {
+    return expect_refusal(reply, "same_clerk", "A different clerk has to make the second entry.")
   }
 
   row.entries.push((clerk.name, figures))
@@ -323,8 +330,7 @@ fn Night.order(edit self, place: Place, kind: Str) {
   body = json.object().put("round", was.round).put("reason", reason).finish()
   reply = @center.sue.post("/stations/{place.name}/{kind}s", body)
   if kind == "annulment" and was.is_annulled {
-    expect reply.status() == 409
-    return
+    return expect_refusal(reply, "annulled", "The station has been annulled.")
   }
 
   row = if kind == "recount" {
@@ -335,6 +341,12 @@ fn Night.order(edit self, place: Place, kind: Str) {
 
   expect reply.status() == 201 and reply.body == row.json()
   @record(row, kind, @center.sue, ("reason", json.quote(reason)))
+}
+
+// This compares the whole body, so that a refusal can't hint at anyone's figures.
+fn expect_refusal(reply: Reply, code: Str, message: Str) {
+  expect reply.status() == 409
+  expect reply.body == json.object().text("error", code).text("message", message).finish()
 }
 
 // `detail` is the name and the JSON of the fact's sheet or reason.

@@ -139,6 +139,13 @@ pub fn State.post(edit self, code: Code, fact: Fact) -> Station {
     @has_sound_history() and @extends(old self)
   }
 
+  // Nothing is published of an entry whose sheet isn't accepted.
+  claim if succeeds and fact.act is :entry(_) and result.stage is not :accepted(_, _) {
+    identical(@ledger.totals, old @ledger.totals)
+      and identical(@publications, old @publications)
+      and identical(@superseded, old @superseded)
+  }
+
   claim if succeeds and fact.act is :entry(_) { @ledger.continues(old @ledger) }
   claim if succeeds and (old self).has_current_verdict() { @has_current_verdict() }
   claim if succeeds {

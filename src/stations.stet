@@ -27,6 +27,12 @@ pub data StationView is Json {
 }
 
 pub fn StationView.of(election: Election, code: Str, station: Station) -> StationView {
+  claim if station.stage is :accepted(entry, _) {
+    result.sheet is some(shown) and shown.shows(election, entry.sheet)
+  } else {
+    result.sheet is none
+  }
+
   StationView {
     code,
     region: station.region,
