@@ -1,4 +1,5 @@
 // These tests run the real server on a simulated network, disk and clock.
+import json
 import tasks
 import server/access_test { Customer }
 import server/request_search
@@ -37,6 +38,45 @@ test "an election that makes no sense is refused" with scenarios {
   })
 }
 
+fn election_of(candidates: Int, regions: Int, name: Str) -> Text {
+  runners = List.filled_by(
+    candidates,
+    at => json.object().text("code", "c{at}").text("name", name).finish(),
+  )
+  json.object()
+    .text("name", name)
+    .raw_list("candidates", runners)
+    .texts("regions", List.filled_by(regions, at => "r{at}"))
+    .raw("rule", `{"min_share_basis_points": 1, "min_regions": 1}`)
+    .finish()
+}
+
+// test/largest.py shows that the largest district is allowed.
+test "the setup's limits are exact" with scenarios {
+  with_server(() => {
+    admin = log_in("admin")
+    for (candidates, regions, letters, status) in [
+      (1, 1, 1, 400),
+      (101, 1, 1, 400),
+      (2, 201, 1, 400),
+      (2, 1, 201, 400),
+      (2, 1, 0, 400),
+      (100, 200, 1, 200),
+      (2, 1, 200, 200),
+    ] {
+      election = election_of(candidates, regions, "é".repeat(letters))
+      expect admin.put("/election", election).status() == status
+    }
+
+    expect put_district(admin, "r0", "d", [("s".repeat(40), 1_000_000)]).status() == 204
+    expect put_district(admin, "r0", "d", [("s".repeat(41), 1)]).status() == 400
+    expect put_district(admin, "r0", "d", [("s", 1_000_001)]).status() == 400
+
+    codes = List.filled_by(5_001, at => "s{at}")
+    expect put_district(admin, "r0", "d", codes.map(code => (code[..], 1))).status() == 400
+  })
+}
+
 // ## Accounts
 
 test "only an administrator adds accounts, and only for clerks and supervisors" with scenarios {
@@ -64,6 +104,21 @@ test "a disabled account is shut out at once" with scenarios {
     expect admin.post("/accounts/{id}/disable", "").status() == 204
     expect ann.post("/logout", "").status() == 401
     expect anonymous().post("/login", "name=ann&password=ann+password", :form).status() == 403
+  })
+}
+
+test "a disabled clerk's entry stands, under their name" with scenarios {
+  with_server(() => {
+    center = open_center()
+    _ = enter(center.ann, "n1", sheet_json([5, 0, 0]))
+    id = center.admin.get("/accounts").text_at("accounts.1.id")
+    _ = center.admin.post("/accounts/{id}/disable", "")
+    expect center.admin.get("/accounts").json_at("accounts.1.disabled") == "true"
+    expect center.admin.get("/accounts").json_at("accounts.2.disabled") == "false"
+
+    expect enter(center.ann, "n2", sheet_json([5, 0, 0])).status() == 401
+    expect enter(center.bob, "n1", sheet_json([5, 0, 0])).text_at("status") == "accepted"
+    expect center.sue.get("/stations/n1/facts").text_at("facts.0.by") == "ann"
   })
 }
 
@@ -324,6 +379,52 @@ test "an entry that races with a recount never counts toward the recounted sheet
     station = anonymous().get("/stations/n1")
     expect station.int_at("round") == 2 and station.text_at("status") == "awaiting"
     expect anonymous().get("/results").int_at("total.votes.ada") == 0
+  })
+}
+
+test "a fact that names an earlier or a later round is refused" with scenarios {
+  with_server(() => {
+    center = open_center()
+    expect order(center.admin, "recounts", "n1").status() == 201
+    for round in [0, 1, 3] {
+      expect enter(center.ann, "n1", sheet_json([5, 0, 0], round: round)).text_at("error")
+        == "wrong_round"
+      for kind in ["recounts", "annulments"] {
+        expect order(center.sue, kind, "n1", round).text_at("error") == "wrong_round"
+      }
+    }
+
+    expect center.sue.get("/stations/n1/facts").int_at("facts.size") == 1
+  })
+}
+
+test "the limits on a figure and a reason are exact" with scenarios {
+  with_server(() => {
+    center = open_center()
+    expect enter(center.ann, "n1", sheet_json([1_000_000_001, 0, 0], cast: 1)).status() == 400
+    most = sheet_json([1_000_000_000; 3], 1_000_000_000, cast: 1_000_000_000)
+    expect center.enter_twice("n1", most).text_at("doubt") == "does_not_add_up"
+
+    for (reason, status) in [(" ", 400), ("é".repeat(501), 400), ("é".repeat(500), 201)] {
+      body = json.object().put("round", 1).put("reason", reason).finish()
+      expect center.sue.post("/stations/n1/recounts", body).status() == status
+    }
+  })
+}
+
+test "a list's second page goes on from its first" with scenarios {
+  with_server(() => {
+    center = open_center()
+    _ = center.enter_twice("n1", sheet_json([5, 0, 0]))
+    for (path, field, expected) in [
+      ("/stations/n1/facts?", "facts.0.by", ["ann", "bob"]),
+      ("/stations?status=awaiting&", "stations.0.code", ["n2", "n3"]),
+      ("/regions/north/districts/hills/stations?", "stations.0.code", ["n1", "n2"]),
+    ] {
+      first = center.sue.get("{path}limit=1")
+      second = center.sue.get("{path}limit=1&from={first.text_at("next")}")
+      expect first.text_at(field) == expected[0] and second.text_at(field) == expected[1]
+    }
   })
 }
 

@@ -86,6 +86,8 @@ pub fn Station.after(self, fact: Fact) -> Station {
     result.region == @region and result.district == @district and result.registered == @registered
   }
 
+  claim if fact.round != @round { fails }
+
   // A sheet is only ever accepted by a second entry, and a sound one always is.
   claim if succeeds and result.stage is :accepted(first, second) {
     @stage == :entered_once(first) and second.clerk == fact.by and fact.act == :entry(second.sheet)
