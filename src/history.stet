@@ -46,15 +46,6 @@ pub proof fn an_earlier_publication_reads_the_same(
   claim after.total_at(area, number) == before.total_at(area, number)
   claim after.publications.get(number) == before.publications.get(number)
   claim after.election() == before.election()
-
-  total_is_kept(
-    before,
-    after,
-    ledger.key_of(area),
-    number,
-    before.total_at(area, number),
-    after.total_at(area, number),
-  )
 }
 
 // ## Terms for the claims
@@ -116,19 +107,4 @@ spec fn start_at(key: AreaKey, number: Int) -> store.Prefix<(Text, Text, Int)> {
 proof fn keys_go_by_number(key: AreaKey, number: Int, other: Int) {
   claim start_at(key, number).follows((key.0, key.1, other)) == (other < number)
   claim start_at(key, number).covers((key.0, key.1, other)) == (other == number)
-}
-
-proof fn total_is_kept(
-  before: State,
-  after: State,
-  key: AreaKey,
-  number: Int,
-  was: Tally,
-  now: Tally,
-) {
-  require before.has_sound_history(), after.has_sound_history(), after.extends(before)
-  require number <= before.latest(),
-    before.had_total(key, number, was),
-    after.had_total(key, number, now)
-  claim now == was
 }

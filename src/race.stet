@@ -88,7 +88,6 @@ fn most_affordable(costs: [Int], budget: Int) -> Int {
     left -= cost
   }
 
-  proof paying_is_enough(costs, cheapest_first, budget, costs.size)
   costs.size
 }
 

@@ -42,6 +42,7 @@ pub proof fn a_further_sheet_widens_no_range(
     .prospects()[candidate]
     .is_within(before.race_at(election, before.latest()).prospects()[candidate])
 
+  // Both publications show the current totals of their own State.
   latest_race_is_current(before, election)
   latest_race_is_current(after, election)
   race.no_range_widens(

@@ -14,7 +14,6 @@ fn by_candidate(election: Election, votes: [Int]) -> Map<Text, Int> {
   proof election.codes_differ()
   var named = Map<Text, Int>()
   for at, candidate in election.candidates {
-    invariant named.size == at
     invariant every i, other in election.candidates {
       named.get(other.code) == if i < at { some(votes[i]) } else { none }
     }
@@ -113,7 +112,6 @@ pub spec fn VerdictView.shows(self, election: Election, verdict: Verdict) -> Boo
 pub fn VerdictView.of(election: Election, verdict: Verdict) -> VerdictView {
   claim result.shows(election, verdict)
 
-  proof election.codes_differ()
   match verdict {
     :undecided => VerdictView { status: :undecided }
     :winner(at) => VerdictView { status: :won, winner: election.candidates[at].code }

@@ -30,8 +30,6 @@ proof fn region_narrows(rule: WinningRule, earlier: Tally, later: Tally, candida
   claim if is_enough_at_best(rule, later, candidate) { is_enough_at_best(rule, earlier, candidate) }
 
   added_votes(earlier, later, candidate + 1)
-  prove added <= later.votes.sum() - earlier.votes.sum()
-  prove later.figure(:votes(candidate)) <= later.votes.sum()
 }
 
 // The same, over the first `n` regions.
@@ -86,6 +84,7 @@ pub proof fn has_one_verdict(race: Race, a: Verdict, b: Verdict) {
   require race.has_verdict(a), race.has_verdict(b)
   claim a == b
 
+  // A race continues itself, so if either verdict is declared, the other is the same.
   verdict_stands(race, race, a, b)
   verdict_stands(race, race, b, a)
 }

@@ -181,7 +181,6 @@ proof fn paying_is_enough(costs: [Int], sorted: [Int], budget: Int, paid: Int) {
     paid * price <= budget + costs.sum(cost => saving(cost, budget, price))
   } by {
     savings_of_paid(sorted[..paid], budget, price)
-    permutation_sum(costs, sorted, cost => saving(cost, budget, price))
   }
 }
 
