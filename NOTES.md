@@ -19,11 +19,11 @@
 ## Rules that must always hold
 1. Every district, regional and national total is the exact sum of its accepted stations.
 2. A sheet counts only when two different clerks entered the same figures, those figures add up, and
-   they don't exceed the station's registered voters.
+   they don't exceed the station's registered voters. It has one figure for each candidate.
 3. A winner is declared only if no allocation of the outstanding voters could change the result. The
-   same goes for declaring that nobody wins.
+   same goes for declaring that nobody wins. So no further sheet changes a declared verdict.
 4. However the outstanding voters vote, each candidate finishes between the best and the worst that
-   observers were shown.
+   observers were shown. No further sheet widens that range.
 5. Nothing that was published or posted is ever changed or lost. A correction is a new fact.
 6. Once the count is open, nobody can change the candidates, the winning rule or the register.
 7. Only clerks enter sheets, and a clerk never sees figures that haven't been accepted.

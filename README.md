@@ -62,25 +62,48 @@ for publications the last number as `after`. An error looks like `{"error": "sam
 "…"}`. A write that's repeated with the same `Idempotency-Key` header is only done once.
 
 ## What's proved, checked and tested
-**Proved,** for every input:
-- After any change, each current district, regional and national total is the exact sum of its
-  accepted stations. Its outstanding and annulled stations and voters are exact sums too.
-- An accepted sheet has identical entries from two different accounts, adds up, and doesn't exceed the
-  station's registered voters. A second entry that meets those conditions is always accepted.
-- Given the regional totals, a declared winner wins under every allocation of the outstanding voters,
-  and after `no_winner` nobody wins under any.
-- Given the same totals, each candidate's final place, votes and regions are between their best and
-  their worst under every allocation, and one whose `can_win` is false never wins.
+**Proved,** for every input and every route. The proofs start from an empty store, take the store
+library's word for what its tables do, and say nothing of a call that panics.
+- **Totals.** Each current district, regional and national total is the exact sum of its accepted
+  stations. Its outstanding and annulled stations and voters are exact sums too.
+- **Sheets.** An accepted sheet has identical entries from two different accounts, adds up, and doesn't
+  exceed the station's registered voters. Every entry has one figure for each candidate. A station
+  accepts any second entry that meets those conditions in its current round.
+- **Verdicts.** The latest verdict is the one for the regional totals that are shown beside it. Given
+  those totals, a declared winner wins under every allocation of the outstanding voters, and after
+  `no_winner` nobody wins under any. With no voter outstanding, the verdict isn't `undecided`.
+- **Finishes.** Given the same totals, each candidate's final place, votes and regions are between
+  their best and their worst under every allocation, and one whose `can_win` is false never wins.
+- **Further sheets.** No entry changes a declared verdict, widens a candidate's range, or turns a false
+  `can_win` true. Only a recount or an annulment can.
+- **The record.** Once the count is open, the setup is fixed. A station starts with no sheet, and only
+  changes by a new fact. Facts never change. The latest publication has the current totals, and from
+  then on looking it up gives the same totals for every area, and the same verdict, time and cause.
+- **What's sent.** The record that `GET /results` returns has the verdict, totals and finishes of the
+  publication that was asked for. Each total, sheet and verdict is shown under the right names and
+  candidates' codes, and an entry is read by them. The feed and a station's facts name each event
+  rightly. These proofs stop at the records, before they're written as JSON.
+- **Blind entry.** An entry that isn't accepted changes no total or publication, and a station is
+  only shown with an accepted sheet. How a station is shown, and whether it takes the next fact, don't
+  depend on its first entry's figures, except to a second clerk who enters the very same ones. That
+  proof is about one station, and not about the routes around it.
 
-**Checked on every change,** which isn't saved if it fails: each fact is in its author's name and suits
-their role. Once the count is open, the setup is fixed, a station only changes by a new fact, and each
-change to a total is published. Facts and publications never change. Each verdict is the one for the
-current totals of regions that cover every station.
+**Only checked on every change,** which isn't saved if it fails: only an administrator sets up the
+election, and each fact is in its author's name and suits their role. The election's regions cover
+every station, so that a verdict leaves no voter out. Two proved things are checked again in other
+words: each verdict, by a separate calculation, and that each change to a total is published.
 
-**Only tested:** that a verdict comes as early as it can, and that each best and worst finish can really
-happen (against trying every allocation of small counts). Also finding earlier totals, matching
-candidates' codes to their figures in requests and replies, who may use each route, that clerks can't
-see unaccepted figures, and what survives races, crashes and disk faults.
+**Only tested:**
+- That a verdict comes as early as it can, and that each best and worst finish can really happen,
+  against trying every allocation of small counts.
+- Which rows the other routes look up, their pages, and the JSON that's sent. The whole body of each
+  reply about the count is compared with a plain model's, for five stations under six winning rules.
+- Which doubt a held sheet gets, the limits, and who may use each route.
+- That no route shows a clerk or an observer unaccepted figures.
+- What survives races, crashes and disk faults.
 
-slow/national.py counts 177,600 stations with 18 candidates. On four cores that took 75 seconds and
-170 MB of memory, and the server restarted in a second.
+Finishes aren't stored, but worked out from a publication's totals when it's read. So a release that
+changed how they're worked out would change them for earlier publications too.
+
+slow/national.py counts 177,600 stations with 18 candidates. On four cores that took 75 to 90 seconds
+and 170 MB of memory, and the server restarted in a second or two.

@@ -5,18 +5,20 @@ pub State is saved_state.Stored {
   keeps_members = true
 
   // This runs after every change, whichever route made it. If a rule is broken, nothing is saved.
-  // Each `proved require` shows that no route can break the rule above it.
+  // A `keeps_rule` is also proved for every route, and a `guard_rule` is only checked.
   fn rules(before: State, after: State, edit tx: Tx) {
     setup_rules(before, after, edit tx)
     fact_rules(before, after, edit tx)
     publication_rules(before, after, edit tx)
 
-    // A new State is exact and has a sound history, so this proves the same of every saved one.
+    // A new State has each of these three properties, so every saved one does.
     if not tx.skips_proof {
       proved require if before.ledger.is_exact() { after.ledger.is_exact() }
       proved require if before.has_sound_history() { after.has_sound_history() }
-      proved require if before.has_sound_history() and before.is_open() { after.extends(before) }
       proved require if before.has_current_verdict() { after.has_current_verdict() }
+
+      // history.stet and verdicts.stet prove what these mean for observers.
+      proved require if before.has_sound_history() and before.is_open() { after.extends(before) }
       proved require if before.is_open() and after.adds_only_entries(before) {
         after.ledger.continues(before.ledger)
       }

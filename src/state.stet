@@ -148,6 +148,8 @@ pub fn State.post(edit self, code: Code, fact: Fact) -> Station {
 
   claim if succeeds and fact.act is :entry(_) { @ledger.continues(old @ledger) }
   claim if succeeds and (old self).has_current_verdict() { @has_current_verdict() }
+
+  // The only totals that it keeps are those that were current.
   claim if succeeds {
     every key: AreaKey, number: Int {
       @replaced(key, number) == (old self).replaced(key, number)

@@ -76,6 +76,7 @@ spec fn current_race(ledger: Ledger, election: Election) -> Race {
   }
 }
 
+// Whether the latest verdict, if there is one, is right for the current regional totals.
 pub spec fn State.has_current_verdict(self) -> Bool {
   not @is_open()
     or (@election() is some(election)
