@@ -1,7 +1,6 @@
 // A plain model of a very small election, which says what every reply has to be. It only keeps a
 // list of stations, and finds verdicts and finishes by trying every way that the count could end.
 // It imports none of the server's code, so that a slip there can't also be here.
-import arrays
 import json { Writer }
 import server/scenarios { Reply, TestClient, anonymous, kill, start, wait }
 import ./center { Center, enter, hire, log_in, put_district, sheet_json }
@@ -47,13 +46,14 @@ pub type Step =
   | annul(Place)
   | crash
 
+fn for_each_runner<T: Plain>(f: fn(Runner) -> T) -> [T; 3] { [f(:cy), f(:ada), f(:bo)] }
+
 type Votes = [Int; 3]
 data Figures { votes: Votes, invalid: Int, cast: Int }
 
 fn Paper.figures(self, place: Place) -> Figures {
   ballots = @ballots[..place.voters]
-  votes =
-    arrays.map([Runner.cy, :ada, :bo], runner => Int(ballots.count(it => it == :vote(runner))))
+  votes = for_each_runner(runner => Int(ballots.count(it => it == :vote(runner))))
   invalid = if @flaw == :stuffed {
     place.voters + 1 - votes.sum()
   } else {
@@ -117,7 +117,7 @@ fn votes_json(votes: Votes) -> Writer {
 }
 
 fn add_up(all_votes: [Votes]) -> Votes {
-  arrays.map([0, 1, 2], at => all_votes.sum(votes => votes[at]))
+  for_each_runner(runner => all_votes.sum(votes => votes[Int(runner)]))
 }
 
 fn counted(rows: [Row]) -> Votes { add_up(rows.filter_map(row => row.sheet()?.votes)) }
@@ -174,7 +174,8 @@ data Finish { place: Int, votes: Int, regions: Int, wins: Bool }
 
 fn finishes(rule: Rule, ending: Ending) -> [Finish; 3] {
   national = add_up(ending)
-  arrays.map([0, 1, 2], at => {
+  for_each_runner(runner => {
+    at = Int(runner)
     votes = national[at]
     carried = ending.count(it => it.sum() > 0 and it[at] * 10_000 / it.sum() >= rule.share)
     Finish {
