@@ -88,7 +88,29 @@ pub fn Station.after(self, fact: Fact) -> Station {
 
   claim if fact.round != @round { fails }
 
-  // A sheet is only ever accepted by a second entry, and a sound one always is.
+  // A recount keeps nothing of the sheet that it sets aside, and only it begins a new round.
+  claim if succeeds {
+    match fact.act {
+      :entry(_) => result.round == @round and result.stage is not :awaiting | :annulled
+      :recount(_) => result.round == @round + 1 and result.stage is :awaiting
+      :annulment(_) => result.round == @round and result.stage is :annulled
+    }
+  }
+
+  // No clerk can undo a hold, an acceptance or an annulment, and a supervisor always can.
+  claim if fact.act is :entry(_) and @stage is :held(_) | :accepted(_, _) | :annulled { fails }
+  claim if fact.act is :recount(_) and fact.round == @round { succeeds }
+
+  // A first entry is always taken, and is kept just as it was made.
+  claim if @stage is :awaiting and fact.act is :entry(sheet) and fact.round == @round {
+    succeeds and result.stage == :entered_once(Entry { clerk: fact.by, sheet })
+  }
+
+  // A sheet is only ever accepted by a second entry. A sound one always is, and any other is held.
+  claim if succeeds and @stage is :entered_once(_) and fact.act is :entry(_) {
+    result.stage is :accepted(_, _) | :held(_)
+  }
+
   claim if succeeds and result.stage is :accepted(first, second) {
     @stage == :entered_once(first) and second.clerk == fact.by and fact.act == :entry(second.sheet)
   }

@@ -52,6 +52,18 @@ test "a recount needs two new entries, and refuses those of the sheet that it re
   expect once.after(fact("bob", 2, :entry(sound))).stage is :accepted(_, _)
 }
 
+test "a recount starts afresh, whatever stage the station was at" {
+  awaiting = Station("north", "hills", 100)
+  station = each(
+    awaiting,
+    awaiting.after(fact("ann", 1, :entry(sound))),
+    entered(sound, sound),
+    entered(sound, Sheet { ..sound, cast: 99 }),
+    awaiting.after(fact("sue", 1, :annulment("A stolen box"))),
+  )
+  expect station.after(fact("sue", 1, :recount("A complaint"))) == Station { ..awaiting, round: 2 }
+}
+
 test "an annulled station takes nothing but a recount" {
   annulled = entered(sound, sound).after(fact("sue", 1, :annulment("A stolen box")))
   expect annulled.after(fact("cat", 1, :entry(sound))) fails :annulled
