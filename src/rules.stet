@@ -11,9 +11,10 @@ pub State is saved_state.Stored {
     fact_rules(before, after, edit tx)
     publication_rules(before, after, edit tx)
 
-    // A new State has each of these three properties, so every saved one does.
+    // A new State has each of these four properties, so every saved one does.
     if not tx.skips_proof {
       proved require if before.ledger.is_exact() { after.ledger.is_exact() }
+      proved require if before.has_recorded_entries() { after.has_recorded_entries() }
       proved require if before.has_sound_history() { after.has_sound_history() }
       proved require if before.has_current_verdict() { after.has_current_verdict() }
 

@@ -1,5 +1,5 @@
 // The stored data, and the changes that routes make to it. rules.stet says which may be saved.
-part history, rules, verdicts
+part entries, history, rules, verdicts
 
 import error
 import server/saved_state { Tx }
@@ -8,7 +8,7 @@ import ./access { Role }
 import ./election { Code, Election }
 import ./ledger { AreaKey, Ledger }
 import ./race { Race, Verdict }
-import ./station { Act, Fact, Refusal, Registered, Station }
+import ./station { Act, Fact, Refusal, Registered, Sheet, Station }
 import ./tally { Area, Tally }
 
 // A server counts one election. It's a row and not a field, since every change copies the fields.
