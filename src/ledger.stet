@@ -1,5 +1,6 @@
 // The stations and their totals. Only this module edits either, so that they can't drift apart.
 import server/store
+import ./election { Code }
 import ./station { Station }
 import ./tally { Area, Column, Tally, contribution }
 
@@ -50,6 +51,12 @@ pub spec fn Ledger.continues(self, earlier: Ledger) -> Bool {
 
 pub spec fn Ledger.current(self, key: AreaKey) -> Tally { @totals.row(key) else Tally {} }
 
+// The station with this code, unless it's in the area.
+pub spec fn Ledger.outside(self, area: Area, code: Str) -> Station? {
+  station = try @stations.row(code)
+  if area.contains(station) { none } else { station }
+}
+
 pub fn Ledger.new() -> Ledger { Ledger {} }
 
 pub fn Ledger.has(self, area: Area) -> Bool { @totals.has(key_of(area)) }
@@ -68,6 +75,23 @@ pub fn Ledger.remove(edit self, code: Str) {
   station = @stations.get(code) else return
   @adjust_totals(station, Tally.of(station), Tally {})
   @stations.remove(code)
+}
+
+pub fn Ledger.remove_district(edit self, region: Code, district: Code) {
+  claim if (old self).is_exact() { @is_exact() }
+  claim every code: Text {
+    @stations.row(code) == (old self).outside(:district(region, district), code)
+  }
+
+  codes = @stations.all_with_key(it => it.district, (region, district)).keys()
+  for done, code in codes {
+    invariant every other: Text {
+      @stations.row(other)
+        == if codes[..done].has(other) { none } else { (old @stations).row(other) }
+    }
+
+    @remove(code)
+  }
 }
 
 // Moves a station to another stage. Returns whether that changed the totals.

@@ -20,6 +20,23 @@ test "an administrator describes the election" with scenarios {
   })
 }
 
+test "a corrected election is the one that's counted" with scenarios {
+  with_server(() => {
+    admin = log_in("admin")
+    set_up(admin)
+    expect admin.put("/election", election_json.replace("2500", "6000")).status() == 200
+    expect anonymous().get("/election").int_at("rule.min_share_basis_points") == 6000
+
+    // Half of the south would have been enough under the first rule.
+    expect admin.post("/election/open", "").status() == 204
+    for clerk in [hire(admin, "ann", "clerk"), hire(admin, "bob", "clerk")] {
+      expect enter(clerk, "s1", sheet_json([50, 25, 25])).status() == 201
+    }
+
+    expect anonymous().get("/results").text_at("verdict.status") == "no_winner"
+  })
+}
+
 test "an election that makes no sense is refused" with scenarios {
   with_server(() => {
     admin = log_in("admin")

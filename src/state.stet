@@ -78,6 +78,8 @@ fn State.check_not_open(self) {
 }
 
 pub fn State.set_election(edit self, take election: Election) {
+  claim if succeeds { @election() == old election }
+
   @check_not_open()
   if @election() is some(earlier) {
     for region in earlier.regions {
@@ -94,13 +96,39 @@ pub fn State.set_election(edit self, take election: Election) {
 pub fn State.set_district(edit self, region: Code, district: Code, stations: [(Code, Registered)]) {
   claim if (old @ledger).is_exact() { @ledger.is_exact() }
 
-  @check_not_open()
-  if not error.found(@election()).regions.has(region) { fail error.not_found() }
-  for code in @ledger.stations.all_with_key(it => it.district, (region, district)).keys() {
-    @ledger.remove(code)
+  // Each station is registered with the voters that were given for it.
+  claim if succeeds {
+    every listed in stations {
+      @ledger.stations.row(listed.0) == Station(region, district, listed.1)
+    }
   }
 
+  // The rest of the register is just what the other districts had.
+  claim if succeeds {
+    every code: Text {
+      stations.any(listed => listed.0 == code)
+        or @ledger.stations.row(code) == (old @ledger).outside(:district(region, district), code)
+    }
+  }
+
+  // So a code that another district has is refused.
+  claim every listed in stations {
+    (old @ledger).outside(:district(region, district), listed.0) is none or fails
+  }
+
+  @check_not_open()
+  if not error.found(@election()).regions.has(region) { fail error.not_found() }
+  @ledger.remove_district(region, district)
   for at, (code, registered) in stations {
+    invariant every i in 0..at {
+      @ledger.stations.row(stations[i].0) == Station(region, district, stations[i].1)
+    }
+
+    invariant every other: Text {
+      stations[..at].any(listed => listed.0 == other)
+        or @ledger.stations.row(other) == (old @ledger).outside(:district(region, district), other)
+    }
+
     if @ledger.stations.has(code) {
       fail error.conflict("The code of stations[{at}] is already in use.", code: "station_exists")
     }
