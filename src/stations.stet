@@ -27,6 +27,19 @@ pub data StationView is Json {
 }
 
 pub fn StationView.of(election: Election, code: Str, station: Station) -> StationView {
+  claim result.code == code
+    and result.region == station.region
+    and result.district == station.district
+    and result.registered == station.registered
+    and result.round == station.round
+  claim match station.stage {
+    :awaiting => result.status is :awaiting and result.doubt is none
+    :entered_once(_) => result.status is :entered_once and result.doubt is none
+    :held(doubt) => result.status is :held and result.doubt == doubt
+    :accepted(_, _) => result.status is :accepted and result.doubt is none
+    :annulled => result.status is :annulled and result.doubt is none
+  }
+
   claim if station.stage is :accepted(entry, _) {
     result.sheet is some(shown) and shown.shows(election, entry.sheet)
   } else {
