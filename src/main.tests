@@ -113,6 +113,16 @@ test "only an administrator adds accounts, and only for clerks and supervisors" 
   })
 }
 
+test "logging out ends that session, and not the clerk's others" with scenarios {
+  with_server(() => {
+    center = open_center()
+    other_desk = log_in("ann")
+    expect center.ann.post("/logout", "").status() == 204
+    expect enter(center.ann, "n1", sheet_json([5, 0, 0])).status() == 401
+    expect enter(other_desk, "n1", sheet_json([5, 0, 0])).status() == 201
+  })
+}
+
 test "a disabled account is shut out at once" with scenarios {
   with_server(() => {
     admin = log_in("admin")
@@ -445,7 +455,38 @@ test "a list's second page goes on from its first" with scenarios {
   })
 }
 
+test "a page has 1 to 500 rows" with scenarios {
+  with_server(() => {
+    center = open_center()
+    for path in [
+      "/publications",
+      "/regions/north",
+      "/regions/north/districts/hills/stations",
+      "/stations",
+      "/stations/n1/facts",
+    ] {
+      for (limit, status) in [(0, 400), (1, 200), (500, 200), (501, 400)] {
+        expect center.sue.get("{path}?limit={limit}").status() == status
+      }
+    }
+  })
+}
+
 // ## Earlier totals
+
+test "a region's second page is from the publication that was asked for" with scenarios {
+  with_server(() => {
+    center = open_center()
+    _ = center.enter_twice("n3", sheet_json([7, 0, 0]))
+    _ = order(center.sue, "annulments", "n3")
+    for (number, votes) in [(1, 0), (2, 7), (3, 0)] {
+      path = "/regions/north?at={number}&limit=1"
+      second = anonymous().get("{path}&from={anonymous().get(path).text_at("next")}")
+      expect second.text_at("districts.0.code") == "lakes"
+      expect second.int_at("districts.0.total.votes.ada") == votes
+    }
+  })
+}
 
 test "every earlier publication reads as it did, and says what caused it" with scenarios {
   with_server(() => {
