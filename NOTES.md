@@ -14,12 +14,31 @@
   sets them before the count. A share is of the region's valid votes. A national lead is more votes
   than any other candidate, and needn't be a majority.
 - **Who makes sure that two accounts are two people?** The administrator, who creates them and picks
-  their first passwords. The service can't tell if one person has both.
+  their first passwords. The service can't tell if one person has both. An honest administrator can
+  cause that too: a forgotten password can only be cured by a new account, which can then confirm the
+  old one's first entries, even if that's disabled. A password reset would avoid this, but would let an
+  administrator post in any clerk's name.
+- **Should a disabled clerk's unconfirmed entries stand?** They do. So one clerk who enters nonsense at
+  every station gets them all held, and each then needs a recount of its own. The alternative is to set
+  those entries aside when the account is disabled, which would also settle the case above.
+- **May an administrator do a supervisor's job?** The spec only names supervisors. We let an
+  administrator recount, annul and read unaccepted entries too, so the person who creates clerks'
+  accounts can also see what to enter. The alternative is to refuse them those three routes.
+- **Is one supervisor enough to annul?** We say yes. So one person can bring about a declaration, by
+  annulling the stations that are outstanding. It's published, and a recount undoes it. The
+  alternative is to need a second supervisor, as a sheet needs a second clerk.
+- **Who can shut out an administrator?** Nobody. Starting with a new `ADMIN_NAME` adds another, who
+  can't disable the first. So whoever steals that password and changes it keeps the account. The
+  alternative is for a new administrator to replace the earlier ones at the start.
+- **Are earlier finishes part of the record?** Totals and verdicts are stored, but best and worst
+  finishes are worked out when they're read. A release that defined them differently, say for ties,
+  would change them for earlier publications. The alternative is to store them with each one.
 
 ## Rules that must always hold
 1. Every district, regional and national total is the exact sum of its accepted stations.
-2. A sheet counts only when two different clerks entered the same figures, those figures add up, and
-   they don't exceed the station's registered voters. It has one figure for each candidate.
+2. A sheet counts only when two different clerks entered the same figures since the station's last
+   recount, those figures add up, and they don't exceed the station's registered voters. It has one
+   figure for each candidate.
 3. A winner is declared only if no allocation of the outstanding voters could change the result. The
    same goes for declaring that nobody wins. So no further sheet changes a declared verdict.
 4. However the outstanding voters vote, each candidate finishes between the best and the worst that
@@ -45,6 +64,7 @@
   lower the number of regions that a winner needs.
 - If a recount or an annulment changes the totals, its reason is published. Workers' names aren't.
 - A disabled clerk's entries stand. An account's role never changes, and no account is removed.
+- An `Idempotency-Key` is remembered for a day. An account that uses over 100,000 in that time gets 429.
 - The count can't open until every region has a station, and a region with stations can't be dropped.
 - A code is 1 to 40 lower-case letters, digits or hyphens. A station's is unique in the country, and a
   district's in its region.

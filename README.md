@@ -9,6 +9,9 @@ minimum share in enough regions. NOTES.md has the choices that we made where SPE
     ADMIN_NAME=admin ADMIN_PASSWORD='a long password' tmp/main
 
 It listens on `HOST` and `PORT` (127.0.0.1:8080), and keeps one election in the folder `DATA` (data/).
+After the first start, set `DATA_THERE=1`, so that a mistyped folder stops the server and doesn't begin
+an empty election. `ADMIN_PASSWORD` is only used the first time, so change it by `POST /password`.
+
 In another shell, this counts a very small country:
 
 ```sh
@@ -66,9 +69,15 @@ for publications the last number as `after`. An error looks like `{"error": "sam
 library's word for what its tables do, and say nothing of a call that panics.
 - **Totals.** Each current district, regional and national total is the exact sum of its accepted
   stations. Its outstanding and annulled stations and voters are exact sums too.
-- **Sheets.** An accepted sheet has identical entries from two different accounts, adds up, and doesn't
-  exceed the station's registered voters. Every entry has one figure for each candidate. A station
-  accepts any second entry that meets those conditions in its current round.
+- **Sheets.** An accepted sheet is on record as entered by two different accounts in the station's
+  current round. It adds up, and doesn't exceed the station's registered voters. Every entry has one
+  figure for each candidate. A station accepts any second entry that meets those conditions in its
+  current round, and any other that it takes puts it on hold.
+- **Recounts and annulments.** A recount begins the next round with no entries, and an annulment
+  leaves the station annulled. A held, accepted or annulled station takes no entry until a recount.
+- **The setup.** An election that's saved is the one that was given. A district that's saved has just
+  the stations and voters that were given, and no other district changes. These proofs begin once the
+  request has been read. Reading it, and that a good one isn't refused, are only tested.
 - **Verdicts.** The latest verdict is the one for the regional totals that are shown beside it. Given
   those totals, a declared winner wins under every allocation of the outstanding voters, and after
   `no_winner` nobody wins under any. With no voter outstanding, the verdict isn't `undecided`.
@@ -81,10 +90,11 @@ library's word for what its tables do, and say nothing of a call that panics.
   then on looking it up gives the same totals for every area, and the same verdict, time and cause.
 - **What's sent.** The record that `GET /results` returns has the verdict, totals and finishes of the
   publication that was asked for. Each total, sheet and verdict is shown under the right names and
-  candidates' codes, and an entry is read by them. The feed and a station's facts name each event
-  rightly. These proofs stop at the records, before they're written as JSON.
-- **Blind entry.** An entry that isn't accepted changes no total or publication, and a station is
-  only shown with an accepted sheet. How a station is shown, and whether it takes the next fact, don't
+  candidates' codes, and an entry is read by them. A station is shown with its own place, voters,
+  round, status and doubt. The feed and a station's facts name each event rightly. These proofs stop
+  at the records, before they're written as JSON.
+- **Blind entry.** An entry that isn't accepted changes no total or publication, and a station's sheet
+  is only shown once it's accepted. How a station is shown, and whether it takes the next fact, don't
   depend on its first entry's figures, except to a second clerk who enters the very same ones. That
   proof is about one station, and not about the routes around it.
 
@@ -98,7 +108,8 @@ words: each verdict, by a separate calculation, and that each change to a total 
   against trying every allocation of small counts.
 - Which rows the other routes look up, their pages, and the JSON that's sent. The whole body of each
   reply about the count is compared with a plain model's, for five stations under six winning rules.
-- Which doubt a held sheet gets, the limits, and who may use each route.
+- Which doubt a held sheet gets, the limits, who may use each route, and whose name a fact is shown
+  under.
 - That no route shows a clerk or an observer unaccepted figures.
 - What survives races, crashes and disk faults.
 
