@@ -393,6 +393,21 @@ test "only a supervisor gives orders, or sees who entered what" with scenarios {
   })
 }
 
+test "an administrator can't recount, annul or read a station's facts" with scenarios {
+  with_server(() => {
+    center = open_center()
+    _ = enter(center.ann, "n1", sheet_json([57, 31, 9]))
+    _ = enter(center.bob, "n1", sheet_json([31, 57, 9]))
+    expect center.admin.get("/stations/n1/facts").status() == 403
+    for kind in ["recounts", "annulments"] {
+      expect order(center.admin, kind, "n1").status() == 403
+    }
+
+    expect anonymous().get("/stations/n1").text_at("status") == "held"
+    expect order(center.sue, "recounts", "n1").status() == 201
+  })
+}
+
 test "an entry that races with a recount never counts toward the recounted sheet" with scenarios {
   with_server(() => {
     center = open_center()
