@@ -21,7 +21,7 @@ pub fn Role.of_rank(rank: Int) -> Role {
 pub fn may_post(rank: Int, act: Act) -> Bool {
   match act {
     :entry(_) => rank == Role.clerk.rank
-    :recount(_) | :annulment(_) => rank >= Role.supervisor.rank
+    :recount(_) | :annulment(_) => rank == Role.supervisor.rank
   }
 }
 

@@ -629,7 +629,7 @@ test "nobody but a supervisor can tell what a clerk entered" with scenarios {
     if is_held { _ = enter(center.ann, "n1", sheet_json([1, 1, 1])) }
     _ = worlds.secretly_either(
       owner: center.sue,
-      outsiders: [center.ann, anonymous()],
+      outsiders: [center.admin, center.ann, anonymous()],
       () => enter(center.bob, "n1", sheet_json([57, 31, 9])),
       () => enter(center.bob, "n1", sheet_json([20, 60, 3])),
     )
@@ -663,6 +663,8 @@ fn add_workers(name: Str) -> Customer {
         "POST PUT DELETE /* except /stations/:code/recounts /stations/:code/annulments /login /logout /password",
       ),
       (supervisor, "/accounts/*"),
+      (admin, "POST PUT DELETE /stations/*"),
+      (admin, "/stations/:code/facts"),
     ],
   }
 }

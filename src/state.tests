@@ -100,6 +100,17 @@ test "a fact is posted in its author's name, and suits their role" {
   ) == rule
 }
 
+test "only a supervisor recounts or annuls" {
+  role = each(Role.all)
+  act: Act = each(:recount("Again"), :annulment("No"))
+  expect broken_rule(counting(), role, state => _ = state.post("n1", fact("ann", act)))
+    == if role is :supervisor {
+      ""
+    } else {
+      "a fact is posted in its author's name, and suits their role"
+    }
+}
+
 test "a sheet has one figure for each candidate" {
   votes: List<Figure> = each([], [3, 3], [3, 2, 0, 1])
   sheet = Sheet { votes, invalid: 0, cast: votes.sum() }
