@@ -21,9 +21,6 @@
 - **Should a disabled clerk's unconfirmed entries stand?** They do. So one clerk who enters nonsense at
   every station gets them all held, and each then needs a recount of its own. The alternative is to set
   those entries aside when the account is disabled, which would also settle the case above.
-- **May an administrator do a supervisor's job?** The spec only names supervisors. We let an
-  administrator recount, annul and read unaccepted entries too, so the person who creates clerks'
-  accounts can also see what to enter. The alternative is to refuse them those three routes.
 - **Is one supervisor enough to annul?** We say yes. So one person can bring about a declaration, by
   annulling the stations that are outstanding. It's published, and a recount undoes it. The
   alternative is to need a second supervisor, as a sheet needs a second clerk.
@@ -45,7 +42,8 @@
    observers were shown. No further sheet widens that range.
 5. Nothing that was published or posted is ever changed or lost. A correction is a new fact.
 6. Once the count is open, nobody can change the candidates, the winning rule or the register.
-7. Only clerks enter sheets, and a clerk never sees figures that haven't been accepted.
+7. Only clerks enter sheets. Only a supervisor recounts, annuls or sees figures that haven't been
+   accepted.
 
 ## Other rules
 - A round has exactly two entries, and neither can be corrected. A held sheet waits for a supervisor's
@@ -57,6 +55,8 @@
 - An entry, a recount or an annulment that names any round but the station's current one gets 409.
 - A supervisor may recount or annul a station at any stage, but can't annul it twice in one round. The
   same clerks may enter a recount.
+- An administrator gets 403 for a recount, an annulment and a station's facts. Any recount or
+  annulment of theirs that's already on record stays in force.
 - The voters of a held or once-entered station are outstanding. Each may vote for anyone or for nobody.
 - A tie for the lead isn't a win. Candidates who tie share the better place, so a worst place of 1
   doesn't by itself mean a sure lead.

@@ -51,7 +51,7 @@ curl -s "$api/results?at=1"  # It was undecided when the count opened.
 | | `GET /stations/:code` | A station's `round` and `status` (`awaiting`, `entered_once`, `held`, `accepted` or `annulled`), with its `doubt` or its accepted `sheet` |
 | | `GET /stations?status=held`, `GET /regions/:region/districts/:district/stations` | Lists of those |
 | Clerk | `POST /stations/:code/entries` | Enters a sheet. `cast` is the sheet's own total of the ballots |
-| Supervisor or administrator | `POST /stations/:code/recounts` | With `{"round", "reason"}`, sets the sheet aside and begins the next round of entries |
+| Supervisor | `POST /stations/:code/recounts` | With `{"round", "reason"}`, sets the sheet aside and begins the next round of entries |
 | | `POST /stations/:code/annulments` | With the same body, takes the station out of the count |
 | | `GET /stations/:code/facts` | Every entry, recount and annulment, and who posted it |
 | Administrator | `PUT /election`, `PUT` or `DELETE /regions/:region/districts/:district` | Sets up the election and its register |
@@ -110,7 +110,7 @@ words: each verdict, by a separate calculation, and that each change to a total 
   reply about the count is compared with a plain model's, for five stations under six winning rules.
 - Which doubt a held sheet gets, the limits, who may use each route, and whose name a fact is shown
   under.
-- That no route shows a clerk or an observer unaccepted figures.
+- That no route shows anyone but a supervisor unaccepted figures.
 - What survives races, crashes and disk faults.
 
 Finishes aren't stored, but worked out from a publication's totals when it's read. So a release that

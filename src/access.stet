@@ -28,9 +28,18 @@ pub fn may_post(rank: Int, act: Act) -> Bool {
 // main makes the administrator's rank the server's `staff_role`.
 pub type Administrator = http.Staff<Text>
 
-// A supervisor or an administrator.
-pub type Supervisor = verbs.HasRole<Text, 1>
-expect Role.supervisor.rank == 1
+// An administrator isn't one, since they make the clerks' accounts, and a supervisor can see what a
+// second entry has to say.
+pub check Supervisor { pub caller: http.SignedIn<Text> }
+
+pub Supervisor is verbs.Caller<Text> {
+  checks = ["supervisor"]
+  role = Role.supervisor.rank
+  fn admit(take by: http.SignedIn<Text>, _given: (), edit _tx: verbs.NoDatabase) -> Supervisor {
+    if by.role != Role.supervisor.rank { fail error.forbidden("Only a supervisor can do that.") }
+    Supervisor { caller: by }
+  }
+}
 
 // A higher rank doesn't include this one, since those who oversee the clerks can see their entries.
 pub check Clerk { pub caller: http.SignedIn<Text> }

@@ -411,11 +411,12 @@ test "an administrator can't recount, annul or read a station's facts" with scen
 test "an entry that races with a recount never counts toward the recounted sheet" with scenarios {
   with_server(() => {
     center = open_center()
+    sam = hire(center.admin, "sam", "supervisor")
     _ = enter(center.ann, "n1", sheet_json([5, 0, 0]))
     _ = simulate(only: [], () => tasks.map_index(3, at => match at {
       0 => enter(center.bob, "n1", sheet_json([5, 0, 0]))
       1 => order(center.sue, "recounts", "n1")
-      else => order(center.admin, "recounts", "n1")
+      else => order(sam, "recounts", "n1")
     }))
 
     station = anonymous().get("/stations/n1")
@@ -427,7 +428,7 @@ test "an entry that races with a recount never counts toward the recounted sheet
 test "a fact that names an earlier or a later round is refused" with scenarios {
   with_server(() => {
     center = open_center()
-    expect order(center.admin, "recounts", "n1").status() == 201
+    expect order(center.sue, "recounts", "n1").status() == 201
     for round in [0, 1, 3] {
       expect enter(center.ann, "n1", sheet_json([5, 0, 0], round: round)).text_at("error")
         == "wrong_round"
