@@ -7,7 +7,7 @@ import server/scenarios { Reply, TestClient, anonymous, kill, start }
 import server/two_worlds
 import ./center {
   account_json, admin_settings, election_json, enter, hire, log_in, open_center, order,
-  put_district, set_up, sheet_json,
+  put_district, set_up, sheet_json, try_log_in,
 }
 import ./model { Ballot, Paper, Place, Rule, Runner, Step }
 
@@ -156,6 +156,19 @@ test "a worker replaces the password that the administrator chose" with scenario
     expect ann.post("/password", change).status() == 200
     expect anonymous().post("/login", "name=ann&password=ann+password", :form).status() == 401
     expect anonymous().post("/login", "name=ann&password=only+ann+knows", :form).status() == 200
+  })
+}
+
+test "a start that adds an administrator shuts out the earlier one" with scenarios {
+  with_server(() => {
+    thief = log_in("admin")
+    start(["ADMIN_NAME=chief", "ADMIN_PASSWORD=chief password"])
+    expect thief.post("/accounts", account_json("eve", "clerk")).status() == 401
+    expect try_log_in("admin").text_at("error") == "shut_out"
+
+    accounts = log_in("chief").get("/accounts")
+    expect accounts.json_at("accounts.0.disabled") == "true"
+    expect accounts.json_at("accounts.1.disabled") == "false"
   })
 }
 
