@@ -172,6 +172,47 @@ test "a start that adds an administrator shuts out the earlier one" with scenari
   })
 }
 
+// Expects these accounts and no others. Only the latest administrator has any way in, and none of
+// the workers has lost theirs.
+fn expect_in_office(workers: [TestClient], administrators: [TestClient]) {
+  latest = administrators[administrators.size - 1]
+  everyone = administrators[..1] + workers + administrators[1..]
+  listed = latest.get("/accounts")
+  expect listed.int_at("accounts.size") == everyone.size
+  for at, person in everyone {
+    is_worker = workers.any(worker => worker.name == person.name)
+    is_out = not is_worker and person.name != latest.name
+    expect listed.text_at("accounts.{at}.name") == person.name
+    expect listed.json_at("accounts.{at}.disabled") == "{is_out}"
+    expect person.get("/accounts").status()
+      == if is_out { 401 } else if is_worker { 403 } else { 200 }
+    expect try_log_in(person.name).status() == if is_out { 403 } else { 200 }
+    if not is_worker {
+      id = listed.text_at("accounts.{at}.id")
+      expect latest.post("/accounts/{id}/disable", "").status() == 403
+    }
+  }
+}
+
+test "after any two starts, the administrator who was added last is the only one" with scenarios {
+  set_time_limit(5m)
+  with_server(() => {
+    admin = log_in("admin")
+    workers = [hire(admin, "ann", "clerk"), hire(admin, "sue", "supervisor")]
+    var administrators: List<TestClient> = [admin]
+    for _ in 0..2 {
+      name = each("", "admin", "ann", "chief", "boss")
+      has_good_password = each(true, false)
+      password = if has_good_password { "{name} password" } else { "x" }
+      start(["ADMIN_NAME={name}", "ADMIN_PASSWORD={password}"])
+
+      is_new = name != "" and not (workers + administrators).any(it => it.name == name)
+      if is_new and has_good_password { administrators.push(log_in(name)) }
+      expect_in_office(workers, administrators)
+    }
+  })
+}
+
 // ## The register
 
 test "anyone can read the register, a page at a time" with scenarios {
