@@ -24,9 +24,6 @@
 - **Is one supervisor enough to annul?** We say yes. So one person can bring about a declaration, by
   annulling the stations that are outstanding. It's published, and a recount undoes it. The
   alternative is to need a second supervisor, as a sheet needs a second clerk.
-- **Who can shut out an administrator?** Nobody. Starting with a new `ADMIN_NAME` adds another, who
-  can't disable the first. So whoever steals that password and changes it keeps the account. The
-  alternative is for a new administrator to replace the earlier ones at the start.
 - **Are earlier finishes part of the record?** Totals and verdicts are stored, but best and worst
   finishes are worked out when they're read. A release that defined them differently, say for ties,
   would change them for earlier publications. The alternative is to store them with each one.
@@ -44,6 +41,8 @@
 6. Once the count is open, nobody can change the candidates, the winning rule or the register.
 7. Only clerks enter sheets. Only a supervisor recounts, annuls or sees figures that haven't been
    accepted.
+8. A start that adds an administrator disables every earlier one in the same step. Nothing else
+   disables an administrator.
 
 ## Other rules
 - A round has exactly two entries, and neither can be corrected. A held sheet waits for a supervisor's

@@ -40,6 +40,13 @@ curl -s $api/results         # Ada has won, since n2's 30 voters can't make up 5
 curl -s "$api/results?at=1"  # It was undecided when the count opened.
 ```
 
+### Replacing the administrator
+If the administrator's password is lost or stolen, restart with an `ADMIN_NAME` that has never been
+used, and a new `ADMIN_PASSWORD`. That adds an administrator, and disables every earlier one and ends
+their sessions. Log in to make sure: if the name was used before or the password is refused, the
+server still starts, but adds and disables nobody. The clerks and supervisors stay, so look over
+`GET /accounts`, and disable any that you can't vouch for. No route disables an administrator.
+
 ## Routes
 | Who | Route | What it does |
 |-|-|-|
@@ -111,6 +118,7 @@ words: each verdict, by a separate calculation, and that each change to a total 
 - Which doubt a held sheet gets, the limits, who may use each route, and whose name a fact is shown
   under.
 - That no route shows anyone but a supervisor unaccepted figures.
+- That a new administrator shuts out the earlier ones, and nobody else.
 - What survives races, crashes and disk faults.
 
 Finishes aren't stored, but worked out from a publication's totals when it's read. So a release that

@@ -24,6 +24,25 @@ pub fn add_routes(edit router: http.Router<Text>) {
   })
 }
 
+// If ADMIN_NAME is new, adds that administrator, and disables the earlier ones in the same change.
+// It's the only way to shut one out, so a stolen password can't be used to keep the office.
+pub fn appoint_administrator() {
+  rank = Role.administrator.rank
+  members.add_admin_from_env_with(
+    "ADMIN_NAME",
+    "ADMIN_PASSWORD",
+    database,
+    rank,
+    (draft, added) => {
+      for member in draft.tx.members.list().items {
+        if member.role == rank and member.id != added.id {
+          members.disable(edit draft.tx, member.id, members.allowed_by_app(), database)
+        }
+      }
+    },
+  )
+}
+
 data Account is Json { id: Text, name: Text, role: Role, disabled: Bool }
 data Accounts is Json { accounts: List<Account> }
 
