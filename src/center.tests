@@ -20,6 +20,19 @@ pub fn hire(admin: TestClient, name: Str, role: Str) -> TestClient {
   log_in(name)
 }
 
+pub fn account_id(admin: TestClient, name: Str) -> Text {
+  listed = admin.get("/accounts")
+  for at in 0..listed.int_at("accounts.size") {
+    if listed.text_at("accounts.{at}.name") == name { return listed.text_at("accounts.{at}.id") }
+  }
+
+  panic("there's no such account")
+}
+
+pub fn disable(admin: TestClient, name: Str) -> Reply {
+  admin.post("/accounts/{account_id(admin, name)}/disable", "")
+}
+
 // To win takes a quarter of the votes in both regions.
 pub const election_json = """
   \{"name": "President",

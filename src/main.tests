@@ -6,7 +6,7 @@ import server/request_search
 import server/scenarios { Reply, TestClient, anonymous, kill, start }
 import server/two_worlds
 import ./center {
-  account_json, admin_settings, election_json, enter, hire, log_in, open_center, order,
+  account_json, admin_settings, disable, election_json, enter, hire, log_in, open_center, order,
   put_district, set_up, sheet_json, try_log_in,
 }
 import ./model { Ballot, Paper, Place, Rule, Runner, Step }
@@ -134,17 +134,20 @@ test "a disabled account is shut out at once" with scenarios {
   })
 }
 
-test "a disabled clerk's entry stands, under their name" with scenarios {
+test "a disabled clerk's entry stays on record, but needs two new ones in its place"
+    with scenarios {
   with_server(() => {
     center = open_center()
-    _ = enter(center.ann, "n1", sheet_json([5, 0, 0]))
-    id = center.admin.get("/accounts").text_at("accounts.1.id")
-    _ = center.admin.post("/accounts/{id}/disable", "")
+    sheet = sheet_json([5, 0, 0])
+    _ = enter(center.ann, "n1", each(sheet, sheet_json([0, 99, 0])))
+    expect disable(center.admin, "ann").status() == 204
     expect center.admin.get("/accounts").json_at("accounts.1.disabled") == "true"
     expect center.admin.get("/accounts").json_at("accounts.2.disabled") == "false"
+    expect enter(center.ann, "n2", sheet).status() == 401
 
-    expect enter(center.ann, "n2", sheet_json([5, 0, 0])).status() == 401
-    expect enter(center.bob, "n1", sheet_json([5, 0, 0])).text_at("status") == "accepted"
+    ann_again = hire(center.admin, "ann2", "clerk")
+    expect enter(ann_again, "n1", sheet).text_at("status") == "entered_once"
+    expect enter(center.bob, "n1", sheet).text_at("status") == "accepted"
     expect center.sue.get("/stations/n1/facts").text_at("facts.0.by") == "ann"
   })
 }
