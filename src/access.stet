@@ -2,6 +2,7 @@
 import error
 import json { Json }
 import server/http
+import server/saved_state { Tx }
 import server/verbs
 import ./station { Act }
 
@@ -23,6 +24,10 @@ pub fn may_post(rank: Int, act: Act) -> Bool {
     :entry(_) => rank == Role.clerk.rank
     :recount(_) | :annulment(_) => rank == Role.supervisor.rank
   }
+}
+
+pub fn is_disabled(tx: Tx, id: Str) -> Bool {
+  tx.members.get(id) is some(member) and member.disabled
 }
 
 // main makes the administrator's rank the server's `staff_role`.

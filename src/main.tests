@@ -633,6 +633,38 @@ test "every reply is the model's, through a night with every kind of event" with
   ]))
 }
 
+test "every reply is the model's, when a clerk is replaced with stations at every stage"
+    with scenarios {
+  set_time_limit(5m)
+  (sheet, other) = (all_for(:ada), all_for(:bo))
+  replacement = each(Step.replace_ann, :replace_bob)
+  with_server(() => model.expect_same_night(:quarter_in_two, [
+    :by_both(:e1, sheet),
+    :by_ann(:n1, sheet),
+    :by_bob(:n1, other),
+    :by_ann(:n2, sheet),
+    :annul(:n2),
+    :by_bob(:n3, sheet),
+    :recount(:n3),
+    :by_ann(:n3, sheet),
+    :by_ann(:s1, other),
+    :recount(:s1),
+    :by_bob(:s1, other),
+    replacement,
+    :crash,
+    :recount(:n1),
+    :recount(:n2),
+    :by_both(:n3, sheet),
+    :by_ann(:s1, sheet),
+    :by_ann(:n1, other),
+    :by_ann(:n2, sheet),
+    :replace_ann,
+    :by_both(:n1, sheet),
+    :by_bob(:n2, sheet),
+    :by_both(:s1, sheet),
+  ]))
+}
+
 type Steps = List<Step> where it.size <= 14
 
 // `last` is entered at each station that's still awaiting its sheet, so most nights reach a

@@ -3,7 +3,7 @@
 // It imports none of the server's code, so that a slip there can't also be here.
 import json { Writer }
 import server/scenarios { Reply, TestClient, anonymous, kill, start, wait }
-import ./center { Center, enter, hire, log_in, put_district, sheet_json }
+import ./center { Center, disable, enter, hire, log_in, put_district, sheet_json }
 
 // One region's code starts with another's, and two regions have a district with the same code.
 pub table Place | region: Str  | district: Str | voters: Int {
@@ -38,12 +38,15 @@ pub data Paper { ballots: [Ballot; 3], flaw: Flaw? = none }
 pub type Ballot = vote(Runner) | invalid | unused
 pub type Flaw = miscounted | stuffed
 
+// To replace a clerk is to disable their account, and give them a new one for their later steps.
 pub type Step =
   | by_ann(Place, Paper)
   | by_bob(Place, Paper)
   | by_both(Place, Paper)
   | recount(Place)
   | annul(Place)
+  | replace_ann
+  | replace_bob
   | crash
 
 fn for_each_runner<T: Plain>(f: fn(Runner) -> T) -> [T; 3] { [f(:cy), f(:ada), f(:bo)] }
@@ -242,6 +245,8 @@ pub fn expect_same_night(rule: Rule, steps: [Step]) {
       }
       :recount(place) => night.order(place, "recount")
       :annul(place) => night.order(place, "annulment")
+      :replace_ann => night.center.ann = night.replace_clerk(night.center.ann)
+      :replace_bob => night.center.bob = night.replace_clerk(night.center.bob)
       :crash => {
         kill()
         start([])
@@ -344,24 +349,39 @@ fn Night.order(edit self, place: Place, kind: Str) {
   @record(row, kind, @center.sue, ("reason", json.quote(reason)))
 }
 
+fn Night.replace_clerk(edit self, clerk: TestClient) -> TestClient {
+  expect disable(@center.admin, clerk.name).status() == 204
+  for row in copy @rows {
+    if row.status() == "entered_once" and row.entries[0].0 == clerk.name {
+      @record(Row { ..row, entries: [] }, "set_aside", @center.admin, none)
+    }
+  }
+
+  @expect_stations()
+  hire(@center.admin, "{clerk.name}2", "clerk")
+}
+
 // This compares the whole body, so that a refusal can't hint at anyone's figures.
 fn expect_refusal(reply: Reply, code: Str, message: Str) {
   expect reply.status() == 409
   expect reply.body == json.object().text("error", code).text("message", message).finish()
 }
 
-// `detail` is the name and the JSON of the fact's sheet or reason.
-fn Night.record(edit self, row: Row, kind: Str, author: TestClient, detail: (Text, Text)) {
+// `detail` is the name and the JSON of the fact's sheet or reason, if it has one.
+fn Night.record(edit self, row: Row, kind: Str, author: TestClient, detail: (Text, Text)?) {
   place = row.place
   was = replace(edit @rows[Int(place)], row)
   position = @facts.count(fact => fact.0 == place)
   at = recent_time(@center.sue.get("/stations/{place.name}/facts"), "facts.{position}.at")
-  fact = json.object().text("kind", kind).put("by", author.name).put("at", at)
-  @facts.push((place, fact.put("round", was.round).raw(detail.0, detail.1).finish()))
+  var fact =
+    json.object().text("kind", kind).put("by", author.name).put("at", at).put("round", was.round)
+  if detail is some((name, value)) { fact = fact.raw(name, value) }
+  @facts.push((place, fact.finish()))
 
   if row.group() != was.group() {
+    shown = detail else panic("only a sheet or an order changes a total")
     event = if kind == "entry" { "accepted" } else { kind }
-    @publish([("event", json.quote(event)), ("station", json.quote(place.name)), detail])
+    @publish([("event", json.quote(event)), ("station", json.quote(place.name)), shown])
   }
 
   expect anonymous().get("/results").body == @published[@published.size - 1].pages[0].1

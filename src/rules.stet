@@ -9,6 +9,7 @@ pub State is saved_state.Stored {
   fn rules(before: State, after: State, edit tx: Tx) {
     setup_rules(before, after, edit tx)
     fact_rules(before, after, edit tx)
+    clerk_rules(before, after, edit tx)
     publication_rules(before, after, edit tx)
 
     // A new State has each of these four properties, so every saved one does.
@@ -115,6 +116,21 @@ fn fits(act: Act, election: Election) -> Bool {
 fn leads_to(was: Station?, fact: Fact, now: Station?) -> Bool {
   station = was else return false
   (station.after(fact) catch _ { return false }) == now
+}
+
+// ## Disabled clerks
+
+// This is about first entries. server/members refuses any change that a disabled account makes.
+inline fn clerk_rules(before: State, after: State, edit tx: Tx) {
+  needs_working_clerk = after.ledger.stations.all_changes(before.ledger.stations, (_, was, now) => {
+    not (was?.stage is some(:entered_once(first))
+      and now?.stage is some(:accepted(_, _) | :held(_))
+      and access.is_disabled(tx, first.clerk))
+  })
+
+  kept_needs_working_clerk =
+    tx.keeps_rule("a disabled clerk's entry gets no sheet counted or held", needs_working_clerk)
+  proved require kept_needs_working_clerk
 }
 
 // ## Publications

@@ -1,12 +1,18 @@
 // These tests break each rule in `State.rules` on purpose. The routes never do, so nothing else
 // would notice if a rule were weakened or removed.
 import json
+import server/members
 import ./center { election_json }
 import ./station { Act, Figure, Sheet }
 
 // Returns the name of the rule that this edit breaks, or "" if it may be saved.
 fn broken_rule(before: State, role: Role, make_edit: fn(edit State)) -> Text {
-  var after = copy before, tx = saved_state.fake_tx("ann", Moment.epoch(), role.rank)
+  var tx = saved_state.fake_tx("ann", Moment.epoch(), role.rank)
+  broken_in(edit tx, before, make_edit)
+}
+
+fn broken_in(edit tx: Tx, before: State, make_edit: fn(edit State)) -> Text {
+  var after = copy before
   make_edit(edit after)
   saved_state.run_rules(before, after, edit tx)
   if tx.broken_rule is some(rule) { "{rule}" } else { "" }
@@ -109,6 +115,25 @@ test "only a supervisor recounts or annuls" {
     } else {
       "a fact is posted in its author's name, and suits their role"
     }
+}
+
+// Adds a clerk's account, and returns its id.
+fn add_clerk(edit tx: Tx, is_disabled: Bool) -> Text {
+  id = members.add_account(edit tx, "bob", members.no_password(), database).id
+  if is_disabled {
+    members.disable(edit tx, id, members.allowed_by_app(), database)
+  }
+
+  id
+}
+
+test "a disabled clerk's entry gets no sheet counted or held" {
+  is_disabled = each(true, false)
+  second = each(entry, :entry(Sheet { votes: [0, 0, 0], invalid: 0, cast: 0 }))
+  var before = opened(), tx = saved_state.fake_tx("ann", Moment.epoch(), Role.clerk.rank)
+  _ = before.post("n1", fact(add_clerk(edit tx, is_disabled), entry))
+  expect broken_in(edit tx, before, state => _ = state.post("n1", fact("ann", second)))
+    == if is_disabled { "a disabled clerk's entry gets no sheet counted or held" } else { "" }
 }
 
 test "a sheet has one figure for each candidate" {
