@@ -18,9 +18,6 @@
   cause that too: a forgotten password can only be cured by a new account, which can then confirm the
   old one's first entries, even if that's disabled. A password reset would avoid this, but would let an
   administrator post in any clerk's name.
-- **Should a disabled clerk's unconfirmed entries stand?** They do. So one clerk who enters nonsense at
-  every station gets them all held, and each then needs a recount of its own. The alternative is to set
-  those entries aside when the account is disabled, which would also settle the case above.
 - **Is one supervisor enough to annul?** We say yes. So one person can bring about a declaration, by
   annulling the stations that are outstanding. It's published, and a recount undoes it. The
   alternative is to need a second supervisor, as a sheet needs a second clerk.
@@ -43,10 +40,12 @@
    accepted.
 8. A start that adds an administrator disables every earlier one in the same step. Nothing else
    disables an administrator.
+9. Once a clerk is disabled, no entry of theirs gets another sheet counted or held. The disabling sets
+   aside each one that's waiting for a second, all together or not at all.
 
 ## Other rules
-- A round has exactly two entries, and neither can be corrected. A held sheet waits for a supervisor's
-  recount or annulment, even if the cause was a typing slip.
+- A round has two entries, besides any that were set aside, and neither can be corrected. A held sheet
+  waits for a supervisor's recount or annulment, even if the cause was a typing slip.
 - A sheet is only judged at its second entry. Its doubt is the first of these that applies:
   `entries_differ`, `does_not_add_up` (votes and invalid ballots aren't `cast`), `exceeds_register`.
 - Invalid ballots count toward the register's limit, but not toward a share.
@@ -62,7 +61,11 @@
 - Exactly the minimum share is enough. A region with no valid votes counts for nobody, and doesn't
   lower the number of regions that a winner needs.
 - If a recount or an annulment changes the totals, its reason is published. Workers' names aren't.
-- A disabled clerk's entries stand. An account's role never changes, and no account is removed.
+- A station whose entry is set aside is `awaiting` again in the same round. The entry stays among its
+  facts, followed by a `set_aside` in the administrator's name. No total changes, nothing is published,
+  and accepted, held and annulled stations stay as they are.
+- Disabling a clerk or a supervisor again gets 204, and sets aside whatever is still waiting.
+- An account's role never changes, and no account is removed.
 - An `Idempotency-Key` is remembered for a day. An account that uses over 100,000 in that time gets 429.
 - The count can't open until every region has a station, and a region with stations can't be dropped.
 - A code is 1 to 40 lower-case letters, digits or hyphens. A station's is unique in the country, and a

@@ -40,6 +40,11 @@ curl -s $api/results         # Ada has won, since n2's 30 voters can't make up 5
 curl -s "$api/results?at=1"  # It was undecided when the count opened.
 ```
 
+### A clerk who forgets their password
+There's no password reset. Disable the old account first, and then make a new one. Disabling sets aside
+each of its entries that's still waiting for a second, so those stations need two new entries. In the
+other order, the clerk could confirm their own entries from the new account.
+
 ### Replacing the administrator
 If the administrator's password is lost or stolen, restart with an `ADMIN_NAME` that has never been
 used, and a new `ADMIN_PASSWORD`. That adds an administrator, and disables every earlier one and ends
@@ -60,10 +65,10 @@ server still starts, but adds and disables nobody. The clerks and supervisors st
 | Clerk | `POST /stations/:code/entries` | Enters a sheet. `cast` is the sheet's own total of the ballots |
 | Supervisor | `POST /stations/:code/recounts` | With `{"round", "reason"}`, sets the sheet aside and begins the next round of entries |
 | | `POST /stations/:code/annulments` | With the same body, takes the station out of the count |
-| | `GET /stations/:code/facts` | Every entry, recount and annulment, and who posted it |
+| | `GET /stations/:code/facts` | Every `entry`, `recount`, `annulment` and `set_aside`, and who posted it |
 | Administrator | `PUT /election`, `PUT` or `DELETE /regions/:region/districts/:district` | Sets up the election and its register |
 | | `POST /election/open` | Fixes those for good, and opens the count |
-| | `GET` or `POST /accounts`, `POST /accounts/:id/disable` | Manages accounts, whose `role` is `clerk` or `supervisor` |
+| | `GET` or `POST /accounts`, `POST /accounts/:id/disable` | Manages accounts, whose `role` is `clerk` or `supervisor`. Disabling a clerk sets their waiting entries aside |
 | Any worker | `POST /login`, `POST /logout`, `POST /password` | The last takes `{"old_password", "new_password"}` |
 
 Each change to the totals is a numbered publication, and the first three routes show an earlier one

@@ -4,6 +4,7 @@
 // changes, so a supervisor who has seen a clerk's figures can't go on to enter them.
 import error
 import json { Json }
+import system
 import server/account { Password }
 import server/http { Anyone, Created, NoLimit, Reply, Request, Response, SignedIn }
 import server/members { Member }
@@ -13,8 +14,12 @@ import ./state { database }
 
 pub fn add_routes(edit router: http.Router<Text>) {
   router.read("GET /accounts", list)
-  router.write("POST /accounts/:id/disable", disable)
   router.write("POST /logout", log_out)
+
+  // One change sets all of a clerk's entries aside, and they may have entered every station.
+  router.with(http.Options { time_limit: 10m, cpu: 60s, memory: system.no_limit }, group => {
+    group.write("POST /accounts/:id/disable", disable)
+  })
 
   // These hash a password, so they get a longer time limit.
   router.with(members.slow, group => {
@@ -67,10 +72,13 @@ fn add(caller: Administrator, request: Request, new: NewAccount) -> Response {
   })
 }
 
-// An account is never removed, because the record of the count names it.
+// An account is never removed, because the record of the count names it. One that's already
+// disabled can be disabled again, which sets aside any entries that an earlier release left
+// waiting.
 fn disable(caller: Administrator, request: Request, id: Str) -> Response {
-  database.write(request, caller, (_, tx) => {
+  database.write(request, caller, (state, tx) => {
     members.disable(edit tx, id, members.as_staff(caller), database)
+    state.set_aside_entries(id, tx.user_id, tx.now)
     http.empty(204)
   })
 }

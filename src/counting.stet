@@ -72,7 +72,7 @@ fn post(edit state: State, tx: Tx, code: Code, round: Size, take act: Act) -> Re
   Created(StationView.of(state.open_election(), code, station)).respond()
 }
 
-type FactKind = entry | recount | annulment
+type FactKind = entry | recount | annulment | set_aside
 
 data FactView is Json {
   kind: FactKind,
@@ -103,6 +103,7 @@ fn FactView.of(election: Election, fact: Fact) -> FactView {
       fact.act is :entry(sheet) and result.sheet is some(shown) and shown.shows(election, sheet)
     :recount => fact.act is :recount(reason) and result.reason == reason
     :annulment => fact.act is :annulment(reason) and result.reason == reason
+    :set_aside => fact.act is :set_aside and result.sheet is none and result.reason is none
   }
 
   author = database.members().get(fact.by) else panic("an account is never removed")
@@ -111,5 +112,6 @@ fn FactView.of(election: Election, fact: Fact) -> FactView {
     :entry(sheet) => FactView { ..view, sheet: SheetView.of(election, sheet) }
     :recount(reason) => FactView { ..view, kind: :recount, reason }
     :annulment(reason) => FactView { ..view, kind: :annulment, reason }
+    :set_aside => FactView { ..view, kind: :set_aside }
   }
 }

@@ -4,12 +4,18 @@ import ./election { Code }
 import ./station { Station }
 import ./tally { Area, Column, Tally, contribution }
 
-pub data StationIndexes { district: store.Index<(Text, Text)>, status: store.Index<Text> }
+// `waiting` is the clerk whose entry is waiting for a second, if there is one.
+pub data StationIndexes {
+  district: store.Index<(Text, Text)>,
+  status: store.Index<Text>,
+  waiting: store.Index<Text>,
+}
 
 pub StationIndexes is store.Indexes<Text, Station> {
   fn add_keys(edit self, _code: Text, station: Station) {
     @district.add((station.region, station.district))
     @status.add(station.status().name)
+    if station.stage is :entered_once(first) { @waiting.add(first.clerk) }
   }
 }
 

@@ -31,6 +31,9 @@ fn sign_in(request: http.SignInRequest) -> auth.SignIn<Text> {
   members.identify_caller(request, database.members())
 }
 
+// Disabling a clerk may change every station at once, and there's no limit on their number.
+const store_options = saved_state.Options { max_change_bytes: system.no_limit }
+
 fn main() {
   system.private_file_modes()  // so that this machine's other users can't read what it saves
   host = settings.host("HOST") else "127.0.0.1"
@@ -39,7 +42,7 @@ fn main() {
 
   // Check the settings first, since opening the data may upgrade it, and that can't be undone.
   http_config.validate(host)
-  with saved_state.Store = database.open() {
+  with saved_state.Store = database.open(store_options) {
     accounts.appoint_administrator()
     cores.each(config.core_count(port), _ => {
       http.serve(

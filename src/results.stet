@@ -207,6 +207,7 @@ fn PublicationView.of(
     }
     :recount(reason) => PublicationView { ..view, event: :recount, station, reason }
     :annulment(reason) => PublicationView { ..view, event: :annulment, station, reason }
+    :set_aside => panic("setting an entry aside changes no total, so it isn't published")
   }
 }
 

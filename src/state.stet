@@ -205,6 +205,14 @@ pub fn State.post(edit self, code: Code, fact: Fact) -> Station {
   station
 }
 
+// Sets aside each of a clerk's entries that's still waiting for a second, in the name of `by`.
+pub fn State.set_aside_entries(edit self, clerk: Str, by: Str, now: Moment) {
+  for code in @ledger.stations.all_with_key(it => it.waiting, clerk).keys() {
+    station = @ledger.stations.get(code) else panic("an index only has registered stations")
+    _ = @post(Code(code), Fact { by, at: now, round: station.round, act: :set_aside })
+  }
+}
+
 // Keeps the total that the latest publication replaced.
 fn State.supersede(edit self, area: Area, take total: Tally) {
   (region, district) = ledger.key_of(area)

@@ -57,8 +57,9 @@ pub fn Station.status(self) -> Status {
   }
 }
 
-// What a worker does to a station. A recount and an annulment each have a reason.
-pub type Act = entry(Sheet) | recount(Reason) | annulment(Reason)
+// What a worker does to a station. A recount and an annulment each have a reason. An administrator
+// sets a first entry aside by disabling its clerk.
+pub type Act = entry(Sheet) | recount(Reason) | annulment(Reason) | set_aside
 
 pub type Reason = Text
   where not it.is_blank() and it.char_count() <= 500, "must be 1 to 500 characters"
@@ -67,7 +68,7 @@ pub type Reason = Text
 // recount was ordered would be taken for the recounted sheet.
 pub data Fact { by: Text, at: Moment, round: Size, act: Act }
 
-pub type Refusal = wrong_round | same_clerk | entries_complete | annulled
+pub type Refusal = wrong_round | same_clerk | entries_complete | annulled | nothing_waiting
 
 pub fn Refusal.to_error(self) -> error.Error {
   message: error.Sentence = match self {
@@ -75,6 +76,7 @@ pub fn Refusal.to_error(self) -> error.Error {
     :same_clerk => "A different clerk has to make the second entry."
     :entries_complete => "This round already has its two entries."
     :annulled => "The station has been annulled."
+    :nothing_waiting => "No entry is waiting for a second."
   }
 
   error.conflict(message, code: "{self}")
@@ -94,12 +96,18 @@ pub fn Station.after(self, fact: Fact) -> Station {
       :entry(_) => result.round == @round and result.stage is not :awaiting | :annulled
       :recount(_) => result.round == @round + 1 and result.stage is :awaiting
       :annulment(_) => result.round == @round and result.stage is :annulled
+      :set_aside => result.round == @round and result.stage is :awaiting
     }
   }
 
   // No clerk can undo a hold, an acceptance or an annulment, and a supervisor always can.
   claim if fact.act is :entry(_) and @stage is :held(_) | :accepted(_, _) | :annulled { fails }
   claim if fact.act is :recount(_) and fact.round == @round { succeeds }
+
+  // Only an entry that's still waiting for a second can be set aside.
+  claim if fact.act is :set_aside and fact.round == @round {
+    succeeds == (@stage is :entered_once(_))
+  }
 
   // A first entry is always taken, and is kept just as it was made.
   claim if @stage is :awaiting and fact.act is :entry(sheet) and fact.round == @round {
@@ -129,6 +137,8 @@ pub fn Station.after(self, fact: Fact) -> Station {
     :recount(_) => Station { ..self, round: @round + 1, stage: :awaiting }
     :annulment(_) if @stage is :annulled => fail Refusal.annulled
     :annulment(_) => Station { ..self, stage: :annulled }
+    :set_aside if @stage is :entered_once(_) => Station { ..self, stage: :awaiting }
+    :set_aside => fail Refusal.nothing_waiting
   }
 }
 

@@ -59,6 +59,10 @@ def hire(admin, name):
     return log_in(name)
 
 
+def account_id(admin, name):
+    return next(each["id"] for each in call("GET", "/accounts", token=admin)["accounts"] if each["name"] == name)
+
+
 def run(candidates, districts, registered):
     """`districts` has the stations' codes for each (region, district). The first candidate wins."""
     server = start()
@@ -82,6 +86,22 @@ def run(candidates, districts, registered):
         timed("register them again", register)
         call("POST", "/election/open", token=admin)
 
+        codes = [code for codes in districts.values() for code in codes]
+        random.Random(1).shuffle(codes)
+
+        # A clerk enters nonsense at every station, and is disabled.
+        cy = hire(admin, "cy")
+        nonsense = {"round": 1, "votes": dict.fromkeys(candidates, 999), "invalid": 0, "cast": 1}
+        with ThreadPoolExecutor(16) as desks:
+            list(desks.map(lambda code: call("POST", f"/stations/{code}/entries", nonsense, cy)["status"], codes))
+        disabling = f"/accounts/{account_id(admin, 'cy')}/disable"
+        timed(f"set {len(codes)} entries aside", lambda: call("POST", disabling, token=admin))
+        server.kill()
+        server.wait()
+        server = timed("start again after that", start)
+        assert call("GET", "/stations?status=entered_once")["stations"] == []
+        assert call("GET", "/results")["publication"] == 1
+
         def count(code):
             draw = random.Random(code)
             votes = {each: draw.randrange(registered // 2 // len(candidates)) for each in candidates}
@@ -91,8 +111,6 @@ def run(candidates, districts, registered):
             assert replies[1]["status"] == "accepted", replies
             return votes
 
-        codes = [code for codes in districts.values() for code in codes]
-        random.Random(1).shuffle(codes)
         with ThreadPoolExecutor(16) as desks:
             sheets = timed(f"enter {len(codes)} sheets twice", lambda: list(desks.map(count, codes)))
         expected = Counter()
