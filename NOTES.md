@@ -65,6 +65,8 @@
   facts, followed by a `set_aside` in the administrator's name. No total changes, nothing is published,
   and accepted, held and annulled stations stay as they are.
 - Disabling a clerk or a supervisor again gets 204, and sets aside whatever is still waiting.
+- An earlier release left a disabled clerk's entries waiting. A second entry at such a station gets 409
+  `first_clerk_disabled`, until that clerk is disabled again or the station is recounted.
 - An account's role never changes, and no account is removed.
 - An `Idempotency-Key` is remembered for a day. An account that uses over 100,000 in that time gets 429.
 - The count can't open until every region has a station, and a region with stations can't be dropped.

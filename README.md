@@ -45,6 +45,9 @@ There's no password reset. Disable the old account first, and then make a new on
 each of its entries that's still waiting for a second, so those stations need two new entries. In the
 other order, the clerk could confirm their own entries from the new account.
 
+If a second entry gets 409 `first_clerk_disabled`, the first clerk was disabled by an earlier release,
+which set nothing aside. Disable them again. After an upgrade, do that for each disabled clerk.
+
 ### Replacing the administrator
 If the administrator's password is lost or stolen, restart with an `ADMIN_NAME` that has never been
 used, and a new `ADMIN_PASSWORD`. That adds an administrator, and disables every earlier one and ends

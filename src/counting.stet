@@ -7,7 +7,7 @@ import server/verbs { Verbs }
 import ./access { Clerk, Supervisor }
 import ./election { Code, Election }
 import ./state { database, State }
-import ./station { Act, Fact, Figure, Reason, Sheet }
+import ./station { Act, Fact, Figure, Reason, Sheet, Station }
 import ./stations { Paging, StationView }
 import ./views { SheetView }
 
@@ -25,8 +25,21 @@ data NewEntry is Json { round: Size, votes: Map<Text, Figure>, invalid: Figure, 
 fn enter_sheet(clerk: Clerk, request: Request, code: Code, new: NewEntry) -> Response {
   database.write(request, clerk.caller, (state, tx) => {
     sheet = new.sheet(state.open_election())
+    check_first_clerk(error.found(state.ledger.stations.get(code)), new.round, tx)
     post(edit state, tx, code, new.round, :entry(sheet))
   })
+}
+
+// Data from an earlier release may have an entry that's still waiting though its clerk is disabled.
+// Only an administrator can set it aside, since that's a fact in their name.
+fn check_first_clerk(station: Station, round: Size, tx: Tx) {
+  :entered_once(first) = station.stage else return
+  if round == station.round and access.is_disabled(tx, first.clerk) {
+    fail error.conflict(
+      "The first entry's clerk is disabled. An administrator has to disable them again.",
+      code: "first_clerk_disabled",
+    )
+  }
 }
 
 // A candidate who was left out doesn't get 0, since that's more likely to be a slip.

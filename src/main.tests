@@ -3,11 +3,12 @@ import json
 import tasks
 import server/access_test { Customer }
 import server/request_search
-import server/scenarios { Reply, TestClient, anonymous, kill, start }
+import server/rules
+import server/scenarios { Reply, TestClient, anonymous, kill, main_host, start }
 import server/two_worlds
 import ./center {
-  account_json, admin_settings, disable, election_json, enter, hire, log_in, open_center, order,
-  put_district, set_up, sheet_json, try_log_in,
+  account_id, account_json, admin_settings, disable, election_json, enter, hire, log_in,
+  open_center, order, put_district, set_up, sheet_json, try_log_in,
 }
 import ./model { Ballot, Paper, Place, Rule, Runner, Step }
 
@@ -149,6 +150,44 @@ test "a disabled clerk's entry stays on record, but needs two new ones in its pl
     expect enter(ann_again, "n1", sheet).text_at("status") == "entered_once"
     expect enter(center.bob, "n1", sheet).text_at("status") == "accepted"
     expect center.sue.get("/stations/n1/facts").text_at("facts.0.by") == "ann"
+  })
+}
+
+// Disables an account as an earlier release did, which left its entries waiting.
+fn disable_the_old_way(id: Str) {
+  kill()
+  main_host().run_function(() => {
+    with saved_state.Store = database.open() {
+      database.change(rules.no_caller(), (_, tx) => {
+        members.disable(edit tx, id, members.allowed_by_app(), database)
+      })
+
+      database.close()
+    }
+  })
+
+  start([])
+}
+
+test "an entry that an earlier release left waiting takes no second, until it's set aside"
+    with scenarios {
+  with_server(() => {
+    center = open_center()
+    sheet = sheet_json([5, 0, 0])
+    _ = enter(center.ann, "n1", sheet)
+    disable_the_old_way(account_id(center.admin, "ann"))
+    for second in [sheet, sheet_json([0, 5, 0])] {
+      refused = enter(center.bob, "n1", second)
+      expect refused.status() == 409 and refused.text_at("error") == "first_clerk_disabled"
+    }
+
+    expect enter(center.bob, "n1", sheet_json([5, 0, 0], round: 2)).text_at("error")
+      == "wrong_round"
+    expect center.sue.get("/stations/n1/facts").int_at("facts.size") == 1
+
+    expect disable(center.admin, "ann").status() == 204
+    expect center.sue.get("/stations/n1/facts").text_at("facts.1.kind") == "set_aside"
+    expect enter(center.bob, "n1", sheet).text_at("status") == "entered_once"
   })
 }
 
