@@ -637,6 +637,200 @@ test "every earlier publication reads as it did, and says what caused it" with s
   })
 }
 
+// ## Changes of staff
+
+// A sheet for an election with just Ada and Bo.
+fn sheet_for_two(
+  ada: Int = 70,
+  bo: Int = 20,
+  invalid: Int = 2,
+  cast: Int = 92,
+  round: Int = 1,
+) -> Text {
+  json.object()
+    .put("round", round)
+    .object("votes", json.object().put("ada", ada).put("bo", bo))
+    .put("invalid", invalid)
+    .put("cast", cast)
+    .finish()
+}
+
+// The stations are n1 to n6, with 100 voters each.
+fn open_six_stations(admin: TestClient) {
+  election = """
+    \{"name": "President", "regions": ["north"],
+     "candidates": [\{"code": "ada", "name": "Ada"}, \{"code": "bo", "name": "Bo"}],
+     "rule": \{"min_share_basis_points": 2500, "min_regions": 1}}
+    """
+  codes = List.filled_by(6, at => "n{at + 1}")
+  expect admin.put("/election", election).status() == 200
+  expect put_district(admin, "north", "hills", codes.map(code => (code[..], 100))).status() == 204
+  expect admin.post("/election/open", "").status() == 204
+}
+
+// Each of a station's facts, as in "entry by ann in 1".
+fn story(supervisor: TestClient, station: Str) -> List<Text> {
+  facts = supervisor.get("/stations/{station}/facts")
+  List.filled_by(facts.int_at("facts.size"), at => {
+    (kind, by) = (facts.text_at("facts.{at}.kind"), facts.text_at("facts.{at}.by"))
+    "{kind} by {by} in {facts.int_at("facts.{at}.round")}"
+  })
+}
+
+fn latest_publication() -> Int { anonymous().get("/results").int_at("publication") }
+
+test "the count goes on through disabled clerks and a new administrator" with scenarios {
+  with_server(() => {
+    admin = log_in("admin")
+    open_six_stations(admin)
+    (ann, bob) = (hire(admin, "ann", "clerk"), hire(admin, "bob", "clerk"))
+    (cy, dee) = (hire(admin, "cy", "clerk"), hire(admin, "dee", "clerk"))
+    sue = hire(admin, "sue", "supervisor")
+    sheet = sheet_for_two()
+
+    // Ann forgets her password.
+    expect enter(ann, "n1", sheet).status() == 201
+    expect disable(admin, "ann").status() == 204
+    n1 = anonymous().get("/stations/n1")
+    expect n1.text_at("status") == "awaiting" and n1.int_at("round") == 1
+    expect anonymous().get("/stations?status=awaiting").text_at("stations.0.code") == "n1"
+    expect anonymous().get("/stations?status=entered_once").int_at("stations.size") == 0
+    expect latest_publication() == 1
+
+    ann2 = hire(admin, "ann2", "clerk")
+    expect enter(ann2, "n1", sheet).text_at("status") == "entered_once"
+    expect enter(bob, "n1", sheet).text_at("status") == "accepted" and latest_publication() == 2
+    n1_story: List<Text> = [
+      "entry by ann in 1",
+      "set_aside by admin in 1",
+      "entry by ann2 in 1",
+      "entry by bob in 1",
+    ]
+    expect story(sue, "n1") == n1_story
+    facts = sue.get("/stations/n1/facts")
+    expect facts.json_at("facts.0.sheet") == `{"votes":{"ada":70,"bo":20},"invalid":2,"cast":92}`
+    expect not facts.json_at("facts.1").contains("sheet")
+
+    // Cy enters nonsense.
+    expect enter(cy, "n2", sheet_for_two(0, 99, 0, 99)).status() == 201
+    expect disable(admin, "cy").status() == 204
+    expect enter(bob, "n2", sheet).status() == 201
+    expect enter(ann2, "n2", sheet).text_at("status") == "accepted" and latest_publication() == 3
+    expect anonymous().get("/results").int_at("total.votes.ada") == 140
+
+    // None of Dee's entries is still waiting.
+    dees = ["n3", "n4", "n5", "n6"]
+    for station in dees { expect enter(dee, station, sheet).status() == 201 }
+    expect enter(bob, "n3", sheet).text_at("status") == "accepted"
+    expect enter(bob, "n4", sheet_for_two(ada: 71)).text_at("status") == "held"
+    expect order(sue, "recounts", "n5").status() == 201
+    expect enter(bob, "n5", sheet_for_two(round: 2)).status() == 201
+    expect order(sue, "annulments", "n6").status() == 201 and latest_publication() == 5
+    (stations, stories) = (anonymous().get("/stations").body, dees.map(code => story(sue, code)))
+    expect disable(admin, "dee").status() == 204 and latest_publication() == 5
+    expect anonymous().get("/stations").body == stations
+    expect dees.map(code => story(sue, code)) == stories
+    expect enter(ann2, "n5", sheet_for_two(round: 2)).text_at("status") == "accepted"
+
+    expect disable(admin, "ann").status() == 204 and story(sue, "n1") == n1_story
+
+    for kind in ["recounts", "annulments"] { expect order(admin, kind, "n4").status() == 403 }
+    expect admin.get("/stations/n4/facts").status() == 403
+    expect anonymous().get("/stations/n4").text_at("status") == "held"
+    expect order(sue, "recounts", "n4").status() == 201
+
+    // Chief takes over.
+    results = anonymous().get("/results").body
+    start(["ADMIN_NAME=chief", "ADMIN_PASSWORD=chief password"])
+    refused = try_log_in("admin")
+    expect admin.get("/accounts").status() == 401
+    expect refused.status() == 403 and refused.text_at("error") == "shut_out"
+    chief = log_in("chief")
+    accounts = chief.get("/accounts")
+    for at, name in ["admin", "ann", "bob", "cy", "dee", "sue", "ann2", "chief"] {
+      expect accounts.text_at("accounts.{at}.name") == name
+      expect accounts.json_at("accounts.{at}.disabled")
+        == "{name is "admin" | "ann" | "cy" | "dee"}"
+    }
+
+    expect enter(bob, "n4", sheet_for_two(round: 2)).status() == 201
+    expect anonymous().get("/results").body == results and story(sue, "n1") == n1_story
+
+    for (name, password) in [
+      ("admin", "a long password"),
+      ("bob", "a long password"),
+      ("", "a long password"),
+      ("boss", "x"),
+    ] {
+      start(["ADMIN_NAME={name}", "ADMIN_PASSWORD={password}"])
+      expect chief.get("/accounts").body == accounts.body
+    }
+  })
+}
+
+test "a clerk can be disabled before there's an election" with scenarios {
+  with_server(() => {
+    admin = log_in("admin")
+    _ = hire(admin, "ann", "clerk")
+    expect disable(admin, "ann").status() == 204
+  })
+}
+
+test "an entry that races with a disabling either comes before it, or doesn't count"
+    with scenarios {
+  with_server(() => {
+    center = open_center()
+    sheet = sheet_json([5, 0, 0])
+    _ = enter(center.ann, "n1", sheet)
+    id = account_id(center.admin, "ann")
+    statuses = simulate(only: [], () => tasks.map_index(3, at => match at {
+      0 => center.admin.post("/accounts/{id}/disable", "").status()
+      1 => enter(center.bob, "n1", sheet).status()
+      else => enter(center.ann, "n2", sheet).status()
+    }))
+
+    (by_ann, by_bob, aside) = ("entry by ann in 1", "entry by bob in 1", "set_aside by admin in 1")
+    is_accepted = anonymous().get("/stations/n1").text_at("status") == "accepted"
+    expect statuses[..2] == [204, 201] and statuses[2] is 201 | 401
+    expect story(center.sue, "n1").join(", ")
+      == if is_accepted { "{by_ann}, {by_bob}" } else { "{by_ann}, {aside}, {by_bob}" }
+    expect story(center.sue, "n2").join(", ")
+      == if statuses[2] == 201 { "{by_ann}, {aside}" } else { "" }
+    expect anonymous().get("/stations/n2").text_at("status") == "awaiting"
+  })
+}
+
+test "whatever fails, a clerk is disabled with all of their entries set aside, or neither"
+    with scenarios {
+  set_time_limit(5m)
+  with_server(() => {
+    center = open_center()
+    for station in ["n1", "n2", "s1"] { _ = enter(center.ann, station, sheet_json([5, 0, 0])) }
+    id = account_id(center.admin, "ann")
+    reply = simulate(() => center.admin.post("/accounts/{id}/disable", ""))
+
+    is_disabled = center.admin.get("/accounts").json_at("accounts.1.disabled") == "true"
+    if reply.end is :status(204) { expect is_disabled }
+    expect anonymous().get("/stations?status=entered_once").int_at("stations.size")
+      == if is_disabled { 0 } else { 3 }
+    for station in ["n1", "n2", "s1"] {
+      expect story(center.sue, station).size == if is_disabled { 2 } else { 1 }
+    }
+  })
+}
+
+test "whatever fails during a start, there's exactly one administrator" with scenarios {
+  set_time_limit(5m)
+  with_server(() => {
+    admin = log_in("admin")
+    simulate(() => start(["ADMIN_NAME=chief", "ADMIN_PASSWORD=chief password"]))
+    expect_in_office(
+      [],
+      if try_log_in("chief").status() == 200 { [admin, log_in("chief")] } else { [admin] },
+    )
+  })
+}
+
 // ## Against a plain model
 
 fn all_for(runner: Runner) -> Paper { Paper { ballots: [:vote(runner); 3] } }
