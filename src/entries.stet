@@ -27,6 +27,47 @@ spec fn State.has_entered(self, clerk: Text, code: Text, round: Int, sheet: Shee
   }
 }
 
+// The clerk whose entry at this station is waiting for a second.
+spec fn State.waiting_clerk(self, code: Text) -> Text? {
+  if @ledger.stations.row(code)?.stage is some(:entered_once(first)) { first.clerk } else { none }
+}
+
+// Whether the station is awaiting again in the same round, and has gained just the fact of that.
+spec fn State.has_set_aside(self, before: State, code: Text, by: Str, now: Moment) -> Bool {
+  next = before.facts.count_in(:under(code)) + 1
+  1 <= next <= Int.max_value()
+    and before.ledger.stations.row(code) is some(was)
+    and @ledger.stations.row(code) is some(station)
+    and was.stage is :entered_once(_)
+    and station.stage is :awaiting
+    and station.round == was.round
+    and is_same_place(was, station)
+    and before.facts.row((code, next)) is none
+    and @facts.row((code, next)) is some(fact)
+    and fact.act is :set_aside
+    and fact.by == by
+    and fact.at == now
+    and fact.round == was.round
+    and every position: Int {
+      position == next or @facts.row((code, position)) == before.facts.row((code, position))
+    }
+}
+
+spec fn State.has_left_alone(self, before: State, code: Text) -> Bool {
+  @ledger.stations.row(code) == before.ledger.stations.row(code)
+    and @facts.count_in(:under(code)) == before.facts.count_in(:under(code))
+    and every position: Int {
+      @facts.row((code, position)) == before.facts.row((code, position))
+    }
+}
+
+spec fn State.publishes_the_same(self, before: State) -> Bool {
+  identical(@elections, before.elections)
+    and identical(@ledger.totals, before.ledger.totals)
+    and identical(@publications, before.publications)
+    and identical(@superseded, before.superseded)
+}
+
 // Whether each entry that a station keeps is one of its facts, from its current round.
 pub spec fn State.has_recorded_entries(self) -> Bool {
   every code: Text {

@@ -21,7 +21,7 @@ pub State is saved_state.Stored {
 
       // history.stet and verdicts.stet prove what these mean for observers.
       proved require if before.has_sound_history() and before.is_open() { after.extends(before) }
-      proved require if before.is_open() and after.adds_only_entries(before) {
+      proved require if before.is_open() and after.adds_no_orders(before) {
         after.ledger.continues(before.ledger)
       }
     }
@@ -80,11 +80,8 @@ inline fn fact_rules(before: State, after: State, edit tx: Tx) {
   tx.guard_rule("a fact is posted in its author's name, and suits their role", is_by_author)
 
   // A figure that belonged to nobody would be shown nowhere, but would lower everyone's share.
-  fits_candidates = facts.all_new_values(
-    before.facts,
-    fact => fact.act,
-    act => after.election() is some(election) and fits(act, election),
-  )
+  fits_candidates =
+    facts.all_new_values(before.facts, fact => fact.act, act => fits(act, after.election()))
   kept_fits_candidates = tx.keeps_rule("a sheet has one figure for each candidate", fits_candidates)
   proved require kept_fits_candidates
 
@@ -108,9 +105,9 @@ inline fn fact_rules(before: State, after: State, edit tx: Tx) {
   proved require kept_takes_effect
 }
 
-fn fits(act: Act, election: Election) -> Bool {
+fn fits(act: Act, election: Election?) -> Bool {
   :entry(sheet) = act else return true
-  sheet.votes.size == election.candidates.size
+  election is some(held) and sheet.votes.size == held.candidates.size
 }
 
 fn leads_to(was: Station?, fact: Fact, now: Station?) -> Bool {

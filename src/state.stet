@@ -186,11 +186,7 @@ pub fn State.post(edit self, code: Code, fact: Fact) -> Station {
   }
 
   election = @open_election()
-  station = error.found(@ledger.stations.get(code)).after(fact) catch Refusal(refusal) {
-    fail refusal.to_error()
-  }
-
-  @facts.insert((code, @facts.count_under(code) + 1), fact)
+  station = @record(code, fact)
   (region, district) =
     (Area.region(station.region), Area.district(station.region, station.district))
   (in_nation, in_region, in_district) =
@@ -207,10 +203,55 @@ pub fn State.post(edit self, code: Code, fact: Fact) -> Station {
 
 // Sets aside each of a clerk's entries that's still waiting for a second, in the name of `by`.
 pub fn State.set_aside_entries(edit self, clerk: Str, by: Str, now: Moment) {
-  for code in @ledger.stations.all_with_key(it => it.waiting, clerk).keys() {
-    station = @ledger.stations.get(code) else panic("an index only has registered stations")
-    _ = @post(Code(code), Fact { by, at: now, round: station.round, act: :set_aside })
+  claim succeeds and @publishes_the_same(old self)
+  claim if (old @ledger).is_exact() { @ledger.is_exact() }
+  claim every code: Text {
+    if @is_open() and (old self).waiting_clerk(code) == clerk {
+      @has_set_aside(old self, code, by, now)
+    } else {
+      @has_left_alone(old self, code)
+    }
   }
+
+  if not @is_open() { return }
+  codes = @ledger.stations.all_with_key(it => it.waiting, clerk).keys()
+  for done, code in codes {
+    invariant @publishes_the_same(old self)
+    invariant every other: Text {
+      if codes[..done].has(other) {
+        @has_set_aside(old self, other, by, now)
+      } else {
+        @has_left_alone(old self, other)
+      }
+    }
+
+    @set_aside(code, by, now)
+  }
+}
+
+// The station's voters stay outstanding, so there's nothing to publish.
+fn State.set_aside(edit self, code: Text, by: Str, now: Moment) {
+  proved require @waiting_clerk(code) is not none
+  claim succeeds and @publishes_the_same(old self) and @has_set_aside(old self, code, by, now)
+  claim if (old @ledger).is_exact() { @ledger.is_exact() }
+  claim every other: Text { other == code or @has_left_alone(old self, other) }
+
+  round = @ledger.stations.get(code)?.round else panic("only a registered station has an entry")
+  station = @record(code, Fact { by, at: now, round, act: :set_aside })
+  _ = @ledger.replace(code, station)
+  prove every other: Text {
+    other == code or @facts.count_in(:under(other)) == (old @facts).count_in(:under(other))
+  }
+}
+
+// Adds a fact after the station's last. Returns the station as the caller has to save it.
+fn State.record(edit self, code: Str, fact: Fact) -> Station {
+  station = error.found(@ledger.stations.get(code)).after(fact) catch Refusal(refusal) {
+    fail refusal.to_error()
+  }
+
+  @facts.insert((code, @facts.count_under(code) + 1), fact)
+  station
 }
 
 // Keeps the total that the latest publication replaced.

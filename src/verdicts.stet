@@ -85,8 +85,10 @@ pub spec fn State.has_current_verdict(self) -> Bool {
 }
 
 // Whether no recount or annulment has been posted since `before`.
-pub spec fn State.adds_only_entries(self, before: State) -> Bool {
+pub spec fn State.adds_no_orders(self, before: State) -> Bool {
   every key: (Text, Int) {
-    if @facts.row(key) is some(fact) and before.facts.row(key) is none { fact.act is :entry(_) }
+    if @facts.row(key) is some(fact) and before.facts.row(key) is none {
+      fact.act is not :recount(_) | :annulment(_)
+    }
   }
 }
