@@ -1,29 +1,7 @@
 # Notes
 
 ## Open questions about the spec
-- **Does a supervisor's recount carry figures?** The spec has supervisors post recounts, and also says
-  that a sheet counts only when two clerks agree. We kept the second rule whole: a recount sets the
-  station's sheet aside, and two clerks then enter the recounted one. Until they do, the station's
-  voters are outstanding.
-- **Are an annulled station's voters outstanding?** We say no, or a close election with one annulment
-  could never be decided. To have the station vote again, a supervisor posts a recount.
-- **Is a declaration final?** No allocation of the outstanding voters can change it, but a recount or
-  an annulment can, since it changes what was accepted. We then publish the new verdict, even if that
-  withdraws a winner. The earlier one stays on record.
-- **What share, of what, and in how many regions?** The spec gives no numbers, so the administrator
-  sets them before the count. A share is of the region's valid votes. A national lead is more votes
-  than any other candidate, and needn't be a majority.
-- **Who makes sure that two accounts are two people?** The administrator, who creates them and picks
-  their first passwords. The service can't tell if one person has both. An honest administrator can
-  cause that too: a forgotten password can only be cured by a new account, which can then confirm the
-  old one's first entries, even if that's disabled. A password reset would avoid this, but would let an
-  administrator post in any clerk's name.
-- **Is one supervisor enough to annul?** We say yes. So one person can bring about a declaration, by
-  annulling the stations that are outstanding. It's published, and a recount undoes it. The
-  alternative is to need a second supervisor, as a sheet needs a second clerk.
-- **Are earlier finishes part of the record?** Totals and verdicts are stored, but best and worst
-  finishes are worked out when they're read. A release that defined them differently, say for ties,
-  would change them for earlier publications. The alternative is to store them with each one.
+None.
 
 ## Rules that must always hold
 1. Every district, regional and national total is the exact sum of its accepted stations.
@@ -34,7 +12,8 @@
    same goes for declaring that nobody wins. So no further sheet changes a declared verdict.
 4. However the outstanding voters vote, each candidate finishes between the best and the worst that
    observers were shown. No further sheet widens that range.
-5. Nothing that was published or posted is ever changed or lost. A correction is a new fact.
+5. Nothing that was published or posted is ever changed or lost. A correction is a new fact. Finishes
+   needn't be stored, but those of an earlier publication must read the same in every release.
 6. Once the count is open, nobody can change the candidates, the winning rule or the register.
 7. Only clerks enter sheets. Only a supervisor recounts, annuls or sees figures that haven't been
    accepted.
@@ -44,6 +23,16 @@
    aside each one that's waiting for a second, all together or not at all.
 
 ## Other rules
+- A recount carries no figures. It sets the station's sheet aside, and two clerks then enter the
+  recounted one. Until they do, the station's voters are outstanding.
+- An annulled station's voters aren't outstanding. To have it vote again, a supervisor posts a recount.
+- One supervisor is enough to annul, even if that brings about a declaration.
+- A recount or an annulment may withdraw a verdict. The new one is published, and the earlier one stays
+  on record.
+- The administrator sets the winning rule before the count. A share is of the region's valid votes. A
+  national lead is more votes than any other candidate, and needn't be a majority.
+- The administrator creates the accounts, picks their first passwords, and vouches that two accounts
+  are two people. There's no password reset.
 - A round has two entries, besides any that were set aside, and neither can be corrected. A held sheet
   waits for a supervisor's recount or annulment, even if the cause was a typing slip.
 - A sheet is only judged at its second entry. Its doubt is the first of these that applies:

@@ -637,6 +637,41 @@ test "every earlier publication reads as it did, and says what caused it" with s
   })
 }
 
+// Finishes are worked out when they're read, so a release that gave other answers here would change
+// what has already been published. Don't edit these figures to suit one. Publication 3 has
+// a share that's exactly the minimum, 4 follows an annulment, and 5 ends in a tie for the lead.
+test "an earlier publication's finishes are the same in every release" with scenarios {
+  with_server(() => {
+    center = open_center()
+    _ = center.enter_twice("n1", sheet_json([100, 0, 0]))
+    _ = center.enter_twice("s1", sheet_json([25, 75, 0]))
+    _ = order(center.sue, "annulments", "n3")
+    _ = center.enter_twice("n2", sheet_json([0, 50, 5], invalid: 5))
+
+    // For each candidate, whether they can win, and their best and worst place, votes and regions.
+    for at, expected in [
+      "true 1/300/2 3/0/0, true 1/300/2 3/0/0, true 1/300/2 3/0/0",
+      "true 1/300/2 2/100/1, true 1/200/2 3/0/0, true 1/200/2 3/0/0",
+      "true 1/225/2 2/125/2, true 1/175/2 3/75/1, false 2/100/1 3/0/0",
+      "true 1/185/2 2/125/2, true 1/135/2 2/75/1, false 3/60/1 3/0/0",
+      "false 1/125/2 1/125/2, false 1/125/2 1/125/2, false 3/5/0 3/5/0",
+    ] {
+      results = anonymous().get("/results?at={at + 1}")
+      expect List.filled_by(3, candidate => finishes_of(results, candidate)).join(", ") == expected
+    }
+  })
+}
+
+fn finishes_of(results: Reply, candidate: Int) -> Text {
+  finishes = ["best", "worst"].map(finish => {
+    ["place", "votes", "regions"]
+      .map(field => results.json_at("candidates.{candidate}.{finish}.{field}"))
+      .join("/")
+  })
+
+  "{results.json_at("candidates.{candidate}.can_win")} {finishes.join(" ")}"
+}
+
 // ## Changes of staff
 
 // A sheet for an election with just Ada and Bo.
