@@ -46,7 +46,8 @@ each of its entries that's still waiting for a second, so those stations need tw
 other order, the clerk could confirm their own entries from the new account.
 
 If a second entry gets 409 `first_clerk_disabled`, the first clerk was disabled by an earlier release,
-which set nothing aside. Disable them again. After an upgrade, do that for each disabled clerk.
+which set nothing aside. Disable them again. After an upgrade, do that for each disabled clerk. Once an
+entry has been set aside, an earlier release won't start on the data.
 
 ### Replacing the administrator
 If the administrator's password is lost or stolen, restart with an `ADMIN_NAME` that has never been
@@ -86,8 +87,12 @@ library's word for what its tables do, and say nothing of a call that panics.
   stations. Its outstanding and annulled stations and voters are exact sums too.
 - **Sheets.** An accepted sheet is on record as entered by two different accounts in the station's
   current round. It adds up, and doesn't exceed the station's registered voters. Every entry has one
-  figure for each candidate. A station accepts any second entry that meets those conditions in its
-  current round, and any other that it takes puts it on hold.
+  figure for each candidate. A station accepts any second entry that reaches it and meets those
+  conditions in its current round, and any other that it takes puts it on hold.
+- **Disabled clerks.** No first entry gets a sheet counted or held while its clerk is disabled. Setting
+  a clerk's entries aside takes all of those that are waiting and no others. Each of those stations
+  gains one fact and is `awaiting` in the same round, and no total or publication changes. That the
+  route does this for the account it disables, and that a disabled clerk can't post, are only tested.
 - **Recounts and annulments.** A recount begins the next round with no entries, and an annulment
   leaves the station annulled. A held, accepted or annulled station takes no entry until a recount.
 - **The setup.** An election that's saved is the one that was given. A district that's saved has just
@@ -98,8 +103,8 @@ library's word for what its tables do, and say nothing of a call that panics.
   `no_winner` nobody wins under any. With no voter outstanding, the verdict isn't `undecided`.
 - **Finishes.** Given the same totals, each candidate's final place, votes and regions are between
   their best and their worst under every allocation, and one whose `can_win` is false never wins.
-- **Further sheets.** No entry changes a declared verdict, widens a candidate's range, or turns a false
-  `can_win` true. Only a recount or an annulment can.
+- **Further sheets.** No entry, and no setting aside of one, changes a declared verdict, widens a
+  candidate's range, or turns a false `can_win` true. Only a recount or an annulment can.
 - **The record.** Once the count is open, the setup is fixed. A station starts with no sheet, and only
   changes by a new fact. Facts never change. The latest publication has the current totals, and from
   then on looking it up gives the same totals for every area, and the same verdict, time and cause.
@@ -127,10 +132,12 @@ words: each verdict, by a separate calculation, and that each change to a total 
   under.
 - That no route shows anyone but a supervisor unaccepted figures.
 - That a new administrator shuts out the earlier ones, and nobody else.
-- What survives races, crashes and disk faults.
+- What survives races, crashes and disk faults, and that a disabling happens whole or not at all.
 
-Finishes aren't stored, but worked out from a publication's totals when it's read. So a release that
-changed how they're worked out would change them for earlier publications too.
+Finishes aren't stored, but worked out from a publication's totals when it's read. So no release may
+change how they're worked out, and a test has those of five publications written out.
 
-slow/national.py counts 177,600 stations with 18 candidates. On four cores that took 75 to 90 seconds
-and 170 MB of memory, and the server restarted in a second or two.
+slow/national.py counts 177,600 stations with 18 candidates. On four cores the count took 75 to 105
+seconds and 170 MB of memory, and the server restarted in a second or two. Before the count, it
+disables a clerk who has entered every station. That took 3 to 4 seconds and another 260 MB. Other
+writes wait meanwhile, but reads don't.

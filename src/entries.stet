@@ -1,4 +1,5 @@
-// Ties each accepted sheet to the record of who entered what, without looking at `Station.after`.
+// Ties each accepted sheet, and each entry that's set aside, to the record of who posted what,
+// without looking at `Station.after`.
 part of state
 
 pub proof fn new_state_has_recorded_entries() { claim State {}.has_recorded_entries() }
