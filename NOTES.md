@@ -1,7 +1,10 @@
 # Notes
 
 ## Open questions about the spec
-None.
+- **Who vouches that the administrator isn't also a supervisor?** The administrator does. They create
+  supervisors' accounts and pick their first passwords, so a dishonest one could log in to one, and
+  read a first entry there. That account would stay in `GET /accounts`. The alternative is for somebody
+  else to appoint supervisors.
 
 ## Rules that must always hold
 1. Every district, regional and national total is the exact sum of its accepted stations.
