@@ -1,15 +1,12 @@
 # Notes
 
 ## Open questions about the spec
-- **Who vouches that the administrator isn't also a supervisor?** The administrator does. They create
-  supervisors' accounts and pick their first passwords, so a dishonest one could log in to one, and
-  read a first entry there. That account would stay in `GET /accounts`. The alternative is for somebody
-  else to appoint supervisors.
+None.
 
 ## Rules that must always hold
 1. Every district, regional and national total is the exact sum of its accepted stations.
-2. A sheet counts only when two different clerks entered the same figures since the station's last
-   recount, those figures add up, and they don't exceed the station's registered voters. It has one
+2. A sheet counts only when two different clerks entered all of it alike since the station's last
+   recount, its figures add up, and they don't exceed the station's registered voters. It has one
    figure for each candidate.
 3. A winner is declared only if no allocation of the outstanding voters could change the result. The
    same goes for declaring that nobody wins. So no further sheet changes a declared verdict.
@@ -22,8 +19,11 @@
    accepted.
 8. A start that adds an administrator disables every earlier one in the same step. Nothing else
    disables an administrator.
-9. Once a clerk is disabled, no entry of theirs gets another sheet counted or held. The disabling sets
-   aside each one that's waiting for a second, all together or not at all.
+9. Once a clerk is disabled, no entry of theirs gets another sheet counted, disputed or held. The
+   disabling sets aside each one that's waiting for a second or a third, all together or not at all.
+10. A round never has more than three entries, besides any that were set aside.
+11. A third clerk learns nothing about the earlier figures before entering, not even which of them
+    differ.
 
 ## Other rules
 - A recount carries no figures. It sets the station's sheet aside, and two clerks then enter the
@@ -35,11 +35,16 @@
 - The administrator sets the winning rule before the count. A share is of the region's valid votes. A
   national lead is more votes than any other candidate, and needn't be a majority.
 - The administrator creates the accounts, picks their first passwords, and vouches that two accounts
-  are two people. There's no password reset.
-- A round has two entries, besides any that were set aside, and neither can be corrected. A held sheet
-  waits for a supervisor's recount or annulment, even if the cause was a typing slip.
-- A sheet is only judged at its second entry. Its doubt is the first of these that applies:
-  `entries_differ`, `does_not_add_up` (votes and invalid ballots aren't `cast`), `exceeds_register`.
+  are two people. They also vouch that they don't use a supervisor's account. There's no password
+  reset.
+- No entry can be corrected. If a round's two entries differ, the station is `disputed`, and takes one
+  more from a third clerk. An outvoted entry stays among the facts.
+- A sheet is only judged once two entries agree in every figure. Its doubt is the first of these that
+  applies: `does_not_add_up` (votes and invalid ballots aren't `cast`), `exceeds_register`.
+- Three different entries are held for `entries_differ`, even if each single figure has two clerks
+  behind it.
+- A held station takes no entry, and waits for a supervisor's recount or annulment. That includes one
+  that an earlier release held for just two different entries.
 - Invalid ballots count toward the register's limit, but not toward a share.
 - An entry must give a figure for every candidate.
 - An entry, a recount or an annulment that names any round but the station's current one gets 409.
@@ -47,18 +52,27 @@
   same clerks may enter a recount.
 - An administrator gets 403 for a recount, an annulment and a station's facts. Any recount or
   annulment of theirs that's already on record stays in force.
-- The voters of a held or once-entered station are outstanding. Each may vote for anyone or for nobody.
+- The voters of a held, disputed or once-entered station are outstanding. Each may vote for anyone or
+  for nobody.
 - A tie for the lead isn't a win. Candidates who tie share the better place, so a worst place of 1
   doesn't by itself mean a sure lead.
 - Exactly the minimum share is enough. A region with no valid votes counts for nobody, and doesn't
   lower the number of regions that a winner needs.
 - If a recount or an annulment changes the totals, its reason is published. Workers' names aren't.
-- A station whose entry is set aside is `awaiting` again in the same round. The entry stays among its
-  facts, followed by a `set_aside` in the administrator's name. No total changes, nothing is published,
-  and accepted, held and annulled stations stay as they are.
+- A station whose entry is set aside stays in the same round. It's `awaiting` again, or if it was
+  disputed, `entered_once` with the other clerk's entry as its first. The entry stays among its facts,
+  which gain a `set_aside` in the administrator's name, with the entry's `clerk`. No total changes,
+  nothing is published, and accepted, held and annulled stations stay as they are.
 - Disabling a clerk or a supervisor again gets 204, and sets aside whatever is still waiting.
 - An earlier release left a disabled clerk's entries waiting. A second entry at such a station gets 409
-  `first_clerk_disabled`, until that clerk is disabled again or the station is recounted.
+  `first_clerk_disabled`, until that clerk is disabled again or the station is recounted. It's in the
+  clerks' queues meanwhile.
+- A clerk's queue has the `entered_once` and `disputed` stations where they have no entry in the
+  current round. Its `status` has to be one of those two, so an empty one gets 400.
+- A supervisor's holds show each held station's entries from its current round, except those that were
+  set aside.
+- The queue and the holds put the most registered voters first, and break ties by code. Like
+  `GET /stations`, they get 404 until there's an election.
 - An account's role never changes, and no account is removed.
 - An `Idempotency-Key` is remembered for a day. An account that uses over 100,000 in that time gets 429.
 - The count can't open until every region has a station, and a region with stations can't be dropped.
