@@ -23,7 +23,7 @@ pub fn may_post(rank: Int, act: Act) -> Bool {
   match act {
     :entry(_) => rank == Role.clerk.rank
     :recount(_) | :annulment(_) => rank == Role.supervisor.rank
-    :set_aside => rank == Role.administrator.rank
+    :set_aside_of(_) | :set_aside => rank == Role.administrator.rank
   }
 }
 

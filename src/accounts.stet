@@ -48,6 +48,10 @@ pub fn appoint_administrator() {
   )
 }
 
+pub fn name_of(id: Str) -> Text {
+  database.members().get(id)?.name else panic("an account is never removed")
+}
+
 data Account is Json { id: Text, name: Text, role: Role, disabled: Bool }
 data Accounts is Json { accounts: List<Account> }
 

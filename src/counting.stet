@@ -5,6 +5,7 @@ import server/http { Created, Reply, Request, Response }
 import server/saved_state { Tx }
 import server/verbs { Verbs }
 import ./access { Clerk, Supervisor }
+import ./accounts
 import ./election { Code, Election }
 import ./state { database, State }
 import ./station { Act, Fact, Figure, Reason, Sheet, Station }
@@ -94,6 +95,7 @@ data FactView is Json {
   round: Int,
   sheet: SheetView? = none,
   reason: Text? = none,
+  clerk: Text? = none,
 }
 
 data FactPage is Json { facts: List<FactView>, next: Text? }
@@ -102,8 +104,11 @@ data FactPage is Json { facts: List<FactView>, next: Text? }
 fn list_facts(_: Supervisor, request: Request, code: Code, paging: Paging) -> FactPage {
   (election, page) = database.read(request, state => {
     if not state.ledger.stations.has(code) { fail error.not_found() }
-    facts = state.facts.all().under(code)
-    (error.found(state.election()), facts.page(paging.from, paging.limit, (_, fact) => fact))
+    facts = state.facts.all().under(code).page(paging.from, paging.limit, ((_, position), fact) => {
+      state.with_clerk(code, position, fact)
+    })
+
+    (error.found(state.election()), facts)
   })
 
   FactPage { facts: page.items.map(fact => FactView.of(election, fact)), next: page.next }
@@ -116,15 +121,15 @@ fn FactView.of(election: Election, fact: Fact) -> FactView {
       fact.act is :entry(sheet) and result.sheet is some(shown) and shown.shows(election, sheet)
     :recount => fact.act is :recount(reason) and result.reason == reason
     :annulment => fact.act is :annulment(reason) and result.reason == reason
-    :set_aside => fact.act is :set_aside and result.sheet is none and result.reason is none
+    :set_aside => fact.act is :set_aside_of(_) and result.sheet is none and result.reason is none
   }
 
-  author = database.members().get(fact.by) else panic("an account is never removed")
-  view = FactView { kind: :entry, by: author.name, at: fact.at, round: fact.round }
+  view = FactView { kind: :entry, by: accounts.name_of(fact.by), at: fact.at, round: fact.round }
   match fact.act {
     :entry(sheet) => FactView { ..view, sheet: SheetView.of(election, sheet) }
     :recount(reason) => FactView { ..view, kind: :recount, reason }
     :annulment(reason) => FactView { ..view, kind: :annulment, reason }
-    :set_aside => FactView { ..view, kind: :set_aside }
+    :set_aside_of(clerk) => FactView { ..view, kind: :set_aside, clerk: accounts.name_of(clerk) }
+    :set_aside => panic("`State.with_clerk` has given it a clerk")
   }
 }

@@ -34,7 +34,14 @@ spec fn State.waiting_clerk(self, code: Text) -> Text? {
 }
 
 // Whether the station is awaiting again in the same round, and has gained just the fact of that.
-spec fn State.has_set_aside(self, before: State, code: Text, by: Str, now: Moment) -> Bool {
+spec fn State.has_set_aside(
+  self,
+  before: State,
+  code: Text,
+  clerk: Str,
+  by: Str,
+  now: Moment,
+) -> Bool {
   next = before.facts.count_in(:under(code)) + 1
   1 <= next <= Int.max_value()
     and before.ledger.stations.row(code) is some(was)
@@ -45,7 +52,8 @@ spec fn State.has_set_aside(self, before: State, code: Text, by: Str, now: Momen
     and is_same_place(was, station)
     and before.facts.row((code, next)) is none
     and @facts.row((code, next)) is some(fact)
-    and fact.act is :set_aside
+    and fact.act is :set_aside_of(whose)
+    and whose == clerk
     and fact.by == by
     and fact.at == now
     and fact.round == was.round

@@ -353,7 +353,12 @@ fn Night.replace_clerk(edit self, clerk: TestClient) -> TestClient {
   expect disable(@center.admin, clerk.name).status() == 204
   for row in copy @rows {
     if row.status() == "entered_once" and row.entries[0].0 == clerk.name {
-      @record(Row { ..row, entries: [] }, "set_aside", @center.admin, none)
+      @record(
+        Row { ..row, entries: [] },
+        "set_aside",
+        @center.admin,
+        ("clerk", json.quote(clerk.name)),
+      )
     }
   }
 
@@ -367,21 +372,19 @@ fn expect_refusal(reply: Reply, code: Str, message: Str) {
   expect reply.body == json.object().text("error", code).text("message", message).finish()
 }
 
-// `detail` is the name and the JSON of the fact's sheet or reason, if it has one.
-fn Night.record(edit self, row: Row, kind: Str, author: TestClient, detail: (Text, Text)?) {
+// `detail` is the name and the JSON of the fact's sheet, reason or clerk.
+fn Night.record(edit self, row: Row, kind: Str, author: TestClient, detail: (Text, Text)) {
   place = row.place
   was = replace(edit @rows[Int(place)], row)
   position = @facts.count(fact => fact.0 == place)
   at = recent_time(@center.sue.get("/stations/{place.name}/facts"), "facts.{position}.at")
-  var fact =
+  fact =
     json.object().text("kind", kind).put("by", author.name).put("at", at).put("round", was.round)
-  if detail is some((name, value)) { fact = fact.raw(name, value) }
-  @facts.push((place, fact.finish()))
+  @facts.push((place, fact.raw(detail.0, detail.1).finish()))
 
   if row.group() != was.group() {
-    shown = detail else panic("only a sheet or an order changes a total")
     event = if kind == "entry" { "accepted" } else { kind }
-    @publish([("event", json.quote(event)), ("station", json.quote(place.name)), shown])
+    @publish([("event", json.quote(event)), ("station", json.quote(place.name)), detail])
   }
 
   expect anonymous().get("/results").body == @published[@published.size - 1].pages[0].1

@@ -207,7 +207,8 @@ fn PublicationView.of(
     }
     :recount(reason) => PublicationView { ..view, event: :recount, station, reason }
     :annulment(reason) => PublicationView { ..view, event: :annulment, station, reason }
-    :set_aside => panic("setting an entry aside changes no total, so it isn't published")
+    :set_aside_of(_) | :set_aside =>
+      panic("setting an entry aside changes no total, so it isn't published")
   }
 }
 

@@ -197,7 +197,7 @@ fn is_cause(cause: Cause, before: State, after: State) -> Bool {
   fact.act == act and match act {
     :entry(sheet) => station.stage is :accepted(first, _) and first.sheet == sheet
     :recount(_) | :annulment(_) => true
-    :set_aside => false
+    :set_aside_of(_) | :set_aside => false
   }
 }
 

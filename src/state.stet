@@ -207,7 +207,7 @@ pub fn State.set_aside_entries(edit self, clerk: Str, by: Str, now: Moment) {
   claim if (old @ledger).is_exact() { @ledger.is_exact() }
   claim every code: Text {
     if @is_open() and (old self).waiting_clerk(code) == clerk {
-      @has_set_aside(old self, code, by, now)
+      @has_set_aside(old self, code, clerk, by, now)
     } else {
       @has_left_alone(old self, code)
     }
@@ -219,25 +219,27 @@ pub fn State.set_aside_entries(edit self, clerk: Str, by: Str, now: Moment) {
     invariant @publishes_the_same(old self)
     invariant every other: Text {
       if codes[..done].has(other) {
-        @has_set_aside(old self, other, by, now)
+        @has_set_aside(old self, other, clerk, by, now)
       } else {
         @has_left_alone(old self, other)
       }
     }
 
-    @set_aside(code, by, now)
+    @set_aside(code, clerk, by, now)
   }
 }
 
 // The station's voters stay outstanding, so there's nothing to publish.
-fn State.set_aside(edit self, code: Text, by: Str, now: Moment) {
-  proved require @waiting_clerk(code) is not none
-  claim succeeds and @publishes_the_same(old self) and @has_set_aside(old self, code, by, now)
+fn State.set_aside(edit self, code: Text, clerk: Str, by: Str, now: Moment) {
+  proved require @waiting_clerk(code) == clerk
+  claim succeeds
+    and @publishes_the_same(old self)
+    and @has_set_aside(old self, code, clerk, by, now)
   claim if (old @ledger).is_exact() { @ledger.is_exact() }
   claim every other: Text { other == code or @has_left_alone(old self, other) }
 
   round = @ledger.stations.get(code)?.round else panic("only a registered station has an entry")
-  station = @record(code, Fact { by, at: now, round, act: :set_aside })
+  station = @record(code, Fact { by, at: now, round, act: :set_aside_of(clerk) })
   _ = @ledger.replace(code, station)
   prove every other: Text {
     other == code or @facts.count_in(:under(other)) == (old @facts).count_in(:under(other))
@@ -252,6 +254,14 @@ fn State.record(edit self, code: Str, fact: Fact) -> Station {
 
   @facts.insert((code, @facts.count_under(code) + 1), fact)
   station
+}
+
+// Returns a saved fact, with the clerk that an earlier release left out of a `set_aside`. It only
+// set aside a station's lone entry, so that's the fact before.
+pub fn State.with_clerk(self, code: Str, position: Int, take fact: Fact) -> Fact {
+  if fact.act is not :set_aside { return fact }
+  entry = @facts.get((code, position - 1)) else panic("an entry comes before its setting aside")
+  Fact { ..fact, act: :set_aside_of(entry.by) }
 }
 
 // Keeps the total that the latest publication replaced.

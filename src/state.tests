@@ -108,8 +108,8 @@ test "a fact is posted in its author's name, and suits their role" {
 
 test "only a supervisor recounts or annuls, and only an administrator sets an entry aside" {
   role = each(Role.all)
-  act: Act = each(:recount("Again"), :annulment("No"), :set_aside)
-  allowed: Role = if act is :set_aside { :administrator } else { :supervisor }
+  act: Act = each(:recount("Again"), :annulment("No"), :set_aside_of("bob"))
+  allowed: Role = if act is :set_aside_of(_) { :administrator } else { :supervisor }
   expect broken_rule(counting(), role, state => _ = state.post("n1", fact("ann", act)))
     == if role == allowed {
       ""

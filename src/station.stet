@@ -58,8 +58,13 @@ pub fn Station.status(self) -> Status {
 }
 
 // What a worker does to a station. A recount and an annulment each have a reason. An administrator
-// sets a first entry aside by disabling its clerk.
-pub type Act = entry(Sheet) | recount(Reason) | annulment(Reason) | set_aside
+// sets an entry aside by disabling its clerk.
+pub type Act =
+  | entry(Sheet)
+  | recount(Reason)
+  | annulment(Reason)
+  | set_aside_of(clerk: Text)
+  | set_aside  // from an earlier release, which didn't save the clerk
 
 pub type Reason = Text
   where not it.is_blank() and it.char_count() <= 500, "must be 1 to 500 characters"
@@ -76,7 +81,7 @@ pub fn Refusal.to_error(self) -> error.Error {
     :same_clerk => "A different clerk has to make the second entry."
     :entries_complete => "This round already has its two entries."
     :annulled => "The station has been annulled."
-    :nothing_waiting => "No entry is waiting for a second."
+    :nothing_waiting => "That clerk has no entry waiting."
   }
 
   error.conflict(message, code: "{self}")
@@ -96,7 +101,8 @@ pub fn Station.after(self, fact: Fact) -> Station {
       :entry(_) => result.round == @round and result.stage is not :awaiting | :annulled
       :recount(_) => result.round == @round + 1 and result.stage is :awaiting
       :annulment(_) => result.round == @round and result.stage is :annulled
-      :set_aside => result.round == @round and result.stage is :awaiting
+      :set_aside_of(_) => result.round == @round and result.stage is :awaiting
+      :set_aside => false
     }
   }
 
@@ -105,8 +111,8 @@ pub fn Station.after(self, fact: Fact) -> Station {
   claim if fact.act is :recount(_) and fact.round == @round { succeeds }
 
   // Only an entry that's still waiting for a second can be set aside.
-  claim if fact.act is :set_aside and fact.round == @round {
-    succeeds == (@stage is :entered_once(_))
+  claim if fact.act is :set_aside_of(clerk) and fact.round == @round {
+    succeeds == (@stage is :entered_once(first) and clerk == first.clerk)
   }
 
   // A first entry is always taken, and is kept just as it was made.
@@ -137,7 +143,7 @@ pub fn Station.after(self, fact: Fact) -> Station {
     :recount(_) => Station { ..self, round: @round + 1, stage: :awaiting }
     :annulment(_) if @stage is :annulled => fail Refusal.annulled
     :annulment(_) => Station { ..self, stage: :annulled }
-    :set_aside if @stage is :entered_once(_) => Station { ..self, stage: :awaiting }
+    :set_aside_of(clerk) => Station { ..self, stage: @stage_without(clerk) }
     :set_aside => fail Refusal.nothing_waiting
   }
 }
@@ -154,6 +160,13 @@ fn Station.stage_after(self, entry: Entry) -> Stage {
     }
     :held(_) | :accepted(_, _) => fail Refusal.entries_complete
     :annulled => fail Refusal.annulled
+  }
+}
+
+fn Station.stage_without(self, clerk: Str) -> Stage {
+  match @stage {
+    :entered_once(first) if clerk == first.clerk => :awaiting
+    else => fail Refusal.nothing_waiting
   }
 }
 

@@ -1,0 +1,36 @@
+#!/usr/bin/env python3
+# Starts on data that was written by the release before third entries. There, dee entered 93 cast at
+# n2 and n6, and was disabled. Then ann entered 71 for Ada at both, and bob's 70 got n2 held. They
+# agreed on n1.
+import os
+import tarfile
+
+import night
+from night import call
+
+with tarfile.open(os.path.join(os.path.dirname(__file__), "earlier-data.tar.gz")) as earlier:
+    earlier.extractall()
+os.environ["DATA"] = "data"
+
+
+def story(code):
+    """Reads one fact at a time, so a set_aside isn't on its entry's page."""
+    facts, page = [], {"next": ""}
+    while "next" in page:
+        page = call("GET", f"/stations/{code}/facts?limit=1&from={page['next']}", token=sue)
+        facts += [(fact["kind"], fact["by"], fact.get("clerk")) for fact in page["facts"]]
+    return facts
+
+
+server = night.start()
+try:
+    admin, sue = map(night.log_in, ["admin", "sue"])
+    assert call("GET", "/results")["total"]["votes"] == {"ada": 70, "bo": 20}
+
+    start = [("entry", "dee", None), ("set_aside", "admin", "dee"), ("entry", "ann", None)]
+    assert story("n2") == start + [("entry", "bob", None)]
+
+    call("POST", f"/accounts/{night.account_id(admin, 'ann')}/disable", token=admin)
+    assert story("n6") == start + [("set_aside", "admin", "ann")]
+finally:
+    server.kill()
