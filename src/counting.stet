@@ -22,20 +22,26 @@ pub fn add_routes(edit router: http.Router<Text>) {
 data NewEntry is Json { round: Size, votes: Map<Text, Figure>, invalid: Figure, cast: Figure }
 
 // A sheet with bad arithmetic isn't refused here. The clerk may have copied it faithfully, and it's
-// held once the second entry is in.
+// held once another entry agrees with it.
 fn enter_sheet(clerk: Clerk, request: Request, code: Code, new: NewEntry) -> Response {
   database.write(request, clerk.caller, (state, tx) => {
     sheet = new.sheet(state.open_election())
-    check_first_clerk(error.found(state.ledger.stations.get(code)), new.round, tx)
+    check_earlier_clerks(error.found(state.ledger.stations.get(code)), new.round, tx)
     post(edit state, tx, code, new.round, :entry(sheet))
   })
 }
 
 // Data from an earlier release may have an entry that's still waiting though its clerk is disabled.
 // Only an administrator can set it aside, since that's a fact in their name.
-fn check_first_clerk(station: Station, round: Size, tx: Tx) {
-  :entered_once(first) = station.stage else return
-  if round == station.round and access.is_disabled(tx, first.clerk) {
+fn check_earlier_clerks(station: Station, round: Size, tx: Tx) {
+  is_blocked = match station.stage {
+    :entered_once(first) => access.is_disabled(tx, first.clerk)
+    :disputed(first, second) =>
+      access.is_disabled(tx, first.clerk) or access.is_disabled(tx, second.clerk)
+    else => false
+  }
+
+  if round == station.round and is_blocked {
     fail error.conflict(
       "The first entry's clerk is disabled. An administrator has to disable them again.",
       code: "first_clerk_disabled",

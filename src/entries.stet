@@ -28,12 +28,12 @@ spec fn State.has_entered(self, clerk: Text, code: Text, round: Int, sheet: Shee
   }
 }
 
-// The clerk whose entry at this station is waiting for a second.
-spec fn State.waiting_clerk(self, code: Text) -> Text? {
-  if @ledger.stations.row(code)?.stage is some(:entered_once(first)) { first.clerk } else { none }
+// Whether this clerk's entry at this station is waiting for a second or a third.
+spec fn State.waits_on(self, code: Text, clerk: Str) -> Bool {
+  @ledger.stations.row(code) is some(station) and station.stage.has_waiting_clerk(clerk)
 }
 
-// Whether the station is awaiting again in the same round, and has gained just the fact of that.
+// Whether the station has lost just this clerk's entry, and gained just the fact of that.
 spec fn State.has_set_aside(
   self,
   before: State,
@@ -46,8 +46,7 @@ spec fn State.has_set_aside(
   1 <= next <= Int.max_value()
     and before.ledger.stations.row(code) is some(was)
     and @ledger.stations.row(code) is some(station)
-    and was.stage is :entered_once(_)
-    and station.stage is :awaiting
+    and station.stage.is_without(clerk, was.stage)
     and station.round == was.round
     and is_same_place(was, station)
     and before.facts.row((code, next)) is none
@@ -83,8 +82,9 @@ pub spec fn State.has_recorded_entries(self) -> Bool {
     if @ledger.stations.row(code) is some(station) {
       match station.stage {
         :entered_once(first) => @has_entered(first.clerk, code, station.round, first.sheet)
-        :accepted(first, second) => @has_entered(first.clerk, code, station.round, first.sheet)
-          and @has_entered(second.clerk, code, station.round, second.sheet)
+        :disputed(first, second) | :accepted(first, second) => @has_entered(
+          first.clerk, code, station.round, first.sheet,
+        ) and @has_entered(second.clerk, code, station.round, second.sheet)
         :awaiting | :held(_) | :annulled => true
       }
     }

@@ -4,7 +4,7 @@ import ./election { Code }
 import ./station { Station }
 import ./tally { Area, Column, Tally, contribution }
 
-// `waiting` is the clerk whose entry is waiting for a second, if there is one.
+// `waiting` has the clerks whose entries are waiting for a second or a third.
 pub data StationIndexes {
   district: store.Index<(Text, Text)>,
   status: store.Index<Text>,
@@ -15,7 +15,8 @@ pub StationIndexes is store.Indexes<Text, Station> {
   fn add_keys(edit self, _code: Text, station: Station) {
     @district.add((station.region, station.district))
     @status.add(station.status().name)
-    if station.stage is :entered_once(first) { @waiting.add(first.clerk) }
+    if station.stage is :entered_once(first) | :disputed(first, _) { @waiting.add(first.clerk) }
+    if station.stage is :disputed(_, second) { @waiting.add(second.clerk) }
   }
 }
 
@@ -105,7 +106,7 @@ pub fn Ledger.replace(edit self, code: Str, take station: Station) -> Bool {
   claim if (old self).is_exact() { @is_exact() }
   claim result or identical(@totals, old @totals)
   claim if (old self).stations.row(code) is some(was)
-      and was.stage is :awaiting | :entered_once(_)
+      and was.stage is :awaiting | :entered_once(_) | :disputed(_, _)
       and (old station).registered == was.registered {
     @continues(old self)
   }
@@ -116,7 +117,7 @@ pub fn Ledger.replace(edit self, code: Str, take station: Station) -> Bool {
   }
 
   (old_part, new_part) = (Tally.of(earlier), Tally.of(station))
-  prove if earlier.stage is :awaiting | :entered_once(_)
+  prove if earlier.stage is :awaiting | :entered_once(_) | :disputed(_, _)
       and station.registered == earlier.registered {
     new_part.continues(old_part)
   }

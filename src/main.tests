@@ -10,7 +10,7 @@ import ./center {
   account_id, account_json, admin_settings, disable, election_json, enter, hire, log_in,
   open_center, order, put_district, set_up, sheet_json, try_log_in,
 }
-import ./model { Ballot, Paper, Place, Rule, Runner, Step }
+import ./model { Ballot, Earlier, Paper, Place, Rule, Runner, Step }
 
 fn with_server(scene: fn()) { scenarios.run(main, settings: admin_settings, scene) }
 
@@ -380,7 +380,9 @@ test "doubtful sheets are held, and their voters stay outstanding" with scenario
   with_server(() => {
     center = open_center()
     _ = enter(center.ann, "n1", sheet_json([57, 31, 9]))
-    expect enter(center.bob, "n1", sheet_json([31, 57, 9])).text_at("doubt") == "entries_differ"
+    _ = enter(center.bob, "n1", sheet_json([31, 57, 9]))
+    cat = hire(center.admin, "cat", "clerk")
+    expect enter(cat, "n1", sheet_json([57, 9, 31])).text_at("doubt") == "entries_differ"
     expect center.enter_twice("n2", sheet_json([1, 2, 3], cast: 7)).text_at("doubt")
       == "does_not_add_up"
     expect center.enter_twice("n3", sheet_json([41, 0, 0])).text_at("doubt") == "exceeds_register"
@@ -499,7 +501,7 @@ test "an administrator can't recount, annul or read a station's facts" with scen
       expect order(center.admin, kind, "n1").status() == 403
     }
 
-    expect anonymous().get("/stations/n1").text_at("status") == "held"
+    expect anonymous().get("/stations/n1").text_at("status") == "disputed"
     expect order(center.sue, "recounts", "n1").status() == 201
   })
 }
@@ -753,17 +755,19 @@ test "the count goes on through disabled clerks and a new administrator" with sc
     expect enter(ann2, "n2", sheet).text_at("status") == "accepted" and latest_publication() == 3
     expect anonymous().get("/results").int_at("total.votes.ada") == 140
 
-    // None of Dee's entries is still waiting.
+    // Only Dee's disputed entry is still waiting.
     dees = ["n3", "n4", "n5", "n6"]
     for station in dees { expect enter(dee, station, sheet).status() == 201 }
     expect enter(bob, "n3", sheet).text_at("status") == "accepted"
-    expect enter(bob, "n4", sheet_for_two(ada: 71)).text_at("status") == "held"
+    expect enter(bob, "n4", sheet_for_two(ada: 71)).text_at("status") == "disputed"
     expect order(sue, "recounts", "n5").status() == 201
     expect enter(bob, "n5", sheet_for_two(round: 2)).status() == 201
     expect order(sue, "annulments", "n6").status() == 201 and latest_publication() == 5
-    (stations, stories) = (anonymous().get("/stations").body, dees.map(code => story(sue, code)))
+    stations = anonymous().get("/stations").body
+    var stories = dees.map(code => story(sue, code))
+    stories[1].push("set_aside by admin in 1")
     expect disable(admin, "dee").status() == 204 and latest_publication() == 5
-    expect anonymous().get("/stations").body == stations
+    expect anonymous().get("/stations").body == stations.replace("disputed", "entered_once")
     expect dees.map(code => story(sue, code)) == stories
     expect enter(ann2, "n5", sheet_for_two(round: 2)).text_at("status") == "accepted"
 
@@ -771,7 +775,7 @@ test "the count goes on through disabled clerks and a new administrator" with sc
 
     for kind in ["recounts", "annulments"] { expect order(admin, kind, "n4").status() == 403 }
     expect admin.get("/stations/n4/facts").status() == 403
-    expect anonymous().get("/stations/n4").text_at("status") == "held"
+    expect anonymous().get("/stations/n4").text_at("status") == "entered_once"
     expect order(sue, "recounts", "n4").status() == 201
 
     // Chief takes over.
@@ -901,6 +905,35 @@ test "every reply is the model's, through a night with every kind of event" with
   ]))
 }
 
+test "every reply is the model's, however a dispute ends" with scenarios {
+  set_time_limit(5m)
+  (sheet, other) = (all_for(:ada), all_for(:bo))
+  ending = each(
+    Step.by_cat(:n1, sheet),
+    :by_cat(:n1, other),
+    :by_cat(:n1, all_for(:cy)),
+    :recount(:n1),
+    :annul(:n1),
+    :replace_ann,
+    :replace_bob,
+  )
+  with_server(() => model.expect_same_night(:any_vote, [
+    :by_ann(:n1, sheet),
+    :by_bob(:n1, other),
+    :by_both(:n1, sheet),
+    :by_cat(:n2, Paper { ..sheet, flaw: :stuffed }),
+    :by_both(:n2, sheet),
+    :by_ann(:e1, Paper { ..sheet, flaw: :stuffed }),
+    :by_bob(:e1, sheet),
+    :cat_copies(:e1, :first),
+    :by_ann(:s1, sheet),
+    :by_cat(:s1, other),
+    :crash,
+    ending,
+    :by_ann(:n1, sheet),
+  ]))
+}
+
 test "every reply is the model's, when a clerk is replaced with stations at every stage"
     with scenarios {
   set_time_limit(5m)
@@ -935,16 +968,18 @@ test "every reply is the model's, when a clerk is replaced with stations at ever
 
 type Steps = List<Step> where it.size <= 14
 
-// `last` is entered at each station that's still awaiting its sheet, so most nights reach a
-// verdict.
+// `last` is entered at each station that's still awaiting its sheet, and Cat settles any dispute,
+// so most nights reach a verdict.
 test "every reply, now and earlier, is the model's" (
   rule: Rule,
   steps: Steps,
   last: [[Ballot; 3]; 5],
+  sided_with: [Earlier; 5],
 ) with scenarios {
   set_time_limit(5m)
   closing = Place.all.map(place => Step.by_both(place, Paper { ballots: last[Int(place)] }))
-  with_server(() => model.expect_same_night(rule, steps + closing))
+  settling = Place.all.map(place => Step.cat_copies(place, sided_with[Int(place)]))
+  with_server(() => model.expect_same_night(rule, steps + closing + settling))
 }
 
 // ## Failures and hostile callers
@@ -979,15 +1014,20 @@ test "whatever fails, an acknowledged sheet is kept and a retry doesn't count it
 
 test "nobody but a supervisor can tell what a clerk entered" with scenarios {
   set_time_limit(5m)
-  is_held = each(false, true)
 
-  // A second entry is meant to tell whether it matched the first.
+  // With none before it, Bob's entry is the first. After one it's disputed, and after two it's
+  // held. In a dispute, the two worlds also differ in which of the figures don't match.
+  earlier = each(0, 1, 2)
+
+  // A later entry is meant to tell whether it matched an earlier one.
   two_worlds.run(with_server, except: ["POST /stations/:code/entries"], worlds => {
     center = open_center()
-    if is_held { _ = enter(center.ann, "n1", sheet_json([1, 1, 1])) }
+    cat = hire(center.admin, "cat", "clerk")
+    if earlier >= 1 { _ = enter(center.ann, "n1", sheet_json([57, 1, 9])) }
+    if earlier >= 2 { _ = enter(cat, "n1", sheet_json([1, 1, 1])) }
     _ = worlds.secretly_either(
       owner: center.sue,
-      outsiders: [center.admin, center.ann, anonymous()],
+      outsiders: [center.admin, center.ann, cat, anonymous()],
       () => enter(center.bob, "n1", sheet_json([57, 31, 9])),
       () => enter(center.bob, "n1", sheet_json([20, 60, 3])),
     )
@@ -999,6 +1039,8 @@ fn with_open_count(scene: fn()) {
     center = open_center()
     _ = center.enter_twice("n1", sheet_json([100, 0, 0]))
     _ = enter(center.ann, "s1", sheet_json([30, 0, 0]))
+    _ = enter(center.ann, "n2", sheet_json([30, 0, 0]))
+    _ = enter(center.bob, "n2", sheet_json([31, 0, 0]))
     _ = order(center.sue, "annulments", "n3")
     _ = order(center.sue, "recounts", "n3")
     scene()

@@ -39,15 +39,20 @@ pub type Ballot = vote(Runner) | invalid | unused
 pub type Flaw = miscounted | stuffed
 
 // To replace a clerk is to disable their account, and give them a new one for their later steps.
+// `cat_copies` enters the same figures as the round's first or latest entry, if it has one.
 pub type Step =
   | by_ann(Place, Paper)
   | by_bob(Place, Paper)
+  | by_cat(Place, Paper)
   | by_both(Place, Paper)
+  | cat_copies(Place, Earlier)
   | recount(Place)
   | annul(Place)
   | replace_ann
   | replace_bob
   | crash
+
+pub type Earlier = first | latest
 
 fn for_each_runner<T: Plain>(f: fn(Runner) -> T) -> [T; 3] { [f(:cy), f(:ada), f(:bo)] }
 
@@ -76,22 +81,34 @@ data Row {
   is_annulled: Bool = false,
 }
 
+// The sheet that two clerks entered alike.
+fn Row.agreed(self) -> Figures? {
+  sheets = @entries.map(entry => entry.1)
+  sheets.first_where(sheet => sheets.count(other => other == sheet) == 2)
+}
+
 fn Row.doubt(self) -> Text? {
-  [(_, first), (_, second)] = @entries[..] else return none
   if @is_annulled { return none }
-  if first != second { return "entries_differ" }
-  if first.votes.sum() + first.invalid != first.cast { return "does_not_add_up" }
-  if first.cast > @place.voters { "exceeds_register" } else { none }
+  sheet = @agreed() else return if @entries.size == 3 { "entries_differ" } else { none }
+  if sheet.votes.sum() + sheet.invalid != sheet.cast { return "does_not_add_up" }
+  if sheet.cast > @place.voters { "exceeds_register" } else { none }
 }
 
 fn Row.status(self) -> Text {
   if @is_annulled { return "annulled" }
   if @doubt() is not none { return "held" }
-  ["awaiting", "entered_once", "accepted"][@entries.size]
+  if @agreed() is not none { return "accepted" }
+  ["awaiting", "entered_once", "disputed"][@entries.size]
+}
+
+fn Row.is_waiting(self) -> Bool { @status() is "entered_once" | "disputed" }
+
+fn Row.has_entry_by(self, clerk: TestClient) -> Bool {
+  @entries.any(entry => entry.0 == clerk.name)
 }
 
 fn Row.sheet(self) -> Figures? {
-  if @status() == "accepted" { @entries[0].1 } else { none }
+  if @status() == "accepted" { @agreed() } else { none }
 }
 
 fn Row.group(self) -> Text {
@@ -225,6 +242,7 @@ data Published { pages: List<(Text, Text)>, item: Text }
 
 type Night {
   center: Center,
+  cat: TestClient,
   rule: Rule,
   rows: List<Row> = Place.all.map(place => Row { place }),
   facts: List<(Place, Text)> = [],
@@ -233,15 +251,22 @@ type Night {
 
 // Takes these steps on the server and in the model, and expects the same of both.
 pub fn expect_same_night(rule: Rule, steps: [Step]) {
-  var night = Night { center: open(rule), rule }
+  center = open(rule)
+  var night = Night { center, cat: hire(center.admin, "cat", "clerk"), rule }
   night.publish([("event", `"opened"`)])
   for step in steps {
     wait(10s)
     match step {
-      :by_ann(place, paper) => night.enter(night.center.ann, place, paper)
-      :by_bob(place, paper) => night.enter(night.center.bob, place, paper)
+      :by_ann(place, paper) => night.enter(night.center.ann, place, paper.figures(place))
+      :by_bob(place, paper) => night.enter(night.center.bob, place, paper.figures(place))
+      :by_cat(place, paper) => night.enter(night.cat, place, paper.figures(place))
       :by_both(place, paper) => for clerk in [night.center.ann, night.center.bob] {
-        night.enter(clerk, place, paper)
+        night.enter(clerk, place, paper.figures(place))
+      }
+      :cat_copies(place, earlier) => {
+        sheets = night.rows[Int(place)].entries.map(entry => entry.1)
+        copied = if earlier is :first { sheets.first() } else { sheets.last() }
+        if copied is some(figures) { night.enter(night.cat, place, figures) }
       }
       :recount(place) => night.order(place, "recount")
       :annul(place) => night.order(place, "annulment")
@@ -297,9 +322,8 @@ fn districts() -> List<(Text, Text)> {
   found
 }
 
-fn Night.enter(edit self, clerk: TestClient, place: Place, paper: Paper) {
+fn Night.enter(edit self, clerk: TestClient, place: Place, figures: Figures) {
   var row = copy @rows[Int(place)]
-  figures = paper.figures(place)
 
   // This names the candidates in another order than the election's.
   reply = enter(
@@ -317,12 +341,12 @@ fn Night.enter(edit self, clerk: TestClient, place: Place, paper: Paper) {
     return expect_refusal(reply, "annulled", "The station has been annulled.")
   }
 
-  if row.entries.size == 2 {
-    return expect_refusal(reply, "entries_complete", "This round already has its two entries.")
+  if row.status() is "held" | "accepted" {
+    return expect_refusal(reply, "entries_complete", "This round already has all of its entries.")
   }
 
-  if row.entries.any(entry => entry.0 == clerk.name) {
-    return expect_refusal(reply, "same_clerk", "A different clerk has to make the second entry.")
+  if row.has_entry_by(clerk) {
+    return expect_refusal(reply, "same_clerk", "A different clerk has to make the next entry.")
   }
 
   row.entries.push((clerk.name, figures))
@@ -352,13 +376,9 @@ fn Night.order(edit self, place: Place, kind: Str) {
 fn Night.replace_clerk(edit self, clerk: TestClient) -> TestClient {
   expect disable(@center.admin, clerk.name).status() == 204
   for row in copy @rows {
-    if row.status() == "entered_once" and row.entries[0].0 == clerk.name {
-      @record(
-        Row { ..row, entries: [] },
-        "set_aside",
-        @center.admin,
-        ("clerk", json.quote(clerk.name)),
-      )
+    if row.is_waiting() and row.has_entry_by(clerk) {
+      entries = row.entries.filter(entry => entry.0 != clerk.name)
+      @record(Row { ..row, entries }, "set_aside", @center.admin, ("clerk", json.quote(clerk.name)))
     }
   }
 
@@ -458,7 +478,7 @@ fn Night.expect_publications(self) {
 
 fn Night.expect_stations(self) {
   expect_list("/stations", @rows)
-  for status in ["awaiting", "entered_once", "held", "accepted", "annulled"] {
+  for status in ["awaiting", "entered_once", "disputed", "held", "accepted", "annulled"] {
     expect_list("/stations?status={status}", @rows.filter(row => row.status() == status))
   }
 

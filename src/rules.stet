@@ -117,17 +117,25 @@ fn leads_to(was: Station?, fact: Fact, now: Station?) -> Bool {
 
 // ## Disabled clerks
 
-// This is about first entries. server/members refuses any change that a disabled account makes.
+// This is about waiting entries. server/members refuses any change that a disabled account makes.
 inline fn clerk_rules(before: State, after: State, edit tx: Tx) {
   needs_working_clerk = after.ledger.stations.all_changes(before.ledger.stations, (_, was, now) => {
-    not (was?.stage is some(:entered_once(first))
-      and now?.stage is some(:accepted(_, _) | :held(_))
-      and access.is_disabled(tx, first.clerk))
+    not (was is some(station)
+      and now?.stage is some(:accepted(_, _) | :disputed(_, _) | :held(_))
+      and has_disabled_clerk(station, tx))
   })
 
-  kept_needs_working_clerk =
-    tx.keeps_rule("a disabled clerk's entry gets no sheet counted or held", needs_working_clerk)
+  kept_needs_working_clerk = tx.keeps_rule(
+    "a disabled clerk's entry gets no sheet counted, disputed or held",
+    needs_working_clerk,
+  )
   proved require kept_needs_working_clerk
+}
+
+fn has_disabled_clerk(station: Station, tx: Tx) -> Bool {
+  (station.stage is :entered_once(first) | :disputed(first, _)
+      and access.is_disabled(tx, first.clerk))
+    or (station.stage is :disputed(_, second) and access.is_disabled(tx, second.clerk))
 }
 
 // ## Publications

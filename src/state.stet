@@ -201,12 +201,12 @@ pub fn State.post(edit self, code: Code, fact: Fact) -> Station {
   station
 }
 
-// Sets aside each of a clerk's entries that's still waiting for a second, in the name of `by`.
+// Sets aside each of a clerk's entries that's waiting for a second or a third, in `by`'s name.
 pub fn State.set_aside_entries(edit self, clerk: Str, by: Str, now: Moment) {
   claim succeeds and @publishes_the_same(old self)
   claim if (old @ledger).is_exact() { @ledger.is_exact() }
   claim every code: Text {
-    if @is_open() and (old self).waiting_clerk(code) == clerk {
+    if @is_open() and (old self).waits_on(code, clerk) {
       @has_set_aside(old self, code, clerk, by, now)
     } else {
       @has_left_alone(old self, code)
@@ -231,7 +231,7 @@ pub fn State.set_aside_entries(edit self, clerk: Str, by: Str, now: Moment) {
 
 // The station's voters stay outstanding, so there's nothing to publish.
 fn State.set_aside(edit self, code: Text, clerk: Str, by: Str, now: Moment) {
-  proved require @waiting_clerk(code) == clerk
+  proved require @waits_on(code, clerk)
   claim succeeds
     and @publishes_the_same(old self)
     and @has_set_aside(old self, code, clerk, by, now)

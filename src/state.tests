@@ -128,13 +128,20 @@ fn add_clerk(edit tx: Tx, is_disabled: Bool) -> Text {
   id
 }
 
-test "a disabled clerk's entry gets no sheet counted or held" {
+test "a disabled clerk's entry gets no sheet counted, disputed or held" {
   is_disabled = each(true, false)
-  second = each(entry, :entry(Sheet { votes: [0, 0, 0], invalid: 0, cast: 0 }))
+  blank = Act.entry(Sheet { votes: [0, 0, 0], invalid: 0, cast: 0 })
+  last = each(entry, blank, :entry(Sheet { votes: [0, 0, 0], invalid: 1, cast: 1 }))
   var before = opened(), tx = saved_state.fake_tx("ann", Moment.epoch(), Role.clerk.rank)
-  _ = before.post("n1", fact(add_clerk(edit tx, is_disabled), entry))
-  expect broken_in(edit tx, before, state => _ = state.post("n1", fact("ann", second)))
-    == if is_disabled { "a disabled clerk's entry gets no sheet counted or held" } else { "" }
+  (bobs, cats) = (fact(add_clerk(edit tx, is_disabled), entry), fact("cat", blank))
+  waiting: List<Fact> = each([bobs], [bobs, cats], [cats, bobs])
+  for earlier in waiting { _ = before.post("n1", earlier) }
+  expect broken_in(edit tx, before, state => _ = state.post("n1", fact("ann", last)))
+    == if is_disabled {
+      "a disabled clerk's entry gets no sheet counted, disputed or held"
+    } else {
+      ""
+    }
 }
 
 test "a sheet has one figure for each candidate" {

@@ -18,8 +18,15 @@ pub data Entry { clerk: Text, sheet: Sheet }
 pub type Doubt = entries_differ | does_not_add_up | exceeds_register
 pub Doubt is Json
 
-// A station keeps both entries of its accepted sheet, so that its claim can speak of them.
-pub type Stage = awaiting | entered_once(Entry) | held(Doubt) | accepted(Entry, Entry) | annulled
+// A station keeps the two entries that agree on its accepted sheet, so that its claim can speak of
+// them.
+pub type Stage =
+  | awaiting
+  | entered_once(Entry)
+  | disputed(Entry, Entry)
+  | held(Doubt)
+  | accepted(Entry, Entry)
+  | annulled
 
 // `round` is 1 for the original sheet, and goes up with each recount.
 pub type Station {
@@ -36,6 +43,10 @@ pub type Station {
       and first.sheet.cast <= @registered
   }
 
+  claim if @stage is :disputed(first, second) {
+    first.clerk != second.clerk and first.sheet != second.sheet
+  }
+
 pub Station is store.Row
 pub Station is Equal
 
@@ -44,16 +55,26 @@ pub fn Station.new(take region: Code, take district: Code, registered: Registere
 }
 
 // A Stage without its figures.
-pub type Status = awaiting | entered_once | held | accepted | annulled
+pub type Status = awaiting | entered_once | disputed | held | accepted | annulled
 pub Status is Json
 
 pub fn Station.status(self) -> Status {
   match @stage {
     :awaiting => :awaiting
     :entered_once(_) => :entered_once
+    :disputed(_, _) => :disputed
     :held(_) => :held
     :accepted(_, _) => :accepted
     :annulled => :annulled
+  }
+}
+
+// Whether this clerk has an entry here that's waiting for a second or a third.
+pub fn Station.has_waiting_entry(self, clerk: Str) -> Bool {
+  match @stage {
+    :entered_once(first) => first.clerk == clerk
+    :disputed(first, second) => first.clerk == clerk or second.clerk == clerk
+    :awaiting | :held(_) | :accepted(_, _) | :annulled => false
   }
 }
 
@@ -78,8 +99,8 @@ pub type Refusal = wrong_round | same_clerk | entries_complete | annulled | noth
 pub fn Refusal.to_error(self) -> error.Error {
   message: error.Sentence = match self {
     :wrong_round => "The station is in another round."
-    :same_clerk => "A different clerk has to make the second entry."
-    :entries_complete => "This round already has its two entries."
+    :same_clerk => "A different clerk has to make the next entry."
+    :entries_complete => "This round already has all of its entries."
     :annulled => "The station has been annulled."
     :nothing_waiting => "That clerk has no entry waiting."
   }
@@ -101,7 +122,7 @@ pub fn Station.after(self, fact: Fact) -> Station {
       :entry(_) => result.round == @round and result.stage is not :awaiting | :annulled
       :recount(_) => result.round == @round + 1 and result.stage is :awaiting
       :annulment(_) => result.round == @round and result.stage is :annulled
-      :set_aside_of(_) => result.round == @round and result.stage is :awaiting
+      :set_aside_of(clerk) => result.round == @round and result.stage.is_without(clerk, @stage)
       :set_aside => false
     }
   }
@@ -110,9 +131,9 @@ pub fn Station.after(self, fact: Fact) -> Station {
   claim if fact.act is :entry(_) and @stage is :held(_) | :accepted(_, _) | :annulled { fails }
   claim if fact.act is :recount(_) and fact.round == @round { succeeds }
 
-  // Only an entry that's still waiting for a second can be set aside.
+  // Only an entry that's still waiting can be set aside.
   claim if fact.act is :set_aside_of(clerk) and fact.round == @round {
-    succeeds == (@stage is :entered_once(first) and clerk == first.clerk)
+    succeeds == @stage.has_waiting_clerk(clerk)
   }
 
   // A first entry is always taken, and is kept just as it was made.
@@ -120,21 +141,39 @@ pub fn Station.after(self, fact: Fact) -> Station {
     succeeds and result.stage == :entered_once(Entry { clerk: fact.by, sheet })
   }
 
-  // A sheet is only ever accepted by a second entry. A sound one always is, and any other is held.
-  claim if succeeds and @stage is :entered_once(_) and fact.act is :entry(_) {
-    result.stage is :accepted(_, _) | :held(_)
+  // A second or a third entry is taken from any clerk who hasn't made one, and from no other.
+  claim if @stage is :entered_once(_) | :disputed(_, _)
+      and fact.act is :entry(_)
+      and fact.round == @round {
+    succeeds == not @stage.has_waiting_clerk(fact.by)
   }
 
-  claim if succeeds and result.stage is :accepted(first, second) {
-    @stage == :entered_once(first) and second.clerk == fact.by and fact.act == :entry(second.sheet)
+  // A second entry that differs makes a dispute. A third that's like neither gets the station held.
+  claim if succeeds and fact.act is :entry(sheet) and not @stage.has_waiting_sheet(sheet) {
+    match @stage {
+      :entered_once(first) => result.stage == :disputed(first, Entry { clerk: fact.by, sheet })
+      :disputed(_, _) => result.stage == :held(:entries_differ)
+      else => true
+    }
   }
 
-  claim if @stage is :entered_once(first)
-      and fact.act == :entry(first.sheet)
-      and fact.round == @round
-      and fact.by != first.clerk
-      and first.sheet.votes.sum() + first.sheet.invalid == first.sheet.cast <= @registered {
-    succeeds and result.stage is :accepted(_, _)
+  // An agreed sheet is accepted if it's sound, and otherwise held for its first fault.
+  claim if succeeds and fact.act is :entry(sheet) and @stage.has_waiting_sheet(sheet) {
+    if sheet.votes.sum() + sheet.invalid != sheet.cast {
+      result.stage == :held(:does_not_add_up)
+    } else if sheet.cast > @registered {
+      result.stage == :held(:exceeds_register)
+    } else {
+      result.stage is :accepted(_, _)
+    }
+  }
+
+  // A sheet is only ever accepted by an entry that agrees with one that was waiting.
+  claim if succeeds and result.stage is :accepted(earlier, last) {
+    (@stage == :entered_once(earlier)
+        or (@stage is :disputed(first, second) and (earlier == first or earlier == second)))
+      and last.clerk == fact.by
+      and fact.act == :entry(last.sheet)
   }
 
   if fact.round != @round { fail Refusal.wrong_round }
@@ -149,15 +188,14 @@ pub fn Station.after(self, fact: Fact) -> Station {
 }
 
 fn Station.stage_after(self, entry: Entry) -> Stage {
+  if @has_waiting_entry(entry.clerk) { fail Refusal.same_clerk }
   match @stage {
     :awaiting => :entered_once(entry)
-    :entered_once(first) => {
-      if first.clerk == entry.clerk { fail Refusal.same_clerk }
-      match doubt_about(first.sheet, entry.sheet, @registered) {
-        some(doubt) => :held(doubt)
-        none => :accepted(first, entry)
-      }
-    }
+    :entered_once(first) if first.sheet == entry.sheet => @judge(first, entry)
+    :entered_once(first) => :disputed(first, entry)
+    :disputed(first, _) if first.sheet == entry.sheet => @judge(first, entry)
+    :disputed(_, second) if second.sheet == entry.sheet => @judge(second, entry)
+    :disputed(_, _) => :held(:entries_differ)
     :held(_) | :accepted(_, _) => fail Refusal.entries_complete
     :annulled => fail Refusal.annulled
   }
@@ -166,13 +204,37 @@ fn Station.stage_after(self, entry: Entry) -> Stage {
 fn Station.stage_without(self, clerk: Str) -> Stage {
   match @stage {
     :entered_once(first) if clerk == first.clerk => :awaiting
+    :disputed(first, second) if clerk == first.clerk => :entered_once(second)
+    :disputed(first, second) if clerk == second.clerk => :entered_once(first)
     else => fail Refusal.nothing_waiting
   }
 }
 
-fn doubt_about(first: Sheet, second: Sheet, registered: Registered) -> Doubt? {
-  if first != second { return :entries_differ }
-  if first.votes.sum(votes => Int(votes)) + first.invalid != first.cast { return :does_not_add_up }
-  if first.cast > registered { return :exceeds_register }
-  none
+// Accepts or holds the sheet that these two entries agree on.
+fn Station.judge(self, earlier: Entry, last: Entry) -> Stage {
+  Sheet { votes, invalid, cast } = last.sheet
+  if votes.sum(figure => Int(figure)) + invalid != cast { return :held(:does_not_add_up) }
+  if cast > @registered { return :held(:exceeds_register) }
+  :accepted(earlier, last)
+}
+
+// ## Terms for the claims
+
+spec fn Stage.has_waiting_sheet(self, sheet: Sheet) -> Bool {
+  (self is :entered_once(only) and only.sheet == sheet)
+    or (self is :disputed(first, second) and (first.sheet == sheet or second.sheet == sheet))
+}
+
+pub spec fn Stage.has_waiting_clerk(self, clerk: Str) -> Bool {
+  (self is :entered_once(only) and only.clerk == clerk)
+    or (self is :disputed(first, second) and (first.clerk == clerk or second.clerk == clerk))
+}
+
+// Whether this is what's left of the earlier stage, once that clerk's entry is taken out.
+pub spec fn Stage.is_without(self, clerk: Str, earlier: Stage) -> Bool {
+  earlier.has_waiting_clerk(clerk) and match earlier {
+    :disputed(first, second) =>
+      self is :entered_once(left) and left.clerk != clerk and (left == first or left == second)
+    else => self is :awaiting
+  }
 }

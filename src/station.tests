@@ -14,13 +14,41 @@ test "a sheet that two clerks agree on is accepted, even if everyone or nobody v
   expect entered(sheet, sheet).stage is :accepted(_, _)
 }
 
-test "entries that differ in any figure are held" {
+test "entries that differ in any figure are disputed" {
   other = each(
     Sheet { ..sound, votes: [30, 50, 15] },
     Sheet { ..sound, invalid: 4 },
     Sheet { ..sound, cast: 99 },
   )
-  expect entered(sound, other).stage == :held(:entries_differ)
+  expect entered(sound, other).status() == :disputed
+}
+
+const slip = Sheet { ..sound, votes: [51, 30, 15] }
+
+// Returns that station once Cat has entered this sheet too.
+fn settled(first: Sheet, second: Sheet, third: Sheet) -> Station {
+  entered(first, second).after(fact("cat", 1, :entry(third)))
+}
+
+test "a third entry that equals either earlier one gets that sheet judged" {
+  (first, second, clerk) = each((sound, slip, "ann"), (slip, sound, "bob"))
+  expect settled(first, second, sound).stage
+    == :accepted(Entry { clerk, sheet: sound }, Entry { clerk: "cat", sheet: sound })
+  expect settled(first, second, slip).stage == :held(:does_not_add_up)
+
+  stuffed = Sheet { ..sound, invalid: 6, cast: 101 }
+  expect settled(first, stuffed, stuffed).stage == :held(:exceeds_register)
+}
+
+test "three different entries are held, even if each figure has two clerks behind it" {
+  expect settled(slip, Sheet { ..sound, invalid: 4 }, Sheet { ..sound, cast: 99 }).stage
+    == :held(:entries_differ)
+}
+
+test "neither clerk in a dispute can settle it, and nobody makes a fourth entry" {
+  sheet = each(sound, slip, Sheet { ..sound, cast: 99 })
+  expect entered(sound, slip).after(fact(each("ann", "bob"), 1, :entry(sheet))) fails :same_clerk
+  expect settled(sound, slip, sheet).after(fact("dee", 1, :entry(sound))) fails :entries_complete
 }
 
 test "a sheet whose own total is wrong is held" {
@@ -33,12 +61,12 @@ test "one ballot more than the register is held, even if it's an invalid one" {
   expect entered(sheet, sheet).stage == :held(:exceeds_register)
 }
 
-test "a clerk can't confirm their own entry, and nobody makes a third" {
+test "a clerk can't confirm their own entry, and an agreed sheet takes no third" {
   once = Station("north", "hills", 100).after(fact("ann", 1, :entry(sound)))
   expect once.after(fact("ann", 1, :entry(sound))) fails :same_clerk
 
-  twice = entered(sound, each(sound, Sheet { ..sound, cast: 99 }))
-  expect twice.after(fact("cat", 1, :entry(sound))) fails :entries_complete
+  sheet = each(sound, slip)
+  expect entered(sheet, sheet).after(fact("cat", 1, :entry(sound))) fails :entries_complete
 }
 
 test "a recount needs two new entries, and refuses those of the sheet that it replaced" {
@@ -58,7 +86,8 @@ test "a recount starts afresh, whatever stage the station was at" {
     awaiting,
     awaiting.after(fact("ann", 1, :entry(sound))),
     entered(sound, sound),
-    entered(sound, Sheet { ..sound, cast: 99 }),
+    entered(sound, slip),
+    entered(slip, slip),
     awaiting.after(fact("sue", 1, :annulment("A stolen box"))),
   )
   expect station.after(fact("sue", 1, :recount("A complaint"))) == Station { ..awaiting, round: 2 }

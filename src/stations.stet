@@ -35,6 +35,7 @@ pub fn StationView.of(election: Election, code: Str, station: Station) -> Statio
   claim match station.stage {
     :awaiting => result.status is :awaiting and result.doubt is none
     :entered_once(_) => result.status is :entered_once and result.doubt is none
+    :disputed(_, _) => result.status is :disputed and result.doubt is none
     :held(doubt) => result.status is :held and result.doubt == doubt
     :accepted(_, _) => result.status is :accepted and result.doubt is none
     :annulled => result.status is :annulled and result.doubt is none

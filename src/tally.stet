@@ -32,7 +32,7 @@ pub fn Tally.of(station: Station) -> Tally {
       accepted_voters: station.registered,
     }
     :annulled => Tally { annulled_stations: 1, annulled_voters: station.registered }
-    :awaiting | :entered_once(_) | :held(_) => Tally {
+    :awaiting | :entered_once(_) | :disputed(_, _) | :held(_) => Tally {
       outstanding_stations: 1,
       outstanding_voters: station.registered,
     }

@@ -29,8 +29,8 @@ def start():
     raise AssertionError("the server didn't start: " + open("server.log").read())
 
 
-def call(method, path, body=None, token=None):
-    """Returns the JSON of a successful response."""
+def call(method, path, body=None, token=None, status=None):
+    """Returns the JSON of a response that has this status, or else that's successful."""
     if getattr(local, "connection", None) is None:
         local.connection = http.client.HTTPConnection("127.0.0.1", PORT, timeout=60)
     headers = {"Content-Type": "application/json"}
@@ -39,7 +39,7 @@ def call(method, path, body=None, token=None):
     local.connection.request(method, path, body and json.dumps(body).encode(), headers)
     response = local.connection.getresponse()
     text = response.read()
-    assert response.status < 300, (method, path, response.status, text)
+    assert response.status == status if status else response.status < 300, (method, path, response.status, text)
     return json.loads(text) if text else None
 
 

@@ -13,6 +13,10 @@ with tarfile.open(os.path.join(os.path.dirname(__file__), "earlier-data.tar.gz")
 os.environ["DATA"] = "data"
 
 
+def entry(ada=70):
+    return {"round": 1, "votes": {"ada": ada, "bo": 20}, "invalid": 2, "cast": 92}
+
+
 def story(code):
     """Reads one fact at a time, so a set_aside isn't on its entry's page."""
     facts, page = [], {"next": ""}
@@ -24,8 +28,12 @@ def story(code):
 
 server = night.start()
 try:
-    admin, sue = map(night.log_in, ["admin", "sue"])
+    admin, cy, sue = map(night.log_in, ["admin", "cy", "sue"])
     assert call("GET", "/results")["total"]["votes"] == {"ada": 70, "bo": 20}
+
+    n2 = call("GET", "/stations/n2")
+    assert (n2["status"], n2["doubt"]) == ("held", "entries_differ")
+    assert call("POST", "/stations/n2/entries", entry(), cy, status=409)["error"] == "entries_complete"
 
     start = [("entry", "dee", None), ("set_aside", "admin", "dee"), ("entry", "ann", None)]
     assert story("n2") == start + [("entry", "bob", None)]
