@@ -4,11 +4,13 @@ import ./election { Code }
 import ./station { Station }
 import ./tally { Area, Column, Tally, contribution }
 
-// `waiting` has the clerks whose entries are waiting for a second or a third.
+// `waiting` has the clerks whose entries are waiting for a second or a third. `worklist` has
+// each list that a station is on, with the most voters first. The list "queue" has two statuses.
 pub data StationIndexes {
   district: store.Index<(Text, Text)>,
   status: store.Index<Text>,
   waiting: store.Index<Text>,
+  worklist: store.Index<(Text, Int)>,
 }
 
 pub StationIndexes is store.Indexes<Text, Station> {
@@ -17,6 +19,10 @@ pub StationIndexes is store.Indexes<Text, Station> {
     @status.add(station.status().name)
     if station.stage is :entered_once(first) | :disputed(first, _) { @waiting.add(first.clerk) }
     if station.stage is :disputed(_, second) { @waiting.add(second.clerk) }
+    if station.stage is :entered_once(_) | :disputed(_, _) {
+      @worklist.add(("queue", -station.registered))
+      @worklist.add((station.status().name, -station.registered))
+    }
   }
 }
 

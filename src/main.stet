@@ -17,12 +17,14 @@ import ./results
 import ./setup
 import ./state { database }
 import ./stations
+import ./worklists
 
 fn add_routes(edit router: http.Router<Text>) {
   accounts.add_routes(edit router)
   setup.add_routes(edit router)
   counting.add_routes(edit router)
   stations.add_routes(edit router)
+  worklists.add_routes(edit router)
   results.add_routes(edit router)
   router.health("/healthz", () => true)
 }

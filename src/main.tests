@@ -870,6 +870,50 @@ test "whatever fails during a start, there's exactly one administrator" with sce
   })
 }
 
+// ## What's waiting for each worker
+
+fn codes_in(page: Reply) -> List<Text> {
+  List.filled_by(page.int_at("stations.size"), at => page.text_at("stations.{at}.code"))
+}
+
+test "a queue's next page goes on from its last, whatever has happened to the stations"
+    with scenarios {
+  with_server(() => {
+    center = open_center()
+    cat = hire(center.admin, "cat", "clerk")
+    (sheet, other) = (sheet_json([5, 0, 0]), sheet_json([6, 0, 0]))
+    for station in ["n3", "n2", "s1", "n1"] { _ = enter(center.ann, station, sheet) }
+    first = cat.get("/queue?limit=2")
+    expect codes_in(first) == ["n1", "s1"]
+
+    // One station on each page is disputed, and the first page's last one leaves the list.
+    for station in ["n1", "n2"] { _ = enter(center.bob, station, other) }
+    _ = enter(cat, "s1", sheet)
+    second = cat.get("/queue?limit=2&from={first.text_at("next")}")
+    expect codes_in(second) == ["n2", "n3"] and not second.body.contains("next")
+
+    // Bob's own entries take up no room on his page.
+    expect center.bob.get("/queue?limit=1").body
+      == "\{\"stations\":[{anonymous().get("/stations/n3").body}]}"
+  })
+}
+
+test "a queue takes two statuses, and 1 to 500 rows" with scenarios {
+  with_server(() => {
+    expect hire(log_in("admin"), "cat", "clerk").get("/queue").status() == 404
+    ann = open_center().ann
+    for status in ["awaiting", "held", "accepted", "annulled", "queue", "Disputed", ""] {
+      expect ann.get("/queue?status={status}").status() == 400
+    }
+
+    for (limit, status) in [(0, 400), (1, 200), (500, 200), (501, 400)] {
+      expect ann.get("/queue?limit={limit}").status() == status
+    }
+
+    expect anonymous().get("/queue").status() == 401
+  })
+}
+
 // ## Against a plain model
 
 fn all_for(runner: Runner) -> Paper { Paper { ballots: [:vote(runner); 3] } }
@@ -929,6 +973,7 @@ test "every reply is the model's, however a dispute ends" with scenarios {
     :by_ann(:s1, sheet),
     :by_cat(:s1, other),
     :crash,
+    :read_worklists,
     ending,
     :by_ann(:n1, sheet),
   ]))
@@ -979,7 +1024,9 @@ test "every reply, now and earlier, is the model's" (
   set_time_limit(5m)
   closing = Place.all.map(place => Step.by_both(place, Paper { ballots: last[Int(place)] }))
   settling = Place.all.map(place => Step.cat_copies(place, sided_with[Int(place)]))
-  with_server(() => model.expect_same_night(rule, steps + closing + settling))
+  with_server(
+    () => model.expect_same_night(rule, steps + closing + [Step.read_worklists] + settling)
+  )
 }
 
 // ## Failures and hostile callers
@@ -1065,6 +1112,8 @@ fn add_workers(name: Str) -> Customer {
       (supervisor, "/accounts/*"),
       (admin, "POST PUT DELETE /stations/*"),
       (admin, "/stations/:code/facts"),
+      (supervisor, "/queue"),
+      (admin, "/queue"),
     ],
   }
 }

@@ -50,6 +50,7 @@ pub type Step =
   | annul(Place)
   | replace_ann
   | replace_bob
+  | read_worklists
   | crash
 
 pub type Earlier = first | latest
@@ -270,8 +271,15 @@ pub fn expect_same_night(rule: Rule, steps: [Step]) {
       }
       :recount(place) => night.order(place, "recount")
       :annul(place) => night.order(place, "annulment")
-      :replace_ann => night.center.ann = night.replace_clerk(night.center.ann)
-      :replace_bob => night.center.bob = night.replace_clerk(night.center.bob)
+      :replace_ann => {
+        night.center.ann = night.replace_clerk(night.center.ann)
+        night.expect_stations()
+      }
+      :replace_bob => {
+        night.center.bob = night.replace_clerk(night.center.bob)
+        night.expect_stations()
+      }
+      :read_worklists => night.expect_worklists()
       :crash => {
         kill()
         start([])
@@ -382,7 +390,6 @@ fn Night.replace_clerk(edit self, clerk: TestClient) -> TestClient {
     }
   }
 
-  @expect_stations()
   hire(@center.admin, "{clerk.name}2", "clerk")
 }
 
@@ -482,6 +489,7 @@ fn Night.expect_stations(self) {
     expect_list("/stations?status={status}", @rows.filter(row => row.status() == status))
   }
 
+  @expect_worklists()
   for (region, district) in districts() {
     expect_list("/regions/{region}/districts/{district}/stations", @inside(region, district))
   }
@@ -494,7 +502,21 @@ fn Night.expect_stations(self) {
   }
 }
 
-fn expect_list(path: Str, rows: [Row]) {
-  expect anonymous().get(path).body
+fn Night.expect_worklists(self) {
+  for clerk in [@center.ann, @center.bob, @cat] {
+    queue = largest_first(@rows.filter(row => row.is_waiting() and not row.has_entry_by(clerk)))
+    expect_list("/queue", queue, clerk)
+    for status in ["entered_once", "disputed"] {
+      expect_list("/queue?status={status}", queue.filter(row => row.status() == status), clerk)
+    }
+  }
+}
+
+fn largest_first(rows: [Row]) -> List<Row> {
+  rows.sorted_by(row => (-row.place.voters, row.place.name))
+}
+
+fn expect_list(path: Str, rows: [Row], reader: TestClient? = none) {
+  expect (reader else anonymous()).get(path).body
     == json.object().raw_list("stations", rows.map(row => row.json())).finish()
 }

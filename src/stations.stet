@@ -76,7 +76,7 @@ pub type PageSize = Int where 1 <= it <= 500
 pub data Paging is http.Query { from: Text = "", limit: PageSize = 100 }
 
 data Filter is http.Query { status: Status? }
-data StationPage is Json { stations: List<StationView>, next: Text? }
+pub data StationPage is Json { stations: List<StationView>, next: Text? }
 
 fn list(_: Anyone, request: Request, filter: Filter, paging: Paging) -> StationPage {
   database.read(request, state => {
