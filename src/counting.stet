@@ -106,7 +106,7 @@ data FactView is Json {
 
 data FactPage is Json { facts: List<FactView>, next: Text? }
 
-// This is the only route that shows figures that haven't been accepted.
+// Only this route and a supervisor's holds show figures that haven't been accepted.
 fn list_facts(_: Supervisor, request: Request, code: Code, paging: Paging) -> FactPage {
   (election, page) = database.read(request, state => {
     if not state.ledger.stations.has(code) { fail error.not_found() }

@@ -21,6 +21,9 @@ pub StationIndexes is store.Indexes<Text, Station> {
     if station.stage is :disputed(_, second) { @waiting.add(second.clerk) }
     if station.stage is :entered_once(_) | :disputed(_, _) {
       @worklist.add(("queue", -station.registered))
+    }
+
+    if station.stage is :entered_once(_) | :disputed(_, _) | :held(_) {
       @worklist.add((station.status().name, -station.registered))
     }
   }

@@ -573,6 +573,7 @@ test "a page has 1 to 500 rows" with scenarios {
   with_server(() => {
     center = open_center()
     for path in [
+      "/holds",
       "/publications",
       "/regions/north",
       "/regions/north/districts/hills/stations",
@@ -900,7 +901,6 @@ test "a queue's next page goes on from its last, whatever has happened to the st
 
 test "a queue takes two statuses, and 1 to 500 rows" with scenarios {
   with_server(() => {
-    expect hire(log_in("admin"), "cat", "clerk").get("/queue").status() == 404
     ann = open_center().ann
     for status in ["awaiting", "held", "accepted", "annulled", "queue", "Disputed", ""] {
       expect ann.get("/queue?status={status}").status() == 400
@@ -911,6 +911,17 @@ test "a queue takes two statuses, and 1 to 500 rows" with scenarios {
     }
 
     expect anonymous().get("/queue").status() == 401
+  })
+}
+
+test "both lists need an election, and are empty until a sheet is entered" with scenarios {
+  with_server(() => {
+    admin = log_in("admin")
+    (path, role) = each(("/queue", "clerk"), ("/holds", "supervisor"))
+    worker = hire(admin, "eve", role)
+    expect worker.get(path).status() == 404
+    set_up(admin)
+    expect worker.get(path).body == `{"stations":[]}`
   })
 }
 
@@ -976,6 +987,29 @@ test "every reply is the model's, however a dispute ends" with scenarios {
     :read_worklists,
     ending,
     :by_ann(:n1, sheet),
+  ]))
+}
+
+test "every reply is the model's, when a hold follows a recount and entries that were set aside"
+    with scenarios {
+  set_time_limit(5m)
+  (sheet, other) = (all_for(:ada), all_for(:bo))
+  replacement = each(Step.replace_ann, :replace_bob)
+  with_server(() => model.expect_same_night(:any_vote, [
+    :by_both(:n1, Paper { ..sheet, flaw: :miscounted }),
+    :recount(:n1),
+    :by_ann(:n1, sheet),
+    :by_bob(:n1, other),
+    :by_ann(:s1, sheet),
+    :by_bob(:s1, other),
+    replacement,
+    :by_cat(:n1, all_for(:cy)),
+    :by_both(:n1, Paper { ballots: [:invalid, :unused, :vote(:cy)] }),
+
+    // Both of the entries at s1 are set aside in the end, and a held station keeps all of its own.
+    :replace_ann,
+    :replace_bob,
+    :by_both(:s1, Paper { ..sheet, flaw: :stuffed }),
   ]))
 }
 
@@ -1114,6 +1148,8 @@ fn add_workers(name: Str) -> Customer {
       (admin, "/stations/:code/facts"),
       (supervisor, "/queue"),
       (admin, "/queue"),
+      (clerk, "/holds"),
+      (admin, "/holds"),
     ],
   }
 }

@@ -116,7 +116,9 @@ fn Row.group(self) -> Text {
   if @is_annulled or @status() == "accepted" { @status() } else { "outstanding" }
 }
 
-fn Row.json(self) -> Text {
+fn Row.json(self) -> Text { @fields().finish() }
+
+fn Row.fields(self) -> Writer {
   var row = json.object()
     .text("code", @place.name)
     .text("region", @place.region)
@@ -126,7 +128,20 @@ fn Row.json(self) -> Text {
     .put("status", @status())
   if @doubt() is some(doubt) { row = row.put("doubt", doubt) }
   if @sheet() is some(sheet) { row = row.object("sheet", sheet.json()) }
-  row.finish()
+  row
+}
+
+fn Row.hold_json(self) -> Text {
+  entries = @entries.map(
+    ((name, sheet)) => json.object().put("by", name).object("sheet", sheet.json()).finish()
+  )
+  columns = @entries.map(((_, sheet)) => sheet.votes[..] + [sheet.invalid, sheet.cast])
+  var differences = List<Text>()
+  for at, name in ["votes.cy", "votes.ada", "votes.bo", "invalid", "cast"] {
+    if Set.of(columns.map(figures => figures[at])).size > 1 { differences.push(name) }
+  }
+
+  @fields().raw_list("entries", entries).texts("differences", differences).finish()
 }
 
 fn Figures.json(self) -> Writer {
@@ -503,6 +518,10 @@ fn Night.expect_stations(self) {
 }
 
 fn Night.expect_worklists(self) {
+  holds = largest_first(@rows.filter(row => row.status() == "held"))
+  expect @center.sue.get("/holds").body
+    == json.object().raw_list("stations", holds.map(row => row.hold_json())).finish()
+
   for clerk in [@center.ann, @center.bob, @cat] {
     queue = largest_first(@rows.filter(row => row.is_waiting() and not row.has_entry_by(clerk)))
     expect_list("/queue", queue, clerk)

@@ -8,7 +8,7 @@ import ./access { Role }
 import ./election { Code, Election }
 import ./ledger { AreaKey, Ledger }
 import ./race { Race, Verdict }
-import ./station { Act, Fact, Refusal, Registered, Sheet, Station }
+import ./station { Act, Entry, Fact, Refusal, Registered, Sheet, Station }
 import ./tally { Area, Tally }
 
 // A server counts one election. It's a row and not a field, since every change copies the fields.
@@ -262,6 +262,23 @@ pub fn State.with_clerk(self, code: Str, position: Int, take fact: Fact) -> Fact
   if fact.act is not :set_aside { return fact }
   entry = @facts.get((code, position - 1)) else panic("an entry comes before its setting aside")
   Fact { ..fact, act: :set_aside_of(entry.by) }
+}
+
+// The entries of a station's current round that weren't set aside, oldest first. They come from its
+// facts, since a held station keeps no figures.
+pub fn State.standing_entries(self, code: Str, round: Size) -> List<Entry> {
+  var entries = List<Entry>(), set_aside = Set<Text>()
+  for row in @facts.all().under(code).reversed() {
+    fact = @with_clerk(code, row.key().1, row.value())
+    if fact.round != round { break }
+    match fact.act {
+      :set_aside_of(clerk) => set_aside.add(clerk)
+      :entry(sheet) if not set_aside.has(fact.by) => entries.push(Entry { clerk: fact.by, sheet })
+      else => {}
+    }
+  }
+
+  entries.reversed()
 }
 
 // Keeps the total that the latest publication replaced.

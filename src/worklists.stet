@@ -1,13 +1,21 @@
 // The routes that show each worker what's waiting for them. They put the stations with the most
 // voters first, since those can bring a verdict soonest.
 import error
+import format
+import json { Json }
 import server/http { Request }
 import server/verbs { Verbs }
-import ./access { Clerk }
+import ./access { Clerk, Supervisor }
+import ./accounts
+import ./election { Election }
 import ./state { database }
+import ./station { Entry, Figure, Sheet, Station }
 import ./stations { Paging, StationPage, StationView }
+import ./views { SheetView }
 
 pub fn add_routes(edit router: http.Router<Text>) {
+  router.read("GET /holds", list_holds)
+
   // A page steps over the caller's own entries, and they may have entered every station.
   router.with(http.Options { cpu: 1s }, group => group.read("GET /queue", list_queue))
 }
@@ -29,4 +37,59 @@ fn list_queue(clerk: Clerk, request: Request, filter: QueueFilter, paging: Pagin
 
     StationPage { stations: page.items, next: page.next }
   })
+}
+
+data EntryView is Json { by: Text, sheet: SheetView }
+
+data HoldView is Json {
+  station: format.Flat<StationView>,
+  entries: List<EntryView>,
+  differences: List<Text>,
+}
+
+data HoldPage is Json { stations: List<HoldView>, next: Text? }
+
+fn list_holds(_: Supervisor, request: Request, paging: Paging) -> HoldPage {
+  (election, page) = database.read(request, state => {
+    rows = state.ledger.stations.all_by(it => it.worklist).under("held")
+    holds = rows.page(paging.from, paging.limit, (code, station) => {
+      (code, station, state.standing_entries(code, station.round))
+    })
+
+    (error.found(state.election()), holds)
+  })
+
+  HoldPage {
+    stations: page.items.map(
+      ((code, station, entries)) => HoldView.of(election, code, station, entries)
+    ),
+    next: page.next,
+  }
+}
+
+fn HoldView.of(election: Election, code: Str, station: Station, entries: [Entry]) -> HoldView {
+  HoldView {
+    station: format.Flat(StationView.of(election, code, station)),
+    entries: entries.map(entry => EntryView {
+      by: accounts.name_of(entry.clerk),
+      sheet: SheetView.of(election, entry.sheet),
+    }),
+    differences: differences(election, entries),
+  }
+}
+
+// Names the figures that aren't the same in all of these entries.
+fn differences(election: Election, entries: [Entry]) -> List<Text> {
+  var names = List<Text>()
+  for at, candidate in election.candidates {
+    if varies(entries, sheet => sheet.votes[at]) { names.push("votes.{candidate.code}") }
+  }
+
+  if varies(entries, sheet => sheet.invalid) { names.push("invalid") }
+  if varies(entries, sheet => sheet.cast) { names.push("cast") }
+  names
+}
+
+fn varies(entries: [Entry], figure: fn(Sheet) -> Figure) -> Bool {
+  entries.any(entry => figure(entry.sheet) != figure(entries[0].sheet))
 }

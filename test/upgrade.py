@@ -13,8 +13,8 @@ with tarfile.open(os.path.join(os.path.dirname(__file__), "earlier-data.tar.gz")
 os.environ["DATA"] = "data"
 
 
-def entry(ada=70):
-    return {"round": 1, "votes": {"ada": ada, "bo": 20}, "invalid": 2, "cast": 92}
+def sheet(ada):
+    return {"votes": {"ada": ada, "bo": 20}, "invalid": 2, "cast": 92}
 
 
 def story(code):
@@ -33,7 +33,13 @@ try:
 
     n2 = call("GET", "/stations/n2")
     assert (n2["status"], n2["doubt"]) == ("held", "entries_differ")
-    assert call("POST", "/stations/n2/entries", entry(), cy, status=409)["error"] == "entries_complete"
+    refused = call("POST", "/stations/n2/entries", {"round": 1, **sheet(70)}, cy, status=409)
+    assert refused["error"] == "entries_complete"
+
+    entries = [{"by": "ann", "sheet": sheet(71)}, {"by": "bob", "sheet": sheet(70)}]
+    hold = {**n2, "entries": entries, "differences": ["votes.ada"]}
+    assert call("GET", "/holds", token=sue) == {"stations": [hold]}
+    assert call("GET", "/queue", token=cy) == {"stations": [call("GET", "/stations/n6")]}
 
     start = [("entry", "dee", None), ("set_aside", "admin", "dee"), ("entry", "ann", None)]
     assert story("n2") == start + [("entry", "bob", None)]
