@@ -191,6 +191,17 @@ test "an entry that an earlier release left waiting takes no second, until it's 
   })
 }
 
+// No release leaves this behind, but the rule doesn't rest on that.
+test "a dispute takes no third entry while it has a disabled clerk's" with scenarios {
+  with_server(() => {
+    center = open_center()
+    sheet = sheet_json([5, 0, 0])
+    expect enter_all("n1", [(center.ann, sheet), (center.bob, sheet_json([6, 0, 0]))]) == "disputed"
+    disable_the_old_way(account_id(center.admin, each("ann", "bob")))
+    expect_conflict(enter(hire(center.admin, "cat", "clerk"), "n1", sheet), "first_clerk_disabled")
+  })
+}
+
 test "a worker replaces the password that the administrator chose" with scenarios {
   with_server(() => {
     ann = hire(log_in("admin"), "ann", "clerk")
@@ -693,16 +704,17 @@ fn sheet_for_two(
     .finish()
 }
 
-// The stations are n1 to n6, with 100 voters each.
-fn open_six_stations(admin: TestClient) {
+// The stations are n1, n2 and so on, with these numbers of voters.
+fn open_for_two(admin: TestClient, voters: [Int]) {
   election = """
     \{"name": "President", "regions": ["north"],
      "candidates": [\{"code": "ada", "name": "Ada"}, \{"code": "bo", "name": "Bo"}],
      "rule": \{"min_share_basis_points": 2500, "min_regions": 1}}
     """
-  codes = List.filled_by(6, at => "n{at + 1}")
+  codes = List.filled_by(voters.size, at => "n{at + 1}")
+  stations = List.filled_by(voters.size, at => (codes[at][..], voters[at]))
   expect admin.put("/election", election).status() == 200
-  expect put_district(admin, "north", "hills", codes.map(code => (code[..], 100))).status() == 204
+  expect put_district(admin, "north", "hills", stations).status() == 204
   expect admin.post("/election/open", "").status() == 204
 }
 
@@ -720,7 +732,7 @@ fn latest_publication() -> Int { anonymous().get("/results").int_at("publication
 test "the count goes on through disabled clerks and a new administrator" with scenarios {
   with_server(() => {
     admin = log_in("admin")
-    open_six_stations(admin)
+    open_for_two(admin, [100; 6])
     (ann, bob) = (hire(admin, "ann", "clerk"), hire(admin, "bob", "clerk"))
     (cy, dee) = (hire(admin, "cy", "clerk"), hire(admin, "dee", "clerk"))
     sue = hire(admin, "sue", "supervisor")
@@ -846,13 +858,16 @@ test "whatever fails, a clerk is disabled with all of their entries set aside, o
   with_server(() => {
     center = open_center()
     for station in ["n1", "n2", "s1"] { _ = enter(center.ann, station, sheet_json([5, 0, 0])) }
+    _ = enter(center.bob, "n3", sheet_json([6, 0, 0]))
+    _ = enter(center.ann, "n3", sheet_json([5, 0, 0]))
     id = account_id(center.admin, "ann")
     reply = simulate(() => center.admin.post("/accounts/{id}/disable", ""))
 
     is_disabled = center.admin.get("/accounts").json_at("accounts.1.disabled") == "true"
     if reply.end is :status(204) { expect is_disabled }
-    expect anonymous().get("/stations?status=entered_once").int_at("stations.size")
-      == if is_disabled { 0 } else { 3 }
+    expect codes_in(anonymous().get("/stations?status=entered_once")).join(" ")
+      == if is_disabled { "n3" } else { "n1 n2 s1" }
+    expect story(center.sue, "n3").size == if is_disabled { 3 } else { 2 }
     for station in ["n1", "n2", "s1"] {
       expect story(center.sue, station).size == if is_disabled { 2 } else { 1 }
     }
@@ -922,6 +937,148 @@ test "both lists need an election, and are empty until a sheet is entered" with 
     expect worker.get(path).status() == 404
     set_up(admin)
     expect worker.get(path).body == `{"stations":[]}`
+  })
+}
+
+// ## Typing slips
+
+// A station's status, followed by its doubt if it has one.
+fn standing(station: Reply) -> Text {
+  status = station.text_at("status")
+  if station.body.contains("doubt") { "{status} {station.text_at("doubt")}" } else { status }
+}
+
+fn standing_of(station: Str) -> Text { standing(anonymous().get("/stations/{station}")) }
+
+// Makes these entries in order, and returns how the station stands after the last.
+fn enter_all(station: Str, entries: [(TestClient, Text)]) -> Text {
+  replies = entries.map(((clerk, sheet)) => enter(clerk, station, sheet))
+  expect replies.all(reply => reply.status() == 201)
+  standing(replies[replies.size - 1])
+}
+
+fn expect_conflict(reply: Reply, code: Str) {
+  expect reply.status() == 409 and reply.text_at("error") == code
+}
+
+// test/upgrade.py has a station that an earlier release held.
+test "clerks clear their own slips, and leave a supervisor the doubtful sheets" with scenarios {
+  with_server(() => {
+    admin = log_in("admin")
+    open_for_two(admin, [100, 100, 90, 150, 100, 100, 200])
+    (ann, bob) = (hire(admin, "ann", "clerk"), hire(admin, "bob", "clerk"))
+    (cy, dee) = (hire(admin, "cy", "clerk"), hire(admin, "dee", "clerk"))
+    sue = hire(admin, "sue", "supervisor")
+    (s, t) = (sheet_for_two(), sheet_for_two(ada: 71))
+    (u, v) = (sheet_for_two(bo: 21), sheet_for_two(cast: 93))
+
+    // Cy settles Ann's slip.
+    expect enter_all("n1", [(ann, t), (bob, s)]) == "disputed" and latest_publication() == 1
+    expect not anonymous().get("/stations/n1").body.contains("sheet")
+    expect codes_in(anonymous().get("/stations?status=disputed")) == ["n1"]
+    expect codes_in(anonymous().get("/stations?status=held")).is_empty()
+    for clerk in [ann, bob] { expect_conflict(enter(clerk, "n1", s), "same_clerk") }
+    expect enter_all("n1", [(cy, s)]) == "accepted" and latest_publication() == 2
+    expect anonymous().get("/stations/n1").json_at("sheet") == figures_of(s)
+    expect_conflict(enter(dee, "n1", s), "entries_complete")
+    expect story(sue, "n1") == ["entry by ann in 1", "entry by bob in 1", "entry by cy in 1"]
+    expect sue.get("/stations/n1/facts").json_at("facts.0.sheet") == figures_of(t)
+
+    // Four sheets are held.
+    expect enter_all("n2", [(ann, t), (bob, u), (cy, v)]) == "held entries_differ"
+    expect_conflict(enter(dee, "n2", s), "entries_complete")
+    expect enter_all("n3", [(ann, s), (bob, t), (cy, s)]) == "held exceeds_register"
+    expect enter_all("n4", [(ann, v), (bob, s), (cy, v)]) == "held does_not_add_up"
+    expect enter_all("n5", [(ann, t), (bob, t)]) == "held does_not_add_up"
+    expect_conflict(enter(cy, "n5", s), "entries_complete")
+    expect latest_publication() == 2
+
+    // Sue looks them over.
+    holds = sue.get("/holds")
+    expect codes_in(holds) == ["n4", "n2", "n5", "n3"]
+    expect List.filled_by(4, at => holds.json_at("stations.{at}.differences"))
+      == [`["cast"]`, `["votes.ada","votes.bo","cast"]`, `[]`, `["votes.ada"]`]
+    expect holds.int_at("stations.1.entries.size") == 3
+    for at, (name, sheet) in [("ann", t), ("bob", u), ("cy", v)] {
+      expect holds.text_at("stations.1.entries.{at}.by") == name
+      expect holds.json_at("stations.1.entries.{at}.sheet") == figures_of(sheet)
+    }
+
+    expect [ann, admin, anonymous()].map(caller => caller.get("/holds").status()) == [403, 403, 401]
+    page = sue.get("/holds?limit=2")
+    expect codes_in(page) == ["n4", "n2"] and order(sue, "recounts", "n3").status() == 201
+    expect codes_in(sue.get("/holds?limit=2&from={page.text_at("next")}")) == ["n5"]
+
+    // Each clerk has a different queue.
+    expect enter_all("n3", [(bob, sheet_for_two(round: 2))]) == "entered_once"
+    expect enter_all("n6", [(ann, s), (bob, t)]) == "disputed"
+    expect enter_all("n7", [(dee, s)]) == "entered_once"
+    queues = [cy, ann, bob, dee].map(clerk => clerk.get("/queue"))
+    expect queues.map(queue => codes_in(queue).join(" ")) == ["n7 n6 n3", "n7 n3", "n7", "n6 n3"]
+    expect not queues.any(queue => queue.body.contains("sheet"))
+    expect codes_in(cy.get("/queue?status=disputed")) == ["n6"]
+    expect cy.get("/queue?status=held").status() == 400
+    expect sue.get("/queue").status() == 403 and admin.get("/queue").status() == 403
+
+    // Ann is disabled, with the first entry of a dispute.
+    stations = anonymous().get("/stations").body
+    expect disable(admin, "ann").status() == 204
+    expect anonymous().get("/stations").body == stations.replace("disputed", "entered_once")
+    expect story(sue, "n6") == ["entry by ann in 1", "entry by bob in 1", "set_aside by admin in 1"]
+    expect sue.get("/stations/n6/facts").text_at("facts.2.clerk") == "ann"
+    expect enter_all("n6", [(cy, s)]) == "disputed"
+    expect enter_all("n6", [(dee, s)]) == "accepted" and latest_publication() == 3
+    expect anonymous().get("/results").int_at("total.votes.ada") == 140
+
+    // Bob is disabled, with the second entry of another.
+    expect enter_all("n7", [(bob, u)]) == "disputed"
+    start([])
+    expect standing_of("n7") == "disputed"
+    expect disable(admin, "bob").status() == 204 and latest_publication() == 3
+    expect standing_of("n7") == "entered_once" and standing_of("n3") == "awaiting"
+    expect anonymous().get("/stations/n3").int_at("round") == 2
+    expect_conflict(enter(dee, "n7", s), "same_clerk")
+    expect enter_all("n7", [(cy, t)]) == "disputed"
+    expect order(sue, "annulments", "n7").status() == 201 and latest_publication() == 4
+    expect anonymous().get("/results").int_at("total.registered.outstanding") == 440
+  })
+}
+
+// How an entry in round 1 is shown.
+fn figures_of(entry: Str) -> Text { entry.replace(`"round":1,`, "") }
+
+test "of clerks who all type something different at the same time, three get their entry in"
+    with scenarios {
+  with_server(() => {
+    center = open_center()
+    others = ["cat", "dee"].map(name => hire(center.admin, name, "clerk"))
+    clerks = [center.ann, center.ann, center.bob, others[0], others[1]]
+    statuses = simulate(
+      only: [],
+      () => tasks.map_index(5, at => enter(clerks[at], "n1", sheet_json([at, 0, 0])).status()),
+    )
+    expect statuses.sorted() == [201, 201, 201, 409, 409] and statuses[..2].has(409)
+    expect standing_of("n1") == "held entries_differ" and story(center.sue, "n1").size == 3
+  })
+}
+
+test "a third entry that races with a disabling only agrees with that clerk if it comes first"
+    with scenarios {
+  with_server(() => {
+    center = open_center()
+    cat = hire(center.admin, "cat", "clerk")
+    anns = (center.ann, sheet_json([5, 0, 0]))
+    bobs = (center.bob, sheet_json([6, 0, 0]))
+    expect enter_all("n1", each([anns, bobs], [bobs, anns])) == "disputed"
+    id = account_id(center.admin, "ann")
+    statuses = simulate(only: [], () => tasks.map_index(2, at => match at {
+      0 => center.admin.post("/accounts/{id}/disable", "").status()
+      else => enter(cat, "n1", anns.1).status()
+    }))
+
+    expect statuses == [204, 201]
+    expect "{standing_of("n1")}: {story(center.sue, "n1")[2..].join(", ")}" is "accepted: entry by cat in 1"
+      | "disputed: set_aside by admin in 1, entry by cat in 1"
   })
 }
 
