@@ -12,4 +12,8 @@ districts = {
     for region in range(37)
     for district in range(20)
 }
-night.run([f"c{number}" for number in range(18)], districts, registered=600)
+candidates = [f"c{number}" for number in range(18)]
+night.run(candidates, districts, registered=600)
+
+os.environ["DATA"] = "disputed"
+night.disagree(candidates, districts, registered=600)

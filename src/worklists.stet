@@ -3,6 +3,7 @@
 import error
 import format
 import json { Json }
+import system
 import server/http { Request }
 import server/verbs { Verbs }
 import ./access { Clerk, Supervisor }
@@ -52,9 +53,12 @@ data HoldPage is Json { stations: List<HoldView>, next: Text? }
 fn list_holds(_: Supervisor, request: Request, paging: Paging) -> HoldPage {
   (election, page) = database.read(request, state => {
     rows = state.ledger.stations.all_by(it => it.worklist).under("held")
-    holds = rows.page(paging.from, paging.limit, (code, station) => {
-      (code, station, state.standing_entries(code, station.round))
-    })
+    holds = rows.page(
+      paging.from,
+      paging.limit,
+      (code, station) => (code, station, state.standing_entries(code, station.round)),
+      max_bytes: system.no_limit,  // A hold has three sheets at most.
+    )
 
     (error.found(state.election()), holds)
   })

@@ -1,5 +1,7 @@
 #!/usr/bin/env python3
 # The most candidates and regions, the largest district and stations, and the longest codes.
+import os
+
 import night
 
 
@@ -11,3 +13,6 @@ regions = codes("region", 200)
 districts = {(region, "only"): [station] for region, station in zip(regions, codes("lone", 200))}
 districts[regions[0], "largest"] = codes("station", 5000)
 night.run(codes("candidate", 100), districts, registered=1_000_000)
+
+os.environ["DATA"] = "disputed"
+night.disagree(codes("candidate", 100), districts, registered=1_000_000)

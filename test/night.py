@@ -54,13 +54,37 @@ def log_in(name):
     return call("POST", "/login", {"name": name, "password": PASSWORD})["token"]
 
 
-def hire(admin, name):
-    call("POST", "/accounts", {"name": name, "password": PASSWORD, "role": "clerk"}, admin)
+def hire(admin, name, role="clerk"):
+    call("POST", "/accounts", {"name": name, "password": PASSWORD, "role": role}, admin)
     return log_in(name)
 
 
 def account_id(admin, name):
     return next(each["id"] for each in call("GET", "/accounts", token=admin)["accounts"] if each["name"] == name)
+
+
+def open_count(admin, candidates, districts, registered):
+    """Returns the stations' codes, shuffled."""
+    regions = list(dict.fromkeys(region for region, _ in districts))
+    call("PUT", "/election", {
+        "name": "President",
+        "candidates": [{"code": code, "name": "\N{BALLOT BOX WITH BALLOT}" * 200} for code in candidates],
+        "regions": regions,
+        "rule": {"min_share_basis_points": 2500, "min_regions": len(regions) * 2 // 3},
+    }, admin)
+
+    def register():
+        for (region, district), codes in districts.items():
+            stations = [{"code": code, "registered": registered} for code in codes]
+            call("PUT", f"/regions/{region}/districts/{district}", {"stations": stations}, admin)
+
+    timed("register the stations", register)
+    timed("register them again", register)
+    call("POST", "/election/open", token=admin)
+
+    codes = [code for codes in districts.values() for code in codes]
+    random.Random(1).shuffle(codes)
+    return codes
 
 
 def run(candidates, districts, registered):
@@ -69,25 +93,7 @@ def run(candidates, districts, registered):
     try:
         admin = log_in("admin")
         clerks = [hire(admin, "ann"), hire(admin, "bob")]
-        regions = list(dict.fromkeys(region for region, _ in districts))
-        call("PUT", "/election", {
-            "name": "President",
-            "candidates": [{"code": code, "name": "\N{BALLOT BOX WITH BALLOT}" * 200} for code in candidates],
-            "regions": regions,
-            "rule": {"min_share_basis_points": 2500, "min_regions": len(regions) * 2 // 3},
-        }, admin)
-
-        def register():
-            for (region, district), codes in districts.items():
-                stations = [{"code": code, "registered": registered} for code in codes]
-                call("PUT", f"/regions/{region}/districts/{district}", {"stations": stations}, admin)
-
-        timed("register the stations", register)
-        timed("register them again", register)
-        call("POST", "/election/open", token=admin)
-
-        codes = [code for codes in districts.values() for code in codes]
-        random.Random(1).shuffle(codes)
+        codes = open_count(admin, candidates, districts, registered)
 
         # A clerk enters nonsense at every station, and is disabled.
         cy = hire(admin, "cy")
@@ -123,7 +129,7 @@ def run(candidates, districts, registered):
         assert results["publication"] == len(codes) + 1
         halfway = timed("read earlier results", lambda: call("GET", f"/results?at={len(codes) // 2 + 1}"))
         assert halfway["total"]["stations"]["accepted"] == len(codes) // 2
-        for path in ["/publications", "/stations", f"/regions/{regions[0]}"]:
+        for path in ["/publications", "/stations", f"/regions/{results['regions'][0]['code']}"]:
             timed(f"read a page of {path}", lambda: call("GET", f"{path}?limit=500"))
 
         server.kill()
@@ -134,5 +140,57 @@ def run(candidates, districts, registered):
 
         server.terminate()
         assert server.wait(30) == 0
+    finally:
+        server.kill()
+
+
+def read_list(path, token):
+    """Returns every station on a list, and expects each page within a second."""
+    stations, page, slowest = [], {"next": ""}, 0
+    while "next" in page:
+        began = time.monotonic()
+        page = call("GET", f"{path}limit=500&from={page['next']}", token=token)
+        slowest = max(slowest, time.monotonic() - began)
+        stations += [station["code"] for station in page["stations"]]
+        assert len(page["stations"]) == 500 or "next" not in page
+    print(f"{slowest:8.3f} s  the slowest page of {path} which has {len(stations)} stations", flush=True)
+    assert slowest < 1
+    return stations
+
+
+def disagree(candidates, districts, registered):
+    """Every clerk enters other figures at every station, until all are held."""
+    server = start()
+    try:
+        admin = log_in("admin")
+        ann, bob, cy, dee = (hire(admin, name) for name in ["ann", "bob", "cy", "dee"])
+        sue = hire(admin, "sue", "supervisor")
+        codes = sorted(open_count(admin, candidates, districts, registered))
+
+        def enter_all(clerk, figure, status):
+            sheet = {"round": 1, "votes": dict.fromkeys(candidates, figure), "invalid": 0, "cast": 1}
+            with ThreadPoolExecutor(16) as desks:
+                statuses = desks.map(lambda code: call("POST", f"/stations/{code}/entries", sheet, clerk)["status"], codes)
+                assert set(statuses) == {status}
+
+        enter_all(ann, 1_000_000_000, "entered_once")
+        assert read_list("/queue?", ann) == []
+        enter_all(bob, 999_999_999, "disputed")
+        assert read_list("/queue?", bob) == read_list("/queue?status=disputed&", ann) == []
+        assert read_list("/queue?", cy) == codes
+
+        disabling = f"/accounts/{account_id(admin, 'ann')}/disable"
+        timed(f"set {len(codes)} disputed entries aside", lambda: call("POST", disabling, token=admin))
+        assert read_list("/queue?status=entered_once&", cy) == codes
+
+        enter_all(cy, 999_999_998, "disputed")
+        enter_all(dee, 999_999_997, "held")
+        server.kill()
+        server.wait()
+        server = timed("start again after a kill", start)
+        assert read_list("/holds?", sue) == codes
+        [hold] = call("GET", "/holds?limit=1", token=sue)["stations"]
+        assert [entry["by"] for entry in hold["entries"]] == ["bob", "cy", "dee"]
+        assert hold["differences"] == [f"votes.{code}" for code in candidates]
     finally:
         server.kill()
