@@ -71,6 +71,8 @@ pub fn Station.status(self) -> Status {
 
 // Whether this clerk has an entry here that's waiting for a second or a third.
 pub fn Station.has_waiting_entry(self, clerk: Str) -> Bool {
+  claim result == @stage.has_waiting_clerk(clerk)
+
   match @stage {
     :entered_once(first) => first.clerk == clerk
     :disputed(first, second) => first.clerk == clerk or second.clerk == clerk
@@ -216,6 +218,32 @@ fn Station.judge(self, earlier: Entry, last: Entry) -> Stage {
   if votes.sum(figure => Int(figure)) + invalid != cast { return :held(:does_not_add_up) }
   if cast > @registered { return :held(:exceeds_register) }
   :accepted(earlier, last)
+}
+
+// Whatever is posted to a station with no entries, and in whatever order, its round never has more
+// than three besides those that were set aside. Nothing calls this.
+pub fn a_round_has_three_entries_at_most(blank: Station, facts: [Fact]) -> ProofOnly<Bool>
+    fails nothing {
+  require blank.stage is :awaiting
+  claim result
+
+  var station = copy blank, entries = 0
+  for fact in facts {
+    invariant match station.stage {
+      :awaiting => entries == 0
+      :entered_once(_) => entries == 1
+      :disputed(_, _) => entries == 2
+      :held(_) | :accepted(_, _) | :annulled => 0 <= entries <= 3
+    }
+
+    next = station.after(fact) catch _ { continue }
+    if next.round != station.round { entries = 0 }
+    if fact.act is :entry(_) { entries += 1 }
+    if fact.act is :set_aside_of(_) { entries -= 1 }
+    station = next
+  }
+
+  proof_only(entries <= 3)
 }
 
 // ## Terms for the claims
