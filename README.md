@@ -1,8 +1,9 @@
 # Election Night Totals
-An HTTP service for a results center. Two clerks enter each polling station's tally sheet. The service
-holds doubtful sheets, totals the rest by district, region and nation, and says when the outstanding
-stations can no longer change the outcome. A winner needs more votes than any other candidate, and a
-minimum share in enough regions. NOTES.md has the choices that we made where SPEC.md is silent.
+An HTTP service for a results center. Two clerks enter each polling station's tally sheet, and a third
+if they differ. The service holds doubtful sheets, totals the rest by district, region and nation, and
+says when the outstanding stations can no longer change the outcome. A winner needs more votes than any
+other candidate, and a minimum share in enough regions. NOTES.md has the choices that we made where
+SPEC.md is silent.
 
 ## Running it
     stet build
@@ -40,14 +41,41 @@ curl -s $api/results         # Ada has won, since n2's 30 voters can't make up 5
 curl -s "$api/results?at=1"  # It was undecided when the count opened.
 ```
 
+### A typing slip
+Clerks settle a slip themselves. In the same shell, Ann types 21 for the 12 on n2's sheet:
+
+```sh
+send $admin POST /accounts '{"name": "cy", "password": "a long password", "role": "clerk"}'
+ann=$(token ann) bob=$(token bob) cy=$(token cy)
+queue() { curl -s $api/queue -H "Authorization: Bearer $1"; echo; }
+enter() {
+  send $1 POST /stations/n2/entries \
+    '{"round": 1, "votes": {"ada": '$2', "bo": 15}, "invalid": 0, "cast": 27}'
+}
+
+enter $ann 21  # n2 is entered_once.
+queue $bob     # It's in the other clerks' queues, with no figures.
+enter $bob 12  # It's disputed, and nothing is published.
+queue $bob     # This is empty, as Ann's is. Neither of them can enter n2 again.
+queue $cy      # Cy sees n2, but not what was typed, or which figures differ.
+enter $cy 12   # That's Bob's sheet in every figure, so it's accepted.
+
+curl -s $api/results  # Ada has 82 votes, in publication 3.
+```
+
+Ann's entry stays among n2's facts. Had Cy's matched neither, n2 would be `held` for `entries_differ`.
+Had it matched Ann's, it would be held for `does_not_add_up`. A supervisor finds those in `GET /holds`,
+and orders a recount or an annulment.
+
 ### A clerk who forgets their password
 There's no password reset. Disable the old account first, and then make a new one. Disabling sets aside
-each of its entries that's still waiting for a second, so those stations need two new entries. In the
-other order, the clerk could confirm their own entries from the new account.
+each of its entries that's still waiting for a second or a third. A disputed station keeps the other
+clerk's as its first. In the other order, the clerk could confirm their own entries from the new
+account.
 
 If a second entry gets 409 `first_clerk_disabled`, the first clerk was disabled by an earlier release,
-which set nothing aside. Disable them again. After an upgrade, do that for each disabled clerk. Once an
-entry has been set aside, an earlier release won't start on the data.
+which set nothing aside. Disable them again. After an upgrade, do that for each disabled clerk. Once a
+station has been disputed or an entry set aside, an earlier release won't start on the data.
 
 ### Replacing the administrator
 If the administrator's password is lost or stolen, restart with an `ADMIN_NAME` that has never been
@@ -64,12 +92,14 @@ server still starts, but adds and disables nobody. The clerks and supervisors st
 | | `GET /regions/:region/districts/:district` | A district's total |
 | | `GET /publications?after=N` | Each publication's cause, verdict and national total |
 | | `GET /election` | The candidates, the regions and the winning rule |
-| | `GET /stations/:code` | A station's `round` and `status` (`awaiting`, `entered_once`, `held`, `accepted` or `annulled`), with its `doubt` or its accepted `sheet` |
+| | `GET /stations/:code` | A station's `round` and `status` (`awaiting`, `entered_once`, `disputed`, `held`, `accepted` or `annulled`), with its `doubt` or its accepted `sheet` |
 | | `GET /stations?status=held`, `GET /regions/:region/districts/:district/stations` | Lists of those |
 | Clerk | `POST /stations/:code/entries` | Enters a sheet. `cast` is the sheet's own total of the ballots |
-| Supervisor | `POST /stations/:code/recounts` | With `{"round", "reason"}`, sets the sheet aside and begins the next round of entries |
+| | `GET /queue` | The `entered_once` and `disputed` stations that the caller can enter. `?status=` picks one of the two |
+| Supervisor | `GET /holds` | Each held station, with its round's `entries` and the names of the figures that differ, as `differences` |
+| | `POST /stations/:code/recounts` | With `{"round", "reason"}`, sets the sheet aside and begins the next round of entries |
 | | `POST /stations/:code/annulments` | With the same body, takes the station out of the count |
-| | `GET /stations/:code/facts` | Every `entry`, `recount`, `annulment` and `set_aside`, and who posted it |
+| | `GET /stations/:code/facts` | Every `entry`, `recount`, `annulment` and `set_aside`, and who posted it. A `set_aside` has the `clerk` whose entry it was |
 | Administrator | `PUT /election`, `PUT` or `DELETE /regions/:region/districts/:district` | Sets up the election and its register |
 | | `POST /election/open` | Fixes those for good, and opens the count |
 | | `GET` or `POST /accounts`, `POST /accounts/:id/disable` | Manages accounts, whose `role` is `clerk` or `supervisor`. Disabling a clerk sets their waiting entries aside |
@@ -78,7 +108,8 @@ server still starts, but adds and disables nobody. The clerks and supervisors st
 Each change to the totals is a numbered publication, and the first three routes show an earlier one
 if they're given `?at=N`. A list takes a `limit` of up to 500. For more, pass its `next` as `from`, or
 for publications the last number as `after`. An error looks like `{"error": "same_clerk", "message":
-"…"}`. A write that's repeated with the same `Idempotency-Key` header is only done once.
+"…"}`. A write that's repeated with the same `Idempotency-Key` header is only done once. The queue and
+the holds put the station with the most registered voters first, and break ties by code.
 
 ## What's proved, checked and tested
 **Proved,** for every input and every route. The proofs start from an empty store, take the store
@@ -87,12 +118,17 @@ library's word for what its tables do, and say nothing of a call that panics.
   stations. Its outstanding and annulled stations and voters are exact sums too.
 - **Sheets.** An accepted sheet is on record as entered by two different accounts in the station's
   current round. It adds up, and doesn't exceed the station's registered voters. Every entry has one
-  figure for each candidate. A station accepts any second entry that reaches it and meets those
-  conditions in its current round, and any other that it takes puts it on hold.
-- **Disabled clerks.** No first entry gets a sheet counted or held while its clerk is disabled. Setting
-  a clerk's entries aside takes all of those that are waiting and no others. Each of those stations
-  gains one fact and is `awaiting` in the same round, and no total or publication changes. That the
-  route does this for the account it disables, and that a disabled clerk can't post, are only tested.
+  figure for each candidate. A station takes a second or a third entry in its current round from any
+  clerk who has none waiting there, and from no other. If that equals a waiting one in every figure,
+  the sheet is accepted, or held for its first fault. If not, a second makes the station `disputed`,
+  and a third gets it held for `entries_differ`.
+- **Three entries.** Whatever is posted to a station, its round never has more than three entries,
+  besides any that were set aside.
+- **Disabled clerks.** No waiting entry gets a sheet counted, disputed or held while its clerk is
+  disabled. Setting a clerk's entries aside takes all of those that are waiting and no others. Each of
+  those stations gains one fact that names the clerk, stays in its round, and keeps any other clerk's
+  entry. No total or publication changes. That the route does this for the account it disables, and
+  that a disabled clerk can't post, are only tested.
 - **Recounts and annulments.** A recount begins the next round with no entries, and an annulment
   leaves the station annulled. A held, accepted or annulled station takes no entry until a recount.
 - **The setup.** An election that's saved is the one that was given. A district that's saved has just
@@ -115,8 +151,8 @@ library's word for what its tables do, and say nothing of a call that panics.
   at the records, before they're written as JSON.
 - **Blind entry.** An entry that isn't accepted changes no total or publication, and a station's sheet
   is only shown once it's accepted. How a station is shown, and whether it takes the next fact, don't
-  depend on its first entry's figures, except to a second clerk who enters the very same ones. That
-  proof is about one station, and not about the routes around it.
+  depend on the figures of its first entry or of the two in a dispute, except to another clerk who
+  enters one of those very sheets. That proof is about one station, and not about the routes around it.
 
 **Only checked on every change,** which isn't saved if it fails: only an administrator sets up the
 election, and each fact is in its author's name and suits their role. The election's regions cover
@@ -128,8 +164,9 @@ words: each verdict, by a separate calculation, and that each change to a total 
   against trying every allocation of small counts.
 - Which rows the other routes look up, their pages, and the JSON that's sent. The whole body of each
   reply about the count is compared with a plain model's, for five stations under six winning rules.
-- Which doubt a held sheet gets, the limits, who may use each route, and whose name a fact is shown
-  under.
+- Which stations are in the queue and the holds, their order, and a hold's entries and differences.
+- The limits, who may use each route, and the names that are shown with a fact.
+- That data from the release before third entries still reads rightly. test/upgrade.py starts on some.
 - That no route shows anyone but a supervisor unaccepted figures.
 - That a new administrator shuts out the earlier ones, and nobody else.
 - What survives races, crashes and disk faults, and that a disabling happens whole or not at all.
@@ -137,7 +174,11 @@ words: each verdict, by a separate calculation, and that each change to a total 
 Finishes aren't stored, but worked out from a publication's totals when it's read. So no release may
 change how they're worked out, and a test has those of five publications written out.
 
-slow/national.py counts 177,600 stations with 18 candidates. On four cores the count took 75 to 105
-seconds and 170 MB of memory, and the server restarted in a second or two. Before the count, it
-disables a clerk who has entered every station. That took 3 to 4 seconds and another 260 MB. Other
-writes wait meanwhile, but reads don't.
+slow/national.py counts 177,600 stations with 18 candidates. On four cores the count took 105 to 130
+seconds and 225 MB of memory, and the server restarted in about two. Before the count, it disables a
+clerk who has entered every station. That took 4 seconds and another 300 MB. Other writes wait
+meanwhile, but reads don't.
+
+It then starts afresh, and has every station disputed and held. A page of the holds took under 0.1
+seconds, and so did the queue of a clerk who had entered every station. That's the slowest queue, since
+a page steps over the caller's own entries. With 100 candidates, it took 0.4 seconds.
