@@ -1,7 +1,11 @@
 # Notes
 
 ## Open questions about the spec
-None.
+- **May a worker enter a sheet whose waiting figures they read as a supervisor?** The ticket on moves
+  gives a moved worker the clerk's routes, with no exception. But they could then copy a first entry,
+  or pick the winner of a dispute, against rule 11 and the spec's "separately". So the move goes
+  through, and just that entry is refused (rule 12). Is that what you want? It means that reading a
+  waiting entry is now recorded.
 
 ## Rules that must always hold
 1. Every district, regional and national total is the exact sum of its accepted stations.
@@ -24,6 +28,11 @@ None.
 10. A round never has more than three entries, besides any that were set aside.
 11. A third clerk learns nothing about the earlier figures before entering, not even which of them
     differ.
+12. Nobody makes a second or a third entry at a station where they were shown an entry that's still
+    waiting, whatever their role was then.
+13. One account never counts as two clerks, however often it's moved.
+14. A move changes no station's status, no fact and no total, and publishes nothing.
+15. No move makes or unmakes an administrator, or lets a disabled account back in.
 
 ## Other rules
 - A recount carries no figures. It sets the station's sheet aside, and two clerks then enter the
@@ -68,12 +77,26 @@ None.
   `first_clerk_disabled`, until that clerk is disabled again or the station is recounted. It's in the
   clerks' queues meanwhile.
 - A clerk's queue has the `entered_once` and `disputed` stations where they have no entry in the
-  current round. Its `status` has to be one of those two, so an empty one gets 400.
+  current round, and haven't been shown a waiting one. Its `status` has to be one of those two, so an
+  empty one gets 400.
 - A supervisor's holds show each held station's entries from its current round, except those that were
   set aside.
 - The queue and the holds put the most registered voters first, and break ties by code. Like
   `GET /stations`, they get 404 until there's an election.
-- An account's role never changes, and no account is removed.
+- The administrator may move a worker between clerk and supervisor at any time, and any number of times.
+  It applies from their next request, with no new login. No account is removed.
+- A moved worker's waiting entries stay waiting and count as before, and their recounts and annulments
+  stay in force. Disabling the account sets those entries aside, whatever its role is by then.
+- A move's refusal is the first of these that applies: 400 for the role, 404 for the id, 403 for an
+  administrator's account, 409 `account_disabled`. Otherwise, asking for the role that they have gets
+  200 and changes nothing.
+- A worker's write that's under way as they're moved either comes before the move, or gets 403.
+- An entry that rule 12 forbids gets 409 `figures_seen`, unless it gets `wrong_round` or `same_clerk`.
+  Only a page of the station's facts that had the waiting entry on it counts as being shown it. The bar
+  ends when that entry is set aside or the station is recounted, so a worker who looked over a hold may
+  enter its recount.
+- An earlier release didn't record who read what. If it opened the count, a supervisor who is moved to
+  clerk is taken to have been shown every entry that's waiting at that moment.
 - An `Idempotency-Key` is remembered for a day. An account that uses over 100,000 in that time gets 429.
 - The count can't open until every region has a station, and a region with stations can't be dropped.
 - A code is 1 to 40 lower-case letters, digits or hyphens. A station's is unique in the country, and a
