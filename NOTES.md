@@ -95,6 +95,8 @@
   Only a page of the station's facts that had the waiting entry on it counts as being shown it. The bar
   ends when that entry is set aside or the station is recounted, so a worker who looked over a hold may
   enter its recount.
+- The first time that a supervisor is shown a waiting entry, that's saved before the reply. If it can't
+  be, the request fails as a write would, and shows nothing.
 - An earlier release didn't record who read what. If it opened the count, a supervisor who is moved to
   clerk is taken to have been shown every entry that's waiting at that moment.
 - An `Idempotency-Key` is remembered for a day. An account that uses over 100,000 in that time gets 429.

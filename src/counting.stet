@@ -16,7 +16,7 @@ pub fn add_routes(edit router: http.Router<Text>) {
   router.write("POST /stations/:code/entries", enter_sheet)
   router.write("POST /stations/:code/recounts", order_recount)
   router.write("POST /stations/:code/annulments", annul)
-  router.read("GET /stations/:code/facts", list_facts)
+  router.write("GET /stations/:code/facts", list_facts)  // It records who saw a waiting entry.
 }
 
 data NewEntry is Json { round: Size, votes: Map<Text, Figure>, invalid: Figure, cast: Figure }
@@ -26,7 +26,9 @@ data NewEntry is Json { round: Size, votes: Map<Text, Figure>, invalid: Figure, 
 fn enter_sheet(clerk: Clerk, request: Request, code: Code, new: NewEntry) -> Response {
   database.write(request, clerk.caller, (state, tx) => {
     sheet = new.sheet(state.open_election())
-    check_earlier_clerks(error.found(state.ledger.stations.get(code)), new.round, tx)
+    station = error.found(state.ledger.stations.get(code))
+    check_earlier_clerks(station, new.round, tx)
+    check_is_blind(state, code, station, new.round, tx)
     post(edit state, tx, code, new.round, :entry(sheet))
   })
 }
@@ -45,6 +47,19 @@ fn check_earlier_clerks(station: Station, round: Size, tx: Tx) {
     fail error.conflict(
       "The first entry's clerk is disabled. An administrator has to disable them again.",
       code: "first_clerk_disabled",
+    )
+  }
+}
+
+// The clerk may have read this station's facts as a supervisor. An entry in the wrong round, or a
+// clerk's second, is left to get its usual refusal.
+fn check_is_blind(state: State, code: Code, station: Station, round: Size, tx: Tx) {
+  if round == station.round
+      and not station.has_waiting_entry(tx.user_id)
+      and state.has_shown_entry(tx.user_id, code, station) {
+    fail error.conflict(
+      "You may have seen this sheet's entries as a supervisor, so another clerk has to enter it.",
+      code: "figures_seen",
     )
   }
 }
@@ -106,16 +121,26 @@ data FactView is Json {
 
 data FactPage is Json { facts: List<FactView>, next: Text? }
 
-// Only this route and a supervisor's holds show figures that haven't been accepted.
-fn list_facts(_: Supervisor, request: Request, code: Code, paging: Paging) -> FactPage {
-  (election, page) = database.read(request, state => {
+// Only this route and a supervisor's holds show figures that haven't been accepted. A held station
+// takes no more entries in its round, so only this one can show a waiting entry.
+fn list_facts(supervisor: Supervisor, request: Request, code: Code, paging: Paging) -> FactPage {
+  (election, page, looks) = database.read(request, state => {
     if not state.ledger.stations.has(code) { fail error.not_found() }
     facts = state.facts.all().under(code).page(paging.from, paging.limit, ((_, position), fact) => {
       state.with_clerk(code, position, fact)
     })
 
-    (error.found(state.election()), facts)
+    looks = state.new_looks(supervisor.caller.id, code, facts.items)
+    (error.found(state.election()), facts, looks)
   })
+
+  // This fails if the caller has been moved to clerk meanwhile, and then they're shown nothing.
+  if not looks.is_empty() {
+    database.change(supervisor.caller, (state, tx) => {
+      tx.allow_when_full()
+      state.record_looks(looks)
+    })
+  }
 
   FactPage { facts: page.items.map(fact => FactView.of(election, fact)), next: page.next }
 }

@@ -4,7 +4,9 @@ import tasks
 import server/access_test { Customer }
 import server/request_search
 import server/rules
-import server/scenarios { Reply, TestClient, anonymous, kill, main_host, start }
+import server/scenarios {
+  Reply, TestClient, anonymous, kill, main_host, set_disk_fault, start, wait,
+}
 import server/two_worlds
 import ./center {
   account_id, account_json, admin_settings, disable, election_json, enter, hire, log_in,
@@ -514,6 +516,28 @@ test "an administrator can't recount, annul or read a station's facts" with scen
 
     expect anonymous().get("/stations/n1").text_at("status") == "disputed"
     expect order(center.sue, "recounts", "n1").status() == 201
+  })
+}
+
+test "a supervisor is only shown a waiting entry once that's on record" with scenarios {
+  with_server(() => {
+    center = open_center()
+    sue = center.sue.with_header("idempotency-key", "same")
+    _ = enter(center.ann, "n1", sheet_json([57, 31, 9]))
+    expect story(sue, "n1") == ["entry by ann in 1"]
+    _ = center.enter_twice("n2", sheet_json([5, 0, 0]))
+    _ = enter(center.bob, "n1", sheet_json([31, 57, 9]))
+
+    // Only Bob's entry at n1 needs anything saved.
+    set_disk_fault(:full)
+    refused = sue.get("/stations/n1/facts")
+    expect refused.status() == 507 and not refused.body.contains("votes")
+    expect sue.get("/stations/n1/facts?limit=1").text_at("facts.0.by") == "ann"
+    expect story(sue, "n2").size == 2
+
+    set_disk_fault(:ok)
+    wait(1m)
+    expect story(sue, "n1") == ["entry by ann in 1", "entry by bob in 1"]
   })
 }
 

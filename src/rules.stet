@@ -10,6 +10,7 @@ pub State is saved_state.Stored {
     setup_rules(before, after, edit tx)
     fact_rules(before, after, edit tx)
     clerk_rules(before, after, edit tx)
+    look_rules(before, after, edit tx)
     publication_rules(before, after, edit tx)
 
     // A new State has each of these four properties, so every saved one does.
@@ -136,6 +137,26 @@ fn has_disabled_clerk(station: Station, tx: Tx) -> Bool {
   (station.stage is :entered_once(first) | :disputed(first, _)
       and access.is_disabled(tx, first.clerk))
     or (station.stage is :disputed(_, second) and access.is_disabled(tx, second.clerk))
+}
+
+// ## Blind entry
+
+inline fn look_rules(before: State, after: State, edit tx: Tx) {
+  kept_looks = tx.keeps_rule(
+    "a look is never forgotten",
+    after.looks.all_changes(before.looks, (_, _, now) => now is not none),
+  )
+  proved require kept_looks
+
+  is_blind = after.facts.all_changes(before.facts, ((code, _), _, now) => {
+    not (now is some(fact)
+      and fact.act is :entry(_)
+      and before.ledger.stations.get(code) is some(station)
+      and before.has_shown_entry(fact.by, code, station))
+  })
+
+  kept_blind = tx.keeps_rule("nobody enters a sheet after being shown a waiting entry", is_blind)
+  proved require kept_blind
 }
 
 // ## Publications

@@ -1,5 +1,5 @@
 // The stored data, and the changes that routes make to it. rules.stet says which may be saved.
-part entries, history, rules, verdicts
+part entries, history, looks, rules, verdicts
 
 import error
 import server/saved_state { Tx }
@@ -28,6 +28,8 @@ pub type State {
 
   // Each area's earlier totals, by its key and the number of the publication that replaced them.
   superseded: store.Table<(Text, Text, Int), Tally> = store.Table(),
+
+  looks: store.Table<Look, ()> = store.Table(),
 }
 
 pub State is store.Tables

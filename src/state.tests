@@ -144,6 +144,35 @@ test "a disabled clerk's entry gets no sheet counted, disputed or held" {
     }
 }
 
+// Shows the viewer all of a station's facts.
+fn State.show(edit self, viewer: Str, code: Str) {
+  @record_looks(@new_looks(viewer, code, @facts.all().under(code).values()))
+}
+
+test "nobody enters a sheet after being shown a waiting entry" {
+  (viewer, code) = (each("ann", "sue"), each("n1", "n2"))
+  var state = counting()
+  _ = state.post("n2", fact("bob", entry))
+  state.show(viewer, code)
+  if each(true, false) {
+    _ = state.post("n1", fact("cat", :entry(Sheet { votes: [0, 0, 0], invalid: 0, cast: 0 })))
+  }
+
+  expect broken_rule(state, :clerk, it => _ = it.post("n1", fact("ann", entry)))
+    == if viewer == "ann" and code == "n1" {
+      "nobody enters a sheet after being shown a waiting entry"
+    } else {
+      ""
+    }
+}
+
+test "a look is never forgotten" {
+  var state = counting()
+  state.show("sue", "n1")
+  expect broken_rule(state, :administrator, it => it.looks.remove(("sue", "n1", 1, "bob")))
+    == "a look is never forgotten"
+}
+
 test "a sheet has one figure for each candidate" {
   votes: List<Figure> = each([], [3, 3], [3, 2, 0, 1])
   sheet = Sheet { votes, invalid: 0, cast: votes.sum() }

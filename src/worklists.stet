@@ -17,7 +17,7 @@ import ./views { SheetView }
 pub fn add_routes(edit router: http.Router<Text>) {
   router.read("GET /holds", list_holds)
 
-  // A page steps over the caller's own entries, and they may have entered every station.
+  // A page steps over the stations that the caller has entered or seen, which may be all of them.
   router.with(http.Options { cpu: 1s }, group => group.read("GET /queue", list_queue))
 }
 
@@ -33,7 +33,8 @@ fn list_queue(clerk: Clerk, request: Request, filter: QueueFilter, paging: Pagin
     election = error.found(state.election())
     rows = state.ledger.stations.all_by(it => it.worklist).under(filter.status?.name else "queue")
     page = rows.page(paging.from, paging.limit, (code, station) => {
-      if station.has_waiting_entry(id) { none } else { StationView.of(election, code, station) }
+      is_barred = station.has_waiting_entry(id) or state.has_shown_entry(id, code, station)
+      if is_barred { none } else { StationView.of(election, code, station) }
     })
 
     StationPage { stations: page.items, next: page.next }
