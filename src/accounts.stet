@@ -1,7 +1,7 @@
 // The accounts of the results center's workers. Observers need none.
 //
-// Nobody can sign up, or one person could enter a sheet as two clerks. An account's role never
-// changes, so a supervisor who has seen a clerk's figures can't go on to enter them.
+// Nobody can sign up, or one person could enter a sheet as two clerks. A worker who is moved to
+// another role keeps their id, which is how a station tells its clerks apart.
 import error
 import json { Json }
 import system
@@ -14,6 +14,7 @@ import ./state { database }
 
 pub fn add_routes(edit router: http.Router<Text>) {
   router.read("GET /accounts", list)
+  router.write("POST /accounts/:id/role", move_worker)
   router.write("POST /logout", log_out)
 
   // One change sets all of a clerk's entries aside, and they may have entered every station.
@@ -67,13 +68,41 @@ fn list(_: Administrator) -> Accounts {
 data NewAccount is Json { name: Text, password: Text, role: Role }
 
 fn add(caller: Administrator, request: Request, new: NewAccount) -> Response {
-  error.check(new.role is not :administrator, "The role must be clerk or supervisor.")
+  check_is_for_workers(new.role)
   password = members.hash_password(new.password, database)
   database.write(request, caller, (_, tx) => {
     member = members.add_account(edit tx, new.name, password, database)
     members.set_role(edit tx, member.id, new.role.rank, members.as_staff(caller), database)
     Created(Account { id: member.id, name: member.name, role: new.role, disabled: false }).respond()
   })
+}
+
+fn check_is_for_workers(role: Role) {
+  error.check(role is not :administrator, "The role must be clerk or supervisor.")
+}
+
+data NewRole is Json { role: Role }
+
+fn move_worker(caller: Administrator, request: Request, id: Str, new: NewRole) -> Response {
+  check_is_for_workers(new.role)
+  database.write(request, caller, (_, tx) => {
+    account = Account.of(error.found(tx.members.get(id)))
+    moved = account.moved_to(new.role)
+    if moved.role != account.role {
+      members.set_role(edit tx, id, moved.role.rank, members.as_staff(caller), database)
+    }
+
+    http.json_of(200, moved)
+  })
+}
+
+fn Account.moved_to(self, role: Role) -> Account {
+  if @role is :administrator { fail error.forbidden("An administrator can't be moved.") }
+  if @disabled {
+    fail error.conflict("The account is disabled.", code: "account_disabled")
+  }
+
+  Account { ..self, role }
 }
 
 // An account is never removed, because the record of the count names it. One that's already

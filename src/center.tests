@@ -33,6 +33,12 @@ pub fn disable(admin: TestClient, name: Str) -> Reply {
   admin.post("/accounts/{account_id(admin, name)}/disable", "")
 }
 
+pub fn role_json(role: Str) -> Text { json.object().put("role", role).finish() }
+
+pub fn move_to(admin: TestClient, name: Str, role: Str) -> Reply {
+  admin.post("/accounts/{account_id(admin, name)}/role", role_json(role))
+}
+
 // To win takes a quarter of the votes in both regions.
 pub const election_json = """
   \{"name": "President",

@@ -5,12 +5,12 @@ import server/access_test { Customer }
 import server/request_search
 import server/rules
 import server/scenarios {
-  Reply, TestClient, anonymous, kill, main_host, set_disk_fault, start, wait,
+  Reply, TestClient, anonymous, kill, main_host, power_loss, set_disk_fault, start, wait,
 }
 import server/two_worlds
 import ./center {
-  account_id, account_json, admin_settings, disable, election_json, enter, hire, log_in,
-  open_center, order, put_district, set_up, sheet_json, try_log_in,
+  Center, account_id, account_json, admin_settings, disable, election_json, enter, hire, log_in,
+  move_to, open_center, order, role_json, put_district, set_up, sheet_json, try_log_in,
 }
 import ./model { Ballot, Earlier, Paper, Place, Rule, Runner, Step }
 
@@ -729,7 +729,7 @@ fn sheet_for_two(
 }
 
 // The stations are n1, n2 and so on, with these numbers of voters.
-fn open_for_two(admin: TestClient, voters: [Int]) {
+fn set_up_for_two(admin: TestClient, voters: [Int]) {
   election = """
     \{"name": "President", "regions": ["north"],
      "candidates": [\{"code": "ada", "name": "Ada"}, \{"code": "bo", "name": "Bo"}],
@@ -739,6 +739,10 @@ fn open_for_two(admin: TestClient, voters: [Int]) {
   stations = List.filled_by(voters.size, at => (codes[at][..], voters[at]))
   expect admin.put("/election", election).status() == 200
   expect put_district(admin, "north", "hills", stations).status() == 204
+}
+
+fn open_for_two(admin: TestClient, voters: [Int]) {
+  set_up_for_two(admin, voters)
   expect admin.post("/election/open", "").status() == 204
 }
 
@@ -1103,6 +1107,187 @@ test "a third entry that races with a disabling only agrees with that clerk if i
     expect statuses == [204, 201]
     expect "{standing_of("n1")}: {story(center.sue, "n1")[2..].join(", ")}" is "accepted: entry by cat in 1"
       | "disputed: set_aside by admin in 1, entry by cat in 1"
+  })
+}
+
+// ## Moves between clerk and supervisor
+
+fn expect_moved(admin: TestClient, name: Str, roles: [Str]) {
+  for role in roles {
+    reply = move_to(admin, name, role)
+    expect reply.status() == 200 and reply.text_at("role") == role
+  }
+}
+
+// The statuses that a worker gets for the holds and for the queue.
+fn list_statuses(worker: TestClient) -> [Int; 2] {
+  [worker.get("/holds").status(), worker.get("/queue").status()]
+}
+
+test "the count goes on while workers change desks" with scenarios {
+  with_server(() => {
+    admin = log_in("admin")
+    set_up_for_two(admin, [100; 5])
+    (ann, bob) = (hire(admin, "ann", "clerk"), hire(admin, "bob", "clerk"))
+    (cy, sue) = (hire(admin, "cy", "clerk"), hire(admin, "sue", "supervisor"))
+    sheet = sheet_for_two()
+
+    // Cy is moved before the count.
+    shown = json.object()
+      .put("id", account_id(admin, "cy"))
+      .put("name", "cy")
+      .put("role", "supervisor")
+      .put("disabled", false)
+      .finish()
+    for _ in 0..2 {
+      reply = move_to(admin, "cy", "supervisor")
+      expect reply.status() == 200 and reply.body == shown
+      expect admin.get("/accounts").json_at("accounts.3") == shown
+    }
+
+    expect list_statuses(cy) == [200, 403]
+    expect_moved(admin, "cy", ["clerk"])
+    expect list_statuses(cy) == [403, 200]
+    expect admin.post("/election/open", "").status() == 204 and latest_publication() == 1
+
+    // These moves are refused.
+    accounts = admin.get("/accounts").body
+    path = "/accounts/{account_id(admin, "bob")}/role"
+    expect [ann, sue, anonymous()].map(it => it.post(path, role_json("supervisor")).status())
+      == [403, 403, 401]
+    for role in ["administrator", "boss"] { expect move_to(admin, "bob", role).status() == 400 }
+    expect admin.post("/accounts/nobody/role", role_json("clerk")).status() == 404
+    expect move_to(admin, "admin", "clerk").status() == 403
+    expect admin.get("/accounts").body == accounts
+
+    // Sue's annulment outlasts her move.
+    expect order(sue, "annulments", "n5").status() == 201 and latest_publication() == 2
+    expect_moved(admin, "sue", ["clerk"])
+    expect standing_of("n5") == "annulled"
+    expect sue.get("/stations/n5/facts").status() == 403
+    expect order(sue, "recounts", "n5").status() == 403
+    expect enter_all("n1", [(sue, sheet), (bob, sheet)]) == "accepted" and latest_publication() == 3
+
+    // So does Ann's entry.
+    expect enter_all("n2", [(ann, sheet)]) == "entered_once"
+    expect_moved(admin, "ann", ["supervisor"])
+    expect standing_of("n2") == "entered_once" and latest_publication() == 3
+    expect enter(ann, "n3", sheet).status() == 403
+    expect story(ann, "n5") == ["annulment by sue in 1"]
+    expect enter_all("n2", [(bob, sheet)]) == "accepted" and latest_publication() == 4
+    expect anonymous().get("/results").int_at("total.votes.ada") == 140
+
+    // Bob comes back as the same clerk.
+    expect enter_all("n3", [(bob, sheet)]) == "entered_once"
+    expect_moved(admin, "bob", ["supervisor", "clerk"])
+    expect codes_in(bob.get("/queue")).is_empty()
+    expect_conflict(enter(bob, "n3", sheet), "same_clerk")
+    expect enter_all("n3", [(cy, sheet)]) == "accepted" and latest_publication() == 5
+
+    // Cy is disabled as a supervisor.
+    expect enter_all("n4", [(cy, sheet)]) == "entered_once"
+    expect_moved(admin, "cy", ["supervisor"])
+    expect disable(admin, "cy").status() == 204 and standing_of("n4") == "awaiting"
+    expect story(ann, "n4") == ["entry by cy in 1", "set_aside by admin in 1"]
+    expect ann.get("/stations/n4/facts").text_at("facts.1.clerk") == "cy"
+    for role in ["clerk", "supervisor"] {
+      expect_conflict(move_to(admin, "cy", role), "account_disabled")
+    }
+
+    start([])
+    listed = admin.get("/accounts")
+    for at, name in ["ann", "bob", "cy", "sue"] {
+      expect listed.text_at("accounts.{at + 1}.name") == name
+      expect listed.text_at("accounts.{at + 1}.role")
+        == if name is "ann" | "cy" { "supervisor" } else { "clerk" }
+      expect listed.json_at("accounts.{at + 1}.disabled") == "{name == "cy"}"
+      expect try_log_in(name).status() == if name == "cy" { 403 } else { 200 }
+    }
+
+    results = anonymous().get("/results")
+    expect results.int_at("publication") == 5 and results.int_at("total.votes.ada") == 210
+    expect results.int_at("total.registered.outstanding") == 100
+  })
+}
+
+test "an administrator who was shut out can't be moved, and a bad role is refused first"
+    with scenarios {
+  with_server(() => {
+    _ = hire(log_in("admin"), "ann", "clerk")
+    start(["ADMIN_NAME=chief", "ADMIN_PASSWORD=chief password"])
+    chief = log_in("chief")
+    expect disable(chief, "ann").status() == 204
+    accounts = chief.get("/accounts").body
+    for role in ["clerk", "supervisor"] { expect move_to(chief, "admin", role).status() == 403 }
+    for id in [account_id(chief, "admin"), account_id(chief, "ann"), "nobody"] {
+      for body in [role_json("administrator"), role_json("Clerk"), `{"role":null}`, "\{}"] {
+        expect chief.post("/accounts/{id}/role", body).status() == 400
+      }
+    }
+
+    expect chief.get("/accounts").body == accounts
+  })
+}
+
+test "a supervisor who has read a waiting entry can't enter that sheet as a clerk" with scenarios {
+  with_server(() => {
+    center = open_center()
+    Center { admin, ann, bob, sue } = center
+    sheet = sheet_json([5, 0, 0])
+    for station in ["n1", "n2"] { _ = enter(ann, station, sheet) }
+    if each(true, false) { _ = enter(bob, "n1", sheet_json([6, 0, 0])) }
+    expect sue.get("/stations/n1/facts").int_at("facts.0.sheet.votes.ada") == 5
+    expect_moved(admin, "sue", ["clerk"])
+    power_loss()
+    start([])
+
+    n1 = anonymous().get("/stations/n1").body
+    for tried in [sheet, sheet_json([7, 0, 0])] {
+      expect_conflict(enter(sue, "n1", tried), "figures_seen")
+    }
+
+    expect_conflict(enter(sue, "n1", sheet_json([5, 0, 0], round: 2)), "wrong_round")
+    expect anonymous().get("/stations/n1").body == n1
+
+    // She never looked at n2, and n1 is still open to others.
+    expect codes_in(sue.get("/queue")) == ["n2"]
+    expect enter_all("n2", [(sue, sheet)]) == "accepted"
+    expect enter_all("n1", [(hire(admin, "cat", "clerk"), sheet)]) == "accepted"
+  })
+}
+
+test "a clerk is only barred by a waiting entry that was on a page that they read" with scenarios {
+  with_server(() => {
+    center = open_center()
+    Center { admin, ann, bob, sue } = center
+    cat = hire(admin, "cat", "clerk")
+    (sheet, recounted) = (sheet_json([5, 0, 0]), sheet_json([5, 0, 0], round: 2))
+
+    // At n1 and n2, Ann's first entry is followed by a recount, which she enters too.
+    expect center.enter_twice("n1", sheet_json([5, 0, 0], cast: 6)).text_at("status") == "held"
+    _ = enter(ann, "n2", sheet)
+    expect codes_in(sue.get("/holds")) == ["n1"] and story(sue, "n2").size == 1
+    for station in ["n1", "n2"] {
+      _ = order(sue, "recounts", station)
+      _ = enter(ann, station, recounted)
+    }
+
+    expect sue.get("/stations/n1/facts?limit=3").text_at("facts.2.kind") == "recount"
+
+    // She reads Cat's entry at n3, and at s1 she reads Bob's too.
+    for station in ["n3", "s1"] { _ = enter(cat, station, sheet_json([6, 0, 0])) }
+    _ = enter(bob, "s1", sheet)
+    expect story(sue, "n3").size == 1 and story(sue, "s1").size == 2
+    _ = enter(bob, "n3", sheet)
+    expect_moved(admin, "sue", ["clerk"])
+    expect codes_in(sue.get("/queue")) == ["n1", "n2"]
+
+    expect disable(admin, "cat").status() == 204
+    expect codes_in(sue.get("/queue")) == ["n1", "n2", "n3"]
+    expect_conflict(enter(sue, "s1", sheet), "figures_seen")
+    for (station, entry) in [("n1", recounted), ("n2", recounted), ("n3", sheet)] {
+      expect enter_all(station, [(sue, entry)]) == "accepted"
+    }
   })
 }
 
