@@ -53,7 +53,16 @@ pub check Clerk { pub caller: http.SignedIn<Text> }
 pub Clerk is verbs.Caller<Text> {
   checks = ["clerk"]
   fn admit(take by: http.SignedIn<Text>, _given: (), edit _tx: verbs.NoDatabase) -> Clerk {
-    if by.role != Role.clerk.rank { fail error.forbidden("Only a clerk can enter a sheet.") }
+    check_is_clerk(by.role)
     Clerk { caller: by }
   }
+}
+
+// server/members only refuses a write that's under way if its author's role has been lowered.
+pub fn check_is_still_clerk(tx: Tx) {
+  check_is_clerk(tx.members.get(tx.user_id)?.role else panic("an account is never removed"))
+}
+
+fn check_is_clerk(rank: Int) {
+  if rank != Role.clerk.rank { fail error.forbidden("Only a clerk can enter a sheet.") }
 }

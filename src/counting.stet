@@ -25,6 +25,7 @@ data NewEntry is Json { round: Size, votes: Map<Text, Figure>, invalid: Figure, 
 // held once another entry agrees with it.
 fn enter_sheet(clerk: Clerk, request: Request, code: Code, new: NewEntry) -> Response {
   database.write(request, clerk.caller, (state, tx) => {
+    access.check_is_still_clerk(tx)
     sheet = new.sheet(state.open_election())
     station = error.found(state.ledger.stations.get(code))
     check_earlier_clerks(station, new.round, tx)

@@ -1291,6 +1291,100 @@ test "a clerk is only barred by a waiting entry that was on a page that they rea
   })
 }
 
+test "an entry that races with its clerk's move either comes before it, or gets 403"
+    with scenarios {
+  with_server(() => {
+    center = open_center()
+    path = "/accounts/{account_id(center.admin, "ann")}/role"
+    seen = simulate(only: [], () => tasks.map_index(2, at => match at {
+      0 => {
+        expect center.admin.post(path, role_json("supervisor")).status() == 200
+        standing_of("n1")
+      }
+      else => "{enter(center.ann, "n1", sheet_json([5, 0, 0])).status()}"
+    }))
+
+    expect seen.join(" ") is "entered_once 201" | "awaiting 403"
+    expect standing_of("n1") == seen[0]
+  })
+}
+
+test "an annulment that races with its supervisor's move either comes before it, or gets 403"
+    with scenarios {
+  with_server(() => {
+    center = open_center()
+    path = "/accounts/{account_id(center.admin, "sue")}/role"
+    seen = simulate(only: [], () => tasks.map_index(2, at => match at {
+      0 => {
+        expect center.admin.post(path, role_json("clerk")).status() == 200
+        standing_of("n1")
+      }
+      else => "{order(center.sue, "annulments", "n1").status()}"
+    }))
+
+    expect seen.join(" ") is "annulled 201" | "awaiting 403"
+    expect standing_of("n1") == seen[0]
+  })
+}
+
+test "a supervisor who reads a dispute as she's moved is either shown it or may enter it"
+    with scenarios {
+  with_server(() => {
+    center = open_center()
+    sheet = sheet_json([5, 0, 0])
+    _ = enter_all("n1", [(center.ann, sheet), (center.bob, sheet_json([6, 0, 0]))])
+    path = "/accounts/{account_id(center.admin, "sue")}/role"
+    statuses = simulate(only: [], () => tasks.map_index(2, at => match at {
+      0 => center.sue.get("/stations/n1/facts").status()
+      else => {
+        expect center.admin.post(path, role_json("clerk")).status() == 200
+        enter(center.sue, "n1", sheet).status()
+      }
+    }))
+
+    expect statuses == [200, 409] or statuses == [403, 201]
+  })
+}
+
+test "a move that races with a disabling leaves the account out, and its entry set aside"
+    with scenarios {
+  with_server(() => {
+    center = open_center()
+    _ = enter(center.ann, "n1", sheet_json([5, 0, 0]))
+    id = account_id(center.admin, "ann")
+    statuses = simulate(only: [], () => tasks.map_index(2, at => match at {
+      0 => center.admin.post("/accounts/{id}/disable", "").status()
+      else => center.admin.post("/accounts/{id}/role", role_json("supervisor")).status()
+    }))
+
+    expect statuses[0] == 204 and statuses[1] is 200 | 409
+    expect center.admin.get("/accounts").text_at("accounts.1.role")
+      == if statuses[1] == 200 { "supervisor" } else { "clerk" }
+    expect list_statuses(center.ann) == [401, 401] and try_log_in("ann").status() == 403
+    expect standing_of("n1") == "awaiting"
+  })
+}
+
+test "whatever fails, a move that was acknowledged is kept, and so is a look that was answered"
+    with scenarios {
+  set_time_limit(5m)
+  with_server(() => {
+    center = open_center()
+    sheet = sheet_json([5, 0, 0])
+    _ = enter(center.ann, "n1", sheet)
+    path = "/accounts/{account_id(center.admin, "sue")}/role"
+    (looked, moved) = simulate(() => {
+      (center.sue.get("/stations/n1/facts"), center.admin.post(path, role_json("clerk")))
+    })
+
+    if moved.end is :status(200) { expect list_statuses(center.sue) == [403, 200] }
+    expect_moved(center.admin, "sue", ["clerk"])
+    if looked.end is :status(200) {
+      expect_conflict(enter(center.sue, "n1", sheet), "figures_seen")
+    }
+  })
+}
+
 // ## Against a plain model
 
 fn all_for(runner: Runner) -> Paper { Paper { ballots: [:vote(runner); 3] } }
