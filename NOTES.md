@@ -97,8 +97,8 @@
   enter its recount.
 - The first time that a supervisor is shown a waiting entry, that's saved before the reply. If it can't
   be, the request fails as a write would, and shows nothing.
-- An earlier release didn't record who read what. If it opened the count, a supervisor who is moved to
-  clerk is taken to have been shown every entry that's waiting at that moment.
+- An earlier release didn't record who read what. So whoever was a supervisor at the upgrade is taken
+  to have been shown every entry that was waiting then.
 - An `Idempotency-Key` is remembered for a day. An account that uses over 100,000 in that time gets 429.
 - The count can't open until every region has a station, and a region with stations can't be dropped.
 - A code is 1 to 40 lower-case letters, digits or hyphens. A station's is unique in the country, and a

@@ -8,6 +8,7 @@ import system
 import server/account { Password }
 import server/http { Anyone, Created, NoLimit, Reply, Request, Response, SignedIn }
 import server/members { Member }
+import server/rules
 import server/verbs { Verbs }
 import ./access { Administrator, Role }
 import ./state { database }
@@ -47,6 +48,15 @@ pub fn appoint_administrator() {
       }
     },
   )
+}
+
+// This only saves anything at the first start, or the first since an earlier release.
+pub fn begin_recording_looks() {
+  if database.state().records_looks { return }
+  database.change(rules.no_caller(), (state, tx) => {
+    supervisors = tx.members.list().items.filter(member => member.role == Role.supervisor.rank)
+    state.begin_recording_looks(supervisors.map(member => member.id))
+  })
 }
 
 pub fn name_of(id: Str) -> Text {

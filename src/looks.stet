@@ -6,6 +6,9 @@ part of state
 // shown. A clerk makes one entry in a round at most.
 pub type Look = (Text, Text, Int, Text)
 
+// The viewer in a look that stands for all of `State.earlier_supervisors`. No account has this id.
+const any_earlier_supervisor = ""
+
 // Returns what has to be recorded before the viewer is shown these facts about a station.
 pub fn State.new_looks(self, viewer: Str, code: Str, facts: [Fact]) -> List<Look> {
   station = error.found(@ledger.stations.get(code))
@@ -21,8 +24,31 @@ pub fn State.record_looks(edit self, looks: [Look]) {
   for look in looks { @looks.put(look, ()) }
 }
 
-// Whether the viewer has been shown an entry that's still waiting at this station.
+// An earlier release recorded no looks, so each of its supervisors may have been shown each entry
+// that it left waiting.
+pub fn State.begin_recording_looks(edit self, supervisors: [Text]) {
+  for id in supervisors { @earlier_supervisors.put(id, ()) }
+  for row in @ledger.stations.all() {
+    (code, station) = (row.key(), row.value())
+    if station.stage is :entered_once(first) | :disputed(first, _) {
+      @looks.put((any_earlier_supervisor, code, station.round, first.clerk), ())
+    }
+
+    if station.stage is :disputed(_, second) {
+      @looks.put((any_earlier_supervisor, code, station.round, second.clerk), ())
+    }
+  }
+
+  @records_looks = true
+}
+
+// Whether the viewer may have been shown an entry that's still waiting at this station.
 pub fn State.has_shown_entry(self, viewer: Str, code: Str, station: Station) -> Bool {
+  @has_look(viewer, code, station)
+    or (@earlier_supervisors.has(viewer) and @has_look(any_earlier_supervisor, code, station))
+}
+
+fn State.has_look(self, viewer: Str, code: Str, station: Station) -> Bool {
   (station.stage is :entered_once(first) | :disputed(first, _)
       and @looks.has((viewer, code, station.round, first.clerk)))
     or (station.stage is :disputed(_, second)

@@ -46,6 +46,7 @@ fn main() {
   http_config.validate(host)
   with saved_state.Store = database.open(store_options) {
     accounts.appoint_administrator()
+    accounts.begin_recording_looks()
     cores.each(config.core_count(port), _ => {
       http.serve(
         host,

@@ -144,7 +144,11 @@ fn has_disabled_clerk(station: Station, tx: Tx) -> Bool {
 inline fn look_rules(before: State, after: State, edit tx: Tx) {
   kept_looks = tx.keeps_rule(
     "a look is never forgotten",
-    after.looks.all_changes(before.looks, (_, _, now) => now is not none),
+    after.looks.all_changes(before.looks, (_, _, now) => now is not none)
+      and after.earlier_supervisors.all_changes(
+        before.earlier_supervisors,
+        (_, _, now) => now is not none,
+      ),
   )
   proved require kept_looks
 

@@ -30,6 +30,8 @@ pub type State {
   superseded: store.Table<(Text, Text, Int), Tally> = store.Table(),
 
   looks: store.Table<Look, ()> = store.Table(),
+  pub readonly records_looks: Bool = false,  // It's false in an earlier release's data.
+  earlier_supervisors: store.Table<Text, ()> = store.Table(),
 }
 
 pub State is store.Tables

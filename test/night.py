@@ -63,6 +63,10 @@ def account_id(admin, name):
     return next(each["id"] for each in call("GET", "/accounts", token=admin)["accounts"] if each["name"] == name)
 
 
+def move(admin, name, role):
+    assert call("POST", f"/accounts/{account_id(admin, name)}/role", {"role": role}, admin)["role"] == role
+
+
 def open_count(admin, candidates, districts, registered):
     """Returns the stations' codes, shuffled."""
     regions = list(dict.fromkeys(region for region, _ in districts))

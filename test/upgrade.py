@@ -44,6 +44,19 @@ try:
     start = [("entry", "dee", None), ("set_aside", "admin", "dee"), ("entry", "ann", None)]
     assert story("n2") == start + [("entry", "bob", None)]
 
+    # Nothing says whether sue read ann's entry at n6 before the upgrade. She can't have read one
+    # that's made after it, and cy can't have read any.
+    call("POST", "/stations/n3/entries", {"round": 1, **sheet(70)}, cy)
+    server.kill()
+    server.wait()
+    server = night.start()
+    for name, role in [("cy", "supervisor"), ("cy", "clerk"), ("sue", "clerk")]:
+        night.move(admin, name, role)
+    assert night.read_list("/queue?", cy) == ["n6"] and night.read_list("/queue?", sue) == ["n3"]
+    refused = call("POST", "/stations/n6/entries", {"round": 1, **sheet(71)}, sue, status=409)
+    assert refused["error"] == "figures_seen"
+    night.move(admin, "sue", "supervisor")
+
     call("POST", f"/accounts/{night.account_id(admin, 'ann')}/disable", token=admin)
     assert story("n6") == start + [("set_aside", "admin", "ann")]
 finally:
