@@ -1505,6 +1505,32 @@ test "every reply is the model's, when a clerk is replaced with stations at ever
   ]))
 }
 
+test "every reply is the model's, when a clerk has been a supervisor" with scenarios {
+  set_time_limit(5m)
+  (sheet, other) = (all_for(:ada), all_for(:bo))
+  looks_at: Place? = each(none, some(Place.n1), some(Place.n2), some(Place.s1), some(Place.e1))
+  next = each(Step.crash, :by_bob(:s1, other), :recount(:n1), :replace_ann, :replace_bob)
+  with_server(() => model.expect_same_night(:any_vote, [
+    :by_ann(:n1, sheet),
+    :by_bob(:n1, other),
+    :by_ann(:s1, sheet),
+    :by_cat(:n2, sheet),
+    :by_ann(:n2, other),
+    :by_both(:e1, Paper { ..sheet, flaw: :miscounted }),
+    :cat_supervises(looks_at),
+    next,
+    :recount(:e1),
+    :by_ann(:e1, sheet),
+    :by_ann(:n1, sheet),
+    :read_worklists,
+    :by_cat(:n1, sheet),
+    :by_cat(:n2, sheet),
+    :by_cat(:s1, sheet),
+    :by_cat(:e1, sheet),
+    :by_bob(:n2, sheet),
+  ]))
+}
+
 type Steps = List<Step> where it.size <= 14
 
 // `last` is entered at each station that's still awaiting its sheet, and Cat settles any dispute,

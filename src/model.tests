@@ -3,7 +3,7 @@
 // It imports none of the server's code, so that a slip there can't also be here.
 import json { Writer }
 import server/scenarios { Reply, TestClient, anonymous, kill, start, wait }
-import ./center { Center, disable, enter, hire, log_in, put_district, sheet_json }
+import ./center { Center, disable, enter, hire, log_in, move_to, put_district, sheet_json }
 
 // One region's code starts with another's, and two regions have a district with the same code.
 pub table Place | region: Str  | district: Str | voters: Int {
@@ -39,13 +39,15 @@ pub type Ballot = vote(Runner) | invalid | unused
 pub type Flaw = miscounted | stuffed
 
 // To replace a clerk is to disable their account, and give them a new one for their later steps.
-// `cat_copies` enters the same figures as the round's first or latest entry, if it has one.
+// `cat_copies` enters the same figures as the round's first or latest entry, if it has one. In
+// `cat_supervises`, Cat is moved to supervisor and back, and may read a station's facts meanwhile.
 pub type Step =
   | by_ann(Place, Paper)
   | by_bob(Place, Paper)
   | by_cat(Place, Paper)
   | by_both(Place, Paper)
   | cat_copies(Place, Earlier)
+  | cat_supervises(Place?)
   | recount(Place)
   | annul(Place)
   | replace_ann
@@ -74,11 +76,13 @@ fn Paper.figures(self, place: Place) -> Figures {
 
 // ## Stations and totals
 
-// `entries` are those of the current round, with their clerks' names.
+// `entries` are those of the current round, with their clerks' names. `read_by_cat` has the entries
+// that there were when Cat last read its facts in that round.
 data Row {
   place: Place,
   round: Int = 1,
   entries: List<(Text, Figures)> = [],
+  read_by_cat: List<(Text, Figures)> = [],
   is_annulled: Bool = false,
 }
 
@@ -106,6 +110,10 @@ fn Row.is_waiting(self) -> Bool { @status() is "entered_once" | "disputed" }
 
 fn Row.has_entry_by(self, clerk: TestClient) -> Bool {
   @entries.any(entry => entry.0 == clerk.name)
+}
+
+fn Row.is_known_to(self, clerk: TestClient) -> Bool {
+  clerk.name == "cat" and @entries.any(entry => @read_by_cat.has(entry))
 }
 
 fn Row.sheet(self) -> Figures? {
@@ -284,6 +292,7 @@ pub fn expect_same_night(rule: Rule, steps: [Step]) {
         copied = if earlier is :first { sheets.first() } else { sheets.last() }
         if copied is some(figures) { night.enter(night.cat, place, figures) }
       }
+      :cat_supervises(place) => night.supervise(place)
       :recount(place) => night.order(place, "recount")
       :annul(place) => night.order(place, "annulment")
       :replace_ann => {
@@ -372,6 +381,14 @@ fn Night.enter(edit self, clerk: TestClient, place: Place, figures: Figures) {
     return expect_refusal(reply, "same_clerk", "A different clerk has to make the next entry.")
   }
 
+  if row.is_known_to(clerk) {
+    return expect_refusal(
+      reply,
+      "figures_seen",
+      "You may have seen this sheet's entries as a supervisor, so another clerk has to enter it.",
+    )
+  }
+
   row.entries.push((clerk.name, figures))
   expect reply.status() == 201 and reply.body == row.json()
   @record(row, "entry", clerk, ("sheet", figures.json().finish()))
@@ -394,6 +411,18 @@ fn Night.order(edit self, place: Place, kind: Str) {
 
   expect reply.status() == 201 and reply.body == row.json()
   @record(row, kind, @center.sue, ("reason", json.quote(reason)))
+}
+
+fn Night.supervise(edit self, looks_at: Place?) {
+  expect move_to(@center.admin, "cat", "supervisor").status() == 200
+  @expect_holds(@cat)
+  if looks_at is some(place) {
+    @expect_facts(@cat, place)
+    edit row = @rows[Int(place)]
+    row.read_by_cat = row.entries
+  }
+
+  expect move_to(@center.admin, "cat", "clerk").status() == 200
 }
 
 fn Night.replace_clerk(edit self, clerk: TestClient) -> TestClient {
@@ -510,20 +539,30 @@ fn Night.expect_stations(self) {
   }
 
   for row in @rows {
-    facts = @facts.filter(fact => fact.0 == row.place).map(fact => fact.1)
     expect anonymous().get("/stations/{row.place.name}").body == row.json()
-    expect @center.sue.get("/stations/{row.place.name}/facts").body
-      == json.object().raw_list("facts", facts).finish()
+    @expect_facts(@center.sue, row.place)
   }
 }
 
-fn Night.expect_worklists(self) {
-  holds = largest_first(@rows.filter(row => row.status() == "held"))
-  expect @center.sue.get("/holds").body
-    == json.object().raw_list("stations", holds.map(row => row.hold_json())).finish()
+fn Night.expect_facts(self, supervisor: TestClient, place: Place) {
+  facts = @facts.filter(fact => fact.0 == place).map(fact => fact.1)
+  expect supervisor.get("/stations/{place.name}/facts").body
+    == json.object().raw_list("facts", facts).finish()
+}
 
+fn Night.expect_holds(self, supervisor: TestClient) {
+  holds = largest_first(@rows.filter(row => row.status() == "held"))
+  expect supervisor.get("/holds").body
+    == json.object().raw_list("stations", holds.map(row => row.hold_json())).finish()
+}
+
+fn Night.expect_worklists(self) {
+  @expect_holds(@center.sue)
   for clerk in [@center.ann, @center.bob, @cat] {
-    queue = largest_first(@rows.filter(row => row.is_waiting() and not row.has_entry_by(clerk)))
+    queue = largest_first(@rows.filter(row => {
+      row.is_waiting() and not row.has_entry_by(clerk) and not row.is_known_to(clerk)
+    }))
+
     expect_list("/queue", queue, clerk)
     for status in ["entered_once", "disputed"] {
       expect_list("/queue?status={status}", queue.filter(row => row.status() == status), clerk)
