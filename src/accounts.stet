@@ -107,6 +107,11 @@ fn move_worker(caller: Administrator, request: Request, id: Str, new: NewRole) -
 }
 
 fn Account.moved_to(self, role: Role) -> Account {
+  claim succeeds == (@role is not :administrator and not @disabled)
+  claim if succeeds {
+    result.role == role and result.id == @id and result.name == @name and not result.disabled
+  }
+
   if @role is :administrator { fail error.forbidden("An administrator can't be moved.") }
   if @disabled {
     fail error.conflict("The account is disabled.", code: "account_disabled")

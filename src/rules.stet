@@ -12,6 +12,7 @@ pub State is saved_state.Stored {
     clerk_rules(before, after, edit tx)
     look_rules(before, after, edit tx)
     publication_rules(before, after, edit tx)
+    move_rules(before, after, edit tx)
 
     // A new State has each of these four properties, so every saved one does.
     if not tx.skips_proof {
@@ -293,4 +294,18 @@ fn chance_of(
   } else {
     :possible
   }
+}
+
+// ## Moves
+
+fn move_rules(before: State, after: State, edit tx: Tx) {
+  if tx.members.new_roles().is_empty() { return }
+  is_same_count = after.ledger.stations.all_changes(before.ledger.stations, (_, _, _) => false)
+    and after.ledger.totals.all_changes(before.ledger.totals, (_, _, _) => false)
+    and after.facts.all_changes(before.facts, (_, _, _) => false)
+    and after.publications.all_changes(before.publications, (_, _, _) => false)
+  tx.guard_rule("a move changes no station, fact, total or publication", is_same_count)
+
+  is_for_workers = tx.members.new_roles().all(new => new.role != Role.administrator.rank)
+  tx.guard_rule("no move makes an administrator", is_for_workers)
 }

@@ -144,6 +144,23 @@ test "a disabled clerk's entry gets no sheet counted, disputed or held" {
     }
 }
 
+test "a move changes nothing in the count, and makes no administrator" {
+  (role, posts) = (each(Role.all), each(true, false))
+  var tx = saved_state.fake_tx("ann", Moment.epoch(), Role.clerk.rank)
+  id = add_clerk(edit tx, false)
+  members.set_role(edit tx, id, role.rank, members.allowed_by_app(), database)
+  expect broken_in(edit tx, counting(), state => {
+    if posts { _ = state.post("n2", fact("ann", entry)) }
+  })
+    == if posts {
+      "a move changes no station, fact, total or publication"
+    } else if role is :administrator {
+      "no move makes an administrator"
+    } else {
+      ""
+    }
+}
+
 // Shows the viewer all of a station's facts.
 fn State.show(edit self, viewer: Str, code: Str) {
   @record_looks(@new_looks(viewer, code, @facts.all().under(code).values()))
