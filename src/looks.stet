@@ -11,6 +11,18 @@ const any_earlier_supervisor = ""
 
 // Returns what has to be recorded before the viewer is shown these facts about a station.
 pub fn State.new_looks(self, viewer: Str, code: Str, facts: [Fact]) -> List<Look> {
+  // No waiting entry among them goes unrecorded.
+  claim if succeeds and @ledger.stations.row(code) is some(shown) {
+    every fact in facts {
+      if fact.act is :entry(_)
+          and fact.round == shown.round
+          and shown.stage.has_waiting_clerk(fact.by) {
+        @looks.row((viewer, code, fact.round, fact.by)) is not none
+          or result.has((viewer, code, fact.round, fact.by))
+      }
+    }
+  }
+
   station = error.found(@ledger.stations.get(code))
   facts.filter_map(fact => {
     look: Look = (viewer, code, fact.round, fact.by)
@@ -49,6 +61,13 @@ pub fn State.has_shown_entry(self, viewer: Str, code: Str, station: Station) -> 
 }
 
 fn State.has_look(self, viewer: Str, code: Str, station: Station) -> Bool {
+  claim every clerk: Text {
+    if station.stage.has_waiting_clerk(clerk)
+        and @looks.row((viewer, code, station.round, clerk)) is not none {
+      result
+    }
+  }
+
   (station.stage is :entered_once(first) | :disputed(first, _)
       and @looks.has((viewer, code, station.round, first.clerk)))
     or (station.stage is :disputed(_, second)
