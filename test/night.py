@@ -183,6 +183,15 @@ def disagree(candidates, districts, registered):
         assert read_list("/queue?", bob) == read_list("/queue?status=disputed&", ann) == []
         assert read_list("/queue?", cy) == codes
 
+        # A supervisor reads every dispute, and so has none to enter as a clerk.
+        with ThreadPoolExecutor(16) as desks:
+            looks = desks.map(lambda code: len(call("GET", f"/stations/{code}/facts", token=sue)["facts"]), codes)
+            assert timed(f"read {len(codes)} disputes", lambda: set(looks)) == {2}
+        timed("move a supervisor who has read them all", lambda: move(admin, "sue", "clerk"))
+        assert read_list("/queue?", sue) == []
+        move(admin, "sue", "supervisor")
+        timed("move a clerk who has entered them all", lambda: move(admin, "ann", "supervisor"))
+
         disabling = f"/accounts/{account_id(admin, 'ann')}/disable"
         timed(f"set {len(codes)} disputed entries aside", lambda: call("POST", disabling, token=admin))
         assert read_list("/queue?status=entered_once&", cy) == codes
