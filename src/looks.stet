@@ -56,11 +56,6 @@ pub fn State.begin_recording_looks(edit self, supervisors: [Text]) {
 
 // Whether the viewer may have been shown an entry that's still waiting at this station.
 pub fn State.has_shown_entry(self, viewer: Str, code: Str, station: Station) -> Bool {
-  @has_look(viewer, code, station)
-    or (@earlier_supervisors.has(viewer) and @has_look(any_earlier_supervisor, code, station))
-}
-
-fn State.has_look(self, viewer: Str, code: Str, station: Station) -> Bool {
   claim every clerk: Text {
     if station.stage.has_waiting_clerk(clerk)
         and @looks.row((viewer, code, station.round, clerk)) is not none {
@@ -68,6 +63,11 @@ fn State.has_look(self, viewer: Str, code: Str, station: Station) -> Bool {
     }
   }
 
+  @has_look(viewer, code, station)
+    or (@earlier_supervisors.has(viewer) and @has_look(any_earlier_supervisor, code, station))
+}
+
+fn State.has_look(self, viewer: Str, code: Str, station: Station) -> Bool {
   (station.stage is :entered_once(first) | :disputed(first, _)
       and @looks.has((viewer, code, station.round, first.clerk)))
     or (station.stage is :disputed(_, second)
