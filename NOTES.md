@@ -96,7 +96,8 @@
   ends when that entry is set aside or the station is recounted, so a worker who looked over a hold may
   enter its recount.
 - The first time that a supervisor is shown a waiting entry, that's saved before the reply. If it can't
-  be, the request fails as a write would, and shows nothing.
+  be, the request fails as a write would, and shows nothing. Since a station's facts may save, `HEAD`
+  gets 405 there.
 - An earlier release didn't record who read what. So whoever was a supervisor at the upgrade is taken
   to have been shown every entry that was waiting then.
 - An `Idempotency-Key` is remembered for a day. An account that uses over 100,000 in that time gets 429.

@@ -67,6 +67,27 @@ Ann's entry stays among n2's facts. Had Cy's matched neither, n2 would be `held`
 Had it matched Ann's, it would be held for `does_not_add_up`. A supervisor finds those in `GET /holds`,
 and orders a recount or an annulment.
 
+### Moving a worker
+The administrator can move a worker between `clerk` and `supervisor`, before or during the count:
+
+```sh
+id=$(curl -s $api/accounts -H "Authorization: Bearer $admin" |
+  sed 's/.*"id":"\([^"]*\)","name":"cy".*/\1/')
+send $admin POST /accounts/$id/role '{"role": "supervisor"}'  # It replies with Cy's account.
+curl -s $api/holds -H "Authorization: Bearer $cy"; echo       # Cy's token now reads the holds,
+queue $cy                                                     # and gets 403 for the queue.
+```
+
+A move applies from the worker's next request, and their name, id and password stay the same. It
+changes nothing in the count. Their waiting entries still count, and their recounts and annulments stay
+in force. Disabling the account sets those entries aside, whatever its role is by then. An
+administrator's account gets 403, and any other disabled one gets 409 `account_disabled`.
+
+Entry stays blind. A worker who read a waiting entry among a station's facts can't make the second or
+the third there. That gets 409 `figures_seen`, and the station isn't in their queue. They can enter any
+other station, and any recount that they haven't read. An earlier release didn't record who read what,
+so its supervisors are taken to have read every entry that's waiting at the upgrade.
+
 ### A clerk who forgets their password
 There's no password reset. Disable the old account first, and then make a new one. Disabling sets aside
 each of its entries that's still waiting for a second or a third. A disputed station keeps the other
@@ -74,8 +95,8 @@ clerk's as its first. In the other order, the clerk could confirm their own entr
 account.
 
 If a second entry gets 409 `first_clerk_disabled`, the first clerk was disabled by an earlier release,
-which set nothing aside. Disable them again. After an upgrade, do that for each disabled clerk. Once a
-station has been disputed or an entry set aside, an earlier release won't start on the data.
+which set nothing aside. Disable them again. After an upgrade, do that for each disabled clerk. Once this
+release has started on the data, an earlier one won't.
 
 ### Replacing the administrator
 If the administrator's password is lost or stolen, restart with an `ADMIN_NAME` that has never been
@@ -103,6 +124,7 @@ server still starts, but adds and disables nobody. The clerks and supervisors st
 | Administrator | `PUT /election`, `PUT` or `DELETE /regions/:region/districts/:district` | Sets up the election and its register |
 | | `POST /election/open` | Fixes those for good, and opens the count |
 | | `GET` or `POST /accounts`, `POST /accounts/:id/disable` | Manages accounts, whose `role` is `clerk` or `supervisor`. Disabling a clerk sets their waiting entries aside |
+| | `POST /accounts/:id/role` | With `{"role"}`, moves a worker to `clerk` or `supervisor`, and replies with the account |
 | Any worker | `POST /login`, `POST /logout`, `POST /password` | The last takes `{"old_password", "new_password"}` |
 
 Each change to the totals is a numbered publication, and the first three routes show an earlier one
@@ -119,9 +141,10 @@ library's word for what its tables do, and say nothing of a call that panics.
 - **Sheets.** An accepted sheet is on record as entered by two different accounts in the station's
   current round. It adds up, and doesn't exceed the station's registered voters. Every entry has one
   figure for each candidate. A station takes a second or a third entry in its current round from any
-  clerk who has none waiting there, and from no other. If that equals a waiting one in every figure,
-  the sheet is accepted, or held for its first fault. If not, a second makes the station `disputed`,
-  and a third gets it held for `entries_differ`.
+  clerk who has none waiting there, and from no other, though the route first applies the rules on
+  disabled clerks and on moves. If that entry equals a waiting one in every figure, the sheet is
+  accepted, or held for its first fault. If not, a second makes the station `disputed`, and a third
+  gets it held for `entries_differ`.
 - **Three entries.** Whatever is posted to a station, its round never has more than three entries,
   besides any that were set aside.
 - **Disabled clerks.** No waiting entry gets a sheet counted, disputed or held while its clerk is
@@ -129,6 +152,11 @@ library's word for what its tables do, and say nothing of a call that panics.
   those stations gains one fact that names the clerk, stays in its round, and keeps any other clerk's
   entry. No total or publication changes. That the route does this for the account it disables, and
   that a disabled clerk can't post, are only tested.
+- **Moves.** The two accounts behind a sheet have different ids, whatever their roles have been. The
+  decision on a move refuses an administrator's account and a disabled one, and no other. No account
+  makes an entry at a station once it's on record as having been shown one that's waiting there, and
+  that record is never lost. That the routes save the move that was decided, and record each waiting
+  entry before they show it, are only tested.
 - **Recounts and annulments.** A recount begins the next round with no entries, and an annulment
   leaves the station annulled. A held, accepted or annulled station takes no entry until a recount.
 - **The setup.** An election that's saved is the one that was given. A district that's saved has just
@@ -155,9 +183,10 @@ library's word for what its tables do, and say nothing of a call that panics.
   enters one of those very sheets. That proof is about one station, and not about the routes around it.
 
 **Only checked on every change,** which isn't saved if it fails: only an administrator sets up the
-election, and each fact is in its author's name and suits their role. The election's regions cover
-every station, so that a verdict leaves no voter out. Two proved things are checked again in other
-words: each verdict, by a separate calculation, and that each change to a total is published.
+election, and each fact is in its author's name and suits their role. A move changes no station,
+fact, total or publication, and makes no administrator. The election's regions cover every station, so
+that a verdict leaves no voter out. Two proved things are checked again in other words: each verdict,
+by a separate calculation, and that each change to a total is published.
 
 **Only tested:**
 - That a verdict comes as early as it can, and that each best and worst finish can really happen,
@@ -166,10 +195,12 @@ words: each verdict, by a separate calculation, and that each change to a total 
   reply about the count is compared with a plain model's, for five stations under six winning rules.
 - Which stations are in the queue and the holds, their order, and a hold's entries and differences.
 - The limits, who may use each route, and the names that are shown with a fact.
-- That data from the release before third entries still reads rightly. test/upgrade.py starts on some.
+- That data from the release before third entries still reads rightly, and that its supervisors can't
+  enter the sheets that it left waiting. test/upgrade.py starts on some.
 - That no route shows anyone but a supervisor unaccepted figures.
 - That a new administrator shuts out the earlier ones, and nobody else.
 - What survives races, crashes and disk faults, and that a disabling happens whole or not at all.
+- That a write which races with its author's move comes before it, or is refused.
 
 Finishes aren't stored, but worked out from a publication's totals when it's read. So no release may
 change how they're worked out, and a test has those of five publications written out.
@@ -177,8 +208,9 @@ change how they're worked out, and a test has those of five publications written
 slow/national.py counts 177,600 stations with 18 candidates. On four cores the count took 105 to 130
 seconds and 225 MB of memory, and the server restarted in about two. Before the count, it disables a
 clerk who has entered every station. That took 4 seconds and another 300 MB. Other writes wait
-meanwhile, but reads don't.
+meanwhile, and so does a supervisor's first look at a waiting entry, but other reads don't.
 
 It then starts afresh, and has every station disputed and held. A page of the holds took under 0.1
-seconds, and so did the queue of a clerk who had entered every station. That's the slowest queue, since
-a page steps over the caller's own entries. With 100 candidates, it took 0.4 seconds.
+seconds, and so did the queue of a clerk who had entered every station. A page steps over the
+stations that the caller can't enter, so with 100 candidates that took up to 0.4 seconds. The queue of
+a former supervisor who had read every station took 0.2 seconds, and a move a few milliseconds.
