@@ -85,8 +85,9 @@ administrator's account gets 403, and any other disabled one gets 409 `account_d
 
 Entry stays blind. A worker who read a waiting entry among a station's facts can't make the second or
 the third there. That gets 409 `figures_seen`, and the station isn't in their queue. They can enter any
-other station, and any recount that they haven't read. An earlier release didn't record who read what,
-so its supervisors are taken to have read every entry that's waiting at the upgrade.
+other station, and that one after a recount, unless they've read a waiting entry of the new round. An
+earlier release didn't record who read what, so its supervisors are taken to have read every entry
+that's waiting at the upgrade.
 
 ### A clerk who forgets their password
 There's no password reset. Disable the old account first, and then make a new one. Disabling sets aside
@@ -134,53 +135,56 @@ for publications the last number as `after`. An error looks like `{"error": "sam
 the holds put the station with the most registered voters first, and break ties by code.
 
 ## What's proved, checked and tested
-**Proved,** for every input and every route. The proofs start from an empty store, take the store
-library's word for what its tables do, and say nothing of a call that panics.
+**Proved,** for every input. The proofs leave out three jobs of the routes, which are only tested:
+- Doing what was asked: reading the request, refusing no good one, and saving that very setup, entry,
+  recount, annulment, move or disabling.
+- Looking up an account's role, and whether it's disabled.
+- Writing a reply as JSON, and, except for `GET /results`, finding the right rows for it.
+
+The proofs begin with an empty store, so they don't cover data that an earlier release left. They trust
+the store library, and say nothing of a call that panics.
+
+What's proved is this:
 - **Totals.** Each current district, regional and national total is the exact sum of its accepted
   stations. Its outstanding and annulled stations and voters are exact sums too.
-- **Sheets.** An accepted sheet is on record as entered by two different accounts in the station's
-  current round. It adds up, and doesn't exceed the station's registered voters. Every entry has one
-  figure for each candidate. A station takes a second or a third entry in its current round from any
-  clerk who has none waiting there, and from no other, though the route first applies the rules on
-  disabled clerks and on moves. If that entry equals a waiting one in every figure, the sheet is
-  accepted, or held for its first fault. If not, a second makes the station `disputed`, and a third
-  gets it held for `entries_differ`.
-- **Three entries.** Whatever is posted to a station, its round never has more than three entries,
-  besides any that were set aside.
+- **Sheets.** An accepted sheet was entered alike by two different accounts in the station's current
+  round, however they've been moved. It adds up, and doesn't exceed the station's registered voters.
+  Every entry has one figure for each candidate. That two accounts are two people is up to the
+  administrator.
+- **Second and third entries.** A clerk with a waiting entry can't make another at that station. An
+  entry that equals a waiting one in every figure gets the sheet accepted, or held for its first fault.
+  Otherwise a second makes the station `disputed`, and a third gets it held for `entries_differ`. A
+  round never has more than three entries, besides any that were set aside.
 - **Disabled clerks.** No waiting entry gets a sheet counted, disputed or held while its clerk is
-  disabled. Setting a clerk's entries aside takes all of those that are waiting and no others. Each of
-  those stations gains one fact that names the clerk, stays in its round, and keeps any other clerk's
-  entry. No total or publication changes. That the route does this for the account it disables, and
-  that a disabled clerk can't post, are only tested.
-- **Moves.** The two accounts behind a sheet have different ids, whatever their roles have been. The
-  decision on a move refuses an administrator's account and a disabled one, and no other. No account
-  makes an entry at a station once it's on record as having been shown one that's waiting there, and
-  that record is never lost. That the routes save the move that was decided, and record each waiting
-  entry before they show it, are only tested.
+  disabled. Setting a clerk's entries aside takes all of their waiting ones, and no others. Each of
+  those stations stays in its round, and gains one fact that names the clerk. No total or publication
+  changes. That a disabled clerk can't post is only tested.
+- **Moves.** The check on a move refuses an administrator's account and a disabled one. A worker who is
+  on record as having seen a waiting entry can't enter that sheet until the entry is set aside or the
+  station is recounted. That record is never lost. That the routes make the check, and record an entry
+  before they show it, are only tested.
 - **Recounts and annulments.** A recount begins the next round with no entries, and an annulment
   leaves the station annulled. A held, accepted or annulled station takes no entry until a recount.
-- **The setup.** An election that's saved is the one that was given. A district that's saved has just
-  the stations and voters that were given, and no other district changes. These proofs begin once the
-  request has been read. Reading it, and that a good one isn't refused, are only tested.
-- **Verdicts.** The latest verdict is the one for the regional totals that are shown beside it. Given
-  those totals, a declared winner wins under every allocation of the outstanding voters, and after
-  `no_winner` nobody wins under any. With no voter outstanding, the verdict isn't `undecided`.
-- **Finishes.** Given the same totals, each candidate's final place, votes and regions are between
-  their best and their worst under every allocation, and one whose `can_win` is false never wins.
-- **Further sheets.** No entry, and no setting aside of one, changes a declared verdict, widens a
-  candidate's range, or turns a false `can_win` true. Only a recount or an annulment can.
-- **The record.** Once the count is open, the setup is fixed. A station starts with no sheet, and only
-  changes by a new fact. Facts never change. The latest publication has the current totals, and from
-  then on looking it up gives the same totals for every area, and the same verdict, time and cause.
-- **What's sent.** The record that `GET /results` returns has the verdict, totals and finishes of the
-  publication that was asked for. Each total, sheet and verdict is shown under the right names and
-  candidates' codes, and an entry is read by them. A station is shown with its own place, voters,
-  round, status and doubt. The feed and a station's facts name each event rightly. These proofs stop
-  at the records, before they're written as JSON.
-- **Blind entry.** An entry that isn't accepted changes no total or publication, and a station's sheet
-  is only shown once it's accepted. How a station is shown, and whether it takes the next fact, don't
-  depend on the figures of its first entry or of the two in a dispute, except to another clerk who
-  enters one of those very sheets. That proof is about one station, and not about the routes around it.
+- **The setup.** An election is saved just as it was given. So are a district's stations and voters,
+  and no other district changes. Once the count is open, the setup is fixed.
+- **Verdicts.** The latest verdict is the one for the regional totals that are shown beside it. However
+  their outstanding voters vote, a declared winner wins, and after `no_winner` nobody does. With no
+  voter outstanding, the verdict isn't `undecided`. An annulled station's voters aren't outstanding.
+- **Finishes.** However those voters vote, each candidate's place, votes and regions end up between
+  their best and their worst, and one whose `can_win` is false doesn't win.
+- **Further sheets.** Only a recount or an annulment can change a declared verdict, widen a candidate's
+  range, or turn a false `can_win` true.
+- **The record.** A station starts with no sheet. Once the count is open, it only changes by a new
+  fact, and facts never change. The latest publication has the current totals. A publication's totals
+  for every area, and its verdict, time and cause, stay the same from then on.
+- **What's shown.** `GET /results` has the verdict, totals and finishes of the publication that was
+  asked for. Each figure is entered and shown under the right name or candidate, and a verdict names
+  the right winner. A station is shown with its own place, voters, round, status and doubt.
+  Publications and facts name each kind of event rightly.
+- **Blind entry.** An entry that isn't accepted changes no total or publication, and a station is only
+  shown with a sheet once that's accepted. How it's shown, and whether it takes the next fact, give
+  away nothing of a waiting entry's figures, except to another clerk who enters the very same sheet.
+  That the routes give nothing else away is only tested.
 
 **Only checked on every change,** which isn't saved if it fails: only an administrator sets up the
 election, and each fact is in its author's name and suits their role. A move changes no station,
@@ -191,8 +195,8 @@ by a separate calculation, and that each change to a total is published.
 **Only tested:**
 - That a verdict comes as early as it can, and that each best and worst finish can really happen,
   against trying every allocation of small counts.
-- Which rows the other routes look up, their pages, and the JSON that's sent. The whole body of each
-  reply about the count is compared with a plain model's, for five stations under six winning rules.
+- The routes' three jobs above, and their pages. The whole body of each reply about the count is
+  compared with a plain model's, for five stations under six winning rules.
 - Which stations are in the queue and the holds, their order, and a hold's entries and differences.
 - The limits, who may use each route, and the names that are shown with a fact.
 - That data from the release before third entries still reads rightly, and that its supervisors can't
