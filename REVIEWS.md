@@ -1,5 +1,57 @@
 # Reviews
 
+## 2027-01-09, at a9bec7e
+**One bug found.** This review looked where the one below didn't, on the built server and four cores.
+
+### Bug: during the count, a clerk with very many waiting entries can't be disabled
+**Input.** Open a count of 500,000 stations, with 37 regions and 18 candidates. ann makes a first entry
+at every station, as a script with her stolen password could in under two minutes. bob enters one sheet
+a second. Meanwhile the administrator sends `POST /accounts/:id/disable` for ann.
+
+**The right answer** is 204, with ann shut out and her entries set aside (README.md, and rule 9 in
+NOTES.md). No limit rules this size out, README.md says that other writes wait for a disabling, and
+there's no other way to shut her out.
+
+**What it did.** Three tries out of three got 503 `unavailable`, after 16 to 21 seconds each. Each held
+bob up for 10 seconds. ann's token still worked, and 27 more sheets were accepted on her entries. With
+nobody else writing, the same request got 204 in 16 seconds.
+- ann can keep herself in. With bob idle, she sent one entry a second, each refused as `same_clerk`,
+  and all three tries got 503 again.
+- At 300,000 stations, three tries out of three failed while bob worked. At 1,000,000, one entry was
+  enough, and the log said "a change wasn't saved, because it took more than 10 s and other writers
+  that were waiting went first".
+- At README.md's own 177,600 stations, it failed twice and then worked, while bob worked and 64
+  observers on the same machine polled `GET /results`. With 32 or fewer, it worked in 5 seconds.
+
+### What else was tried
+- `Idempotency-Key` across accounts, routes, bodies, recounts, moves and logins, and the 100,000th key,
+  before and after a kill.
+- Password changes, also four at once, and logouts through a kill. Names that differ in case or
+  accents, 1,000 accounts, and 200 races of a login against a disabling. No password or token was in
+  the data or the log.
+- The data folder or its journal removed, moved, replaced, overwritten or cut while in use, and reached
+  through a link. Two earlier releases both refused the upgraded data.
+- With 177,600 waiting entries: kills during the upgrade, kills and stops during a disabling, 128 reads
+  of the queue at once, and memory limits from 200 MB to 1 GB.
+- 1,000,000 waiting entries with 100 candidates. Their clerk's queue took 0.5 seconds, a restart 6, and
+  disabling her on an idle server 53.
+
+### For the owner to decide
+1. **Setting an entry aside lifts the bar on those who read it,** as NOTES.md says. sue and sam read
+   cy's waiting entry, cy is disabled, and they're moved to clerk. Both enter what they read, and it's
+   accepted in the same round, though only the disabled clerk saw the sheet. Should the bar last for
+   the round? This goes with the first case in the review below.
+2. **A server with enough memory for the count may have too little to disable a clerk.** With 177,600
+   waiting entries it used 85 MB. But with `STET_MEMORY=512M` the disabling got 507, "ask for less at a
+   time", and the clerk stayed in. 1G was enough. README.md gives the cost, but not that it's refused.
+3. **Copying a backup over a running server's data can lose acknowledged entries.** Once, the server
+   noticed and refused writes. Another time it took four more entries, and after a kill refused its
+   journal as damaged. Whenever it did refuse writes for a changed folder, `/healthz` still gave 200.
+   Should README.md say how to back up and restore, and should the health check fail then?
+
+One oddity: `POST /accounts` for a new name, under a key that made another account, gets 409
+`already_done` and makes none. An entry or an annulment gets `key_reused` for that.
+
 ## 2027-01-09, at dfb9236
 **No bug found.** All of this was tried on the built server.
 
