@@ -29,8 +29,8 @@ def start():
     raise AssertionError("the server didn't start: " + open("server.log").read())
 
 
-def call(method, path, body=None, token=None, status=None):
-    """Returns the JSON of a response that has this status, or else that's successful."""
+def send(method, path, body=None, token=None):
+    """Returns the response's status and its JSON."""
     if getattr(local, "connection", None) is None:
         local.connection = http.client.HTTPConnection("127.0.0.1", PORT, timeout=60)
     headers = {"Content-Type": "application/json"}
@@ -39,8 +39,14 @@ def call(method, path, body=None, token=None, status=None):
     local.connection.request(method, path, body and json.dumps(body).encode(), headers)
     response = local.connection.getresponse()
     text = response.read()
-    assert response.status == status if status else response.status < 300, (method, path, response.status, text)
-    return json.loads(text) if text else None
+    return response.status, json.loads(text) if text else None
+
+
+def call(method, path, body=None, token=None, status=None):
+    """Returns the JSON of a response that has this status, or else that's successful."""
+    got, reply = send(method, path, body, token)
+    assert got == status if status else got < 300, (method, path, got, reply)
+    return reply
 
 
 def timed(what, work):
