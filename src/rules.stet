@@ -68,8 +68,17 @@ fn is_same_place(was: Station?, now: Station?) -> Bool {
 
 // ## Facts
 
+// Every other writer waits for a change, and the store gives up on one that takes too long.
+pub const max_facts_in_a_change = 500
+
 inline fn fact_rules(before: State, after: State, edit tx: Tx) {
   facts = after.facts
+  kept_small = tx.keeps_rule(
+    "one change only posts a few facts",
+    facts.size() - before.facts.size() <= max_facts_in_a_change,
+  )
+  proved require kept_small
+
   kept_facts_fixed =
     tx.keeps_rule("a fact never changes", facts.all_old_rows(before.facts, _ => false))
   proved require kept_facts_fixed

@@ -215,6 +215,23 @@ test "a station is registered without a sheet" {
     == "a station is registered without a sheet"
 }
 
+// Opens a count with this many more stations, and returns their codes.
+fn opened_with(stations: Size) -> (State, List<Code>) {
+  var state = registered()
+  codes = List.filled_by(stations, at => Code("w{at}"))
+  state.set_district("north", "woods", codes.map(code => (code, Registered(10))))
+  state.open_count(Moment.epoch())
+  (state, codes)
+}
+
+test "one change only posts a few facts" {
+  (stations, rule) = each((500, ""), (501, "one change only posts a few facts"))
+  (before, codes) = opened_with(stations)
+  expect broken_rule(before, :clerk, state => {
+    for code in codes { _ = state.post(code, fact("ann", entry)) }
+  }) == rule
+}
+
 test "a fact never changes" {
   expect broken_rule(counting(), :administrator, state => state.facts.remove(("n1", 1)))
     == "a fact never changes"
