@@ -23,8 +23,9 @@
    accepted.
 8. A start that adds an administrator disables every earlier one in the same step. Nothing else
    disables an administrator.
-9. Once a clerk is disabled, no entry of theirs gets another sheet counted, disputed or held. The
-   disabling sets aside each one that's waiting for a second or a third, all together or not at all.
+9. Once a clerk is disabled, no entry of theirs gets another sheet counted, disputed or held. A
+   disabling that gets 204 has set aside each one that was waiting for a second or a third, and none is
+   set aside twice.
 10. A round never has more than three entries, besides any that were set aside.
 11. A third clerk learns nothing about the earlier figures before entering, not even which of them
     differ.
@@ -33,6 +34,8 @@
 13. One account never counts as two clerks, however often it's moved.
 14. A move changes no station's status, no fact and no total, and publishes nothing.
 15. No move makes or unmakes an administrator, or lets a disabled account back in.
+16. However much a clerk has entered, disabling shuts them out within seconds, and other writes don't
+    wait for the whole job. So no change posts more than 500 facts.
 
 ## Other rules
 - A recount carries no figures. It sets the station's sheet aside, and two clerks then enter the
@@ -72,10 +75,11 @@
   disputed, `entered_once` with the other clerk's entry as its first. The entry stays among its facts,
   which gain a `set_aside` in the administrator's name, with the entry's `clerk`. No total changes,
   nothing is published, and accepted, held and annulled stations stay as they are.
-- Disabling a clerk or a supervisor again gets 204, and sets aside whatever is still waiting.
-- An earlier release left a disabled clerk's entries waiting. A second entry at such a station gets 409
-  `first_clerk_disabled`, until that clerk is disabled again or the station is recounted. It's in the
-  clerks' queues meanwhile.
+- Disabling a clerk or a supervisor again gets 204, and sets aside whatever is still waiting. It does
+  that under a repeated `Idempotency-Key` too. A start doesn't finish the job by itself.
+- A disabled clerk's entry is still waiting if the disabling is under way, was cut short, or was an
+  earlier release's. An entry at such a station gets 409 `first_clerk_disabled`, until theirs is set
+  aside or the station is recounted. It's in the clerks' queues meanwhile.
 - A clerk's queue has the `entered_once` and `disputed` stations where they have no entry in the
   current round, and haven't been shown a waiting one. Its `status` has to be one of those two, so an
   empty one gets 400.

@@ -95,8 +95,12 @@ each of its entries that's still waiting for a second or a third. A disputed sta
 clerk's as its first. In the other order, the clerk could confirm their own entries from the new
 account.
 
-If a second entry gets 409 `first_clerk_disabled`, the first clerk was disabled by an earlier release,
-which set nothing aside. Disable them again. After an upgrade, do that for each disabled clerk. Once this
+The clerk is shut out first. Their entries are then set aside 500 at a time, while the count goes on,
+and 204 means that all of them are. Until then, an entry at one of their stations may get 409
+`first_clerk_disabled`, and can be sent again afterwards. If you don't get the 204, as when the server
+stops part way, disable them again to finish the job. A clerk who was shut out stays out.
+
+An earlier release set nothing aside, so after an upgrade, disable each disabled clerk again. Once this
 release has started on the data, an earlier one won't.
 
 ### Replacing the administrator
@@ -156,9 +160,11 @@ What's proved is this:
   Otherwise a second makes the station `disputed`, and a third gets it held for `entries_differ`. A
   round never has more than three entries, besides any that were set aside.
 - **Disabled clerks.** No waiting entry gets a sheet counted, disputed or held while its clerk is
-  disabled. Setting a clerk's entries aside takes all of their waiting ones, and no others. Each of
-  those stations stays in its round, and gains one fact that names the clerk. No total or publication
-  changes. That a disabled clerk can't post is only tested.
+  disabled. Each step of setting a clerk's entries aside takes only their waiting ones. It takes 500,
+  or else all that are left, and only says that it's done if none is left. Each of those stations stays
+  in its round, and gains one fact that names the clerk. No total or publication changes. No change, by
+  any route, posts more than 500 facts. That a disabled clerk can't post, and that the route takes
+  every step before its 204, are only tested.
 - **Moves.** The check on a move refuses an administrator's account and a disabled one. A worker who is
   on record as having seen a waiting entry can't enter that sheet until the entry is set aside or the
   station is recounted. That record is never lost. That the routes make the check, and record an entry
@@ -203,7 +209,9 @@ by a separate calculation, and that each change to a total is published.
   enter the sheets that it left waiting. test/upgrade.py starts on some.
 - That no route shows anyone but a supervisor unaccepted figures.
 - That a new administrator shuts out the earlier ones, and nobody else.
-- What survives races, crashes and disk faults, and that a disabling happens whole or not at all.
+- What survives races, crashes and disk faults. That includes a disabling that's cut short, and then
+  finished by another.
+- How soon a clerk is shut out, and how long other writes wait.
 - That a write which races with its author's move comes before it, or is refused.
 
 Finishes aren't stored, but worked out from a publication's totals when it's read. So no release may

@@ -4,7 +4,6 @@
 // another role keeps their id, which is how a station tells its clerks apart.
 import error
 import json { Json }
-import system
 import server/account { Password }
 import server/http { Anyone, Created, NoLimit, Reply, Request, Response, SignedIn }
 import server/members { Member }
@@ -18,8 +17,9 @@ pub fn add_routes(edit router: http.Router<Text>) {
   router.write("POST /accounts/:id/role", move_worker)
   router.write("POST /logout", log_out)
 
-  // One change sets all of a clerk's entries aside, and they may have entered every station.
-  router.with(http.Options { time_limit: 10m, cpu: 60s, memory: system.no_limit }, group => {
+  // This waits until all of a clerk's entries are set aside, and they may have entered every
+  // station.
+  router.with(http.Options { time_limit: 10m }, group => {
     group.write("POST /accounts/:id/disable", disable)
   })
 
@@ -120,15 +120,20 @@ fn Account.moved_to(self, role: Role) -> Account {
   Account { ..self, role }
 }
 
-// An account is never removed, because the record of the count names it. One that's already
-// disabled can be disabled again, which sets aside any entries that an earlier release left
-// waiting.
+// An account is never removed, because the record of the count names it. The clerk is shut out
+// first, in a change that's small however much they've entered. If the rest is cut short, disabling
+// them again finishes it, even under the same idempotency key, since a repeat only skips the write.
 fn disable(caller: Administrator, request: Request, id: Str) -> Response {
-  database.write(request, caller, (state, tx) => {
+  response = database.write(request, caller, (_, tx) => {
     members.disable(edit tx, id, members.as_staff(caller), database)
-    state.set_aside_entries(id, tx.user_id, tx.now)
     http.empty(204)
   })
+
+  loop {
+    is_done =
+      database.change(caller, (state, tx) => state.set_aside_some_entries(id, tx.user_id, tx.now))
+    if is_done { return response }
+  }
 }
 
 // server/members limits guesses itself.

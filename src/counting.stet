@@ -34,8 +34,9 @@ fn enter_sheet(clerk: Clerk, request: Request, code: Code, new: NewEntry) -> Res
   })
 }
 
-// Data from an earlier release may have an entry that's still waiting though its clerk is disabled.
-// Only an administrator can set it aside, since that's a fact in their name.
+// An entry may still be waiting though its clerk is disabled, if the disabling is under way, was
+// cut short, or was an earlier release's. Only an administrator can set it aside, since that's a
+// fact in their name.
 fn check_earlier_clerks(station: Station, round: Size, tx: Tx) {
   is_blocked = match station.stage {
     :entered_once(first) => access.is_disabled(tx, first.clerk)

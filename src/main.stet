@@ -33,7 +33,7 @@ fn sign_in(request: http.SignInRequest) -> auth.SignIn<Text> {
   members.identify_caller(request, database.members())
 }
 
-// Disabling a clerk may change every station at once, and there's no limit on their number.
+// An upgrade records a look at every waiting entry at once, and there's no limit on their number.
 const store_options = saved_state.Options { max_change_bytes: system.no_limit }
 
 fn main() {

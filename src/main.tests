@@ -863,24 +863,33 @@ test "an entry that races with a disabling either comes before it, or doesn't co
     sheet = sheet_json([5, 0, 0])
     _ = enter(center.ann, "n1", sheet)
     id = account_id(center.admin, "ann")
-    statuses = simulate(only: [], () => tasks.map_index(3, at => match at {
-      0 => center.admin.post("/accounts/{id}/disable", "").status()
-      1 => enter(center.bob, "n1", sheet).status()
-      else => enter(center.ann, "n2", sheet).status()
+    replies = simulate(only: [], () => tasks.map_index(3, at => match at {
+      0 => center.admin.post("/accounts/{id}/disable", "")
+      1 => enter(center.bob, "n1", sheet)
+      else => enter(center.ann, "n2", sheet)
     }))
 
     (by_ann, by_bob, aside) = ("entry by ann in 1", "entry by bob in 1", "set_aside by admin in 1")
-    is_accepted = anonymous().get("/stations/n1").text_at("status") == "accepted"
-    expect statuses[..2] == [204, 201] and statuses[2] is 201 | 401
-    expect story(center.sue, "n1").join(", ")
-      == if is_accepted { "{by_ann}, {by_bob}" } else { "{by_ann}, {aside}, {by_bob}" }
+    expect replies[0].status() == 204 and replies[2].status() is 201 | 401
+    expect "{outcome(replies[1])}: {story(center.sue, "n1").join(", ")}"
+      == match standing_of("n1") {
+        "accepted" => "accepted: {by_ann}, {by_bob}"
+        "entered_once" => "entered_once: {by_ann}, {aside}, {by_bob}"
+        else => "409 first_clerk_disabled: {by_ann}, {aside}"
+      }
+
     expect story(center.sue, "n2").join(", ")
-      == if statuses[2] == 201 { "{by_ann}, {aside}" } else { "" }
+      == if replies[2].status() == 201 { "{by_ann}, {aside}" } else { "" }
     expect anonymous().get("/stations/n2").text_at("status") == "awaiting"
   })
 }
 
-test "whatever fails, a clerk is disabled with all of their entries set aside, or neither"
+// The station's status after an entry, or else the refusal.
+fn outcome(reply: Reply) -> Text {
+  if reply.status() == 201 { standing(reply) } else { "{reply.status()} {reply.text_at("error")}" }
+}
+
+test "whatever fails, a clerk is shut out before any entry is set aside, and a retry finishes the job"
     with scenarios {
   set_time_limit(5m)
   with_server(() => {
@@ -888,17 +897,69 @@ test "whatever fails, a clerk is disabled with all of their entries set aside, o
     for station in ["n1", "n2", "s1"] { _ = enter(center.ann, station, sheet_json([5, 0, 0])) }
     _ = enter(center.bob, "n3", sheet_json([6, 0, 0]))
     _ = enter(center.ann, "n3", sheet_json([5, 0, 0]))
-    id = account_id(center.admin, "ann")
-    reply = simulate(() => center.admin.post("/accounts/{id}/disable", ""))
+    path = "/accounts/{account_id(center.admin, "ann")}/disable"
+    admin = center.admin.with_header("idempotency-key", "ann")
+    reply = simulate(() => admin.post(path, ""))
 
     is_disabled = center.admin.get("/accounts").json_at("accounts.1.disabled") == "true"
-    if reply.end is :status(204) { expect is_disabled }
-    expect codes_in(anonymous().get("/stations?status=entered_once")).join(" ")
-      == if is_disabled { "n3" } else { "n1 n2 s1" }
-    expect story(center.sue, "n3").size == if is_disabled { 3 } else { 2 }
-    for station in ["n1", "n2", "s1"] {
-      expect story(center.sue, station).size == if is_disabled { 2 } else { 1 }
+    is_done = standing_of("n1") == "awaiting"
+    if reply.end is :status(204) { expect is_done }
+    if is_done { expect is_disabled }
+    expect center.ann.get("/queue").status() == if is_disabled { 401 } else { 200 }
+    expect_anns_entries(center.sue, are_set_aside: is_done)
+    if is_disabled and not is_done {
+      expect_conflict(enter(center.bob, "n1", sheet_json([5, 0, 0])), "first_clerk_disabled")
     }
+
+    expect admin.post(path, "").status() == 204
+    expect_anns_entries(center.sue, are_set_aside: true)
+  })
+}
+
+fn expect_anns_entries(supervisor: TestClient, are_set_aside: Bool) {
+  expect codes_in(anonymous().get("/stations?status=entered_once")).join(" ")
+    == if are_set_aside { "n3" } else { "n1 n2 s1" }
+  expect story(supervisor, "n3").size == if are_set_aside { 3 } else { 2 }
+  for station in ["n1", "n2", "s1"] {
+    expect story(supervisor, station).size == if are_set_aside { 2 } else { 1 }
+  }
+}
+
+test "a disabling under another request's idempotency key changes nothing" with scenarios {
+  with_server(() => {
+    center = open_center()
+    _ = enter(center.ann, "n1", sheet_json([5, 0, 0]))
+    admin = center.admin.with_header("idempotency-key", "same")
+    expect disable(admin, "bob").status() == 204
+    expect_conflict(disable(admin, "ann"), "key_reused")
+    expect standing_of("n1") == "entered_once" and center.ann.get("/queue").status() == 200
+  })
+}
+
+// Each of the disablings takes several changes, and two of them are of the same clerk.
+test "disablings that overlap set each entry aside once" with scenarios {
+  set_time_limit(5m)
+  with_server(() => {
+    admin = log_in("admin")
+    open_for_two(admin, [100; 1001])
+    (ann, bob) = (hire(admin, "ann", "clerk"), hire(admin, "bob", "clerk"))
+    sue = hire(admin, "sue", "supervisor")
+    for number in 1..=1001 {
+      expect enter(ann, "n{number}", sheet_for_two()).status() == 201
+    }
+
+    for number in 1..=500 {
+      expect enter(bob, "n{number}", sheet_for_two(71)).status() == 201
+    }
+
+    names = ["ann", "bob", "ann"]
+    expect tasks.map_index(3, at => disable(admin, names[at]).status()) == [204, 204, 204]
+    for number in 1..=1001 {
+      expect story(sue, "n{number}").count(fact => fact == "set_aside by admin in 1")
+        == if number <= 500 { 2 } else { 1 }
+    }
+
+    expect latest_publication() == 1
   })
 }
 
@@ -1099,14 +1160,18 @@ test "a third entry that races with a disabling only agrees with that clerk if i
     bobs = (center.bob, sheet_json([6, 0, 0]))
     expect enter_all("n1", each([anns, bobs], [bobs, anns])) == "disputed"
     id = account_id(center.admin, "ann")
-    statuses = simulate(only: [], () => tasks.map_index(2, at => match at {
-      0 => center.admin.post("/accounts/{id}/disable", "").status()
-      else => enter(cat, "n1", anns.1).status()
+    replies = simulate(only: [], () => tasks.map_index(2, at => match at {
+      0 => center.admin.post("/accounts/{id}/disable", "")
+      else => enter(cat, "n1", anns.1)
     }))
 
-    expect statuses == [204, 201]
-    expect "{standing_of("n1")}: {story(center.sue, "n1")[2..].join(", ")}" is "accepted: entry by cat in 1"
-      | "disputed: set_aside by admin in 1, entry by cat in 1"
+    expect replies[0].status() == 204
+    expect "{outcome(replies[1])}: {story(center.sue, "n1")[2..].join(", ")}"
+      == match standing_of("n1") {
+        "accepted" => "accepted: entry by cat in 1"
+        "disputed" => "disputed: set_aside by admin in 1, entry by cat in 1"
+        else => "409 first_clerk_disabled: set_aside by admin in 1"
+      }
   })
 }
 

@@ -196,7 +196,7 @@ test "an earlier release's supervisor may have seen either entry of a dispute th
   var state = counting()
   _ = state.post("n1", fact("cat", :entry(Sheet { votes: [0, 0, 0], invalid: 0, cast: 0 })))
   state.begin_recording_looks(["ann"])
-  state.set_aside_entries(each("bob", "cat"), "admin", Moment.epoch())
+  expect state.set_aside_some_entries(each("bob", "cat"), "admin", Moment.epoch())
   expect broken_rule(state, :clerk, it => _ = it.post("n1", fact("ann", entry)))
     == "nobody enters a sheet after being shown a waiting entry"
 }
