@@ -1356,6 +1356,53 @@ test "a clerk is only barred by a waiting entry that was on a page that they rea
   })
 }
 
+test "those who read a disabled clerk's entry can't copy it, until there's a recount"
+    with scenarios {
+  with_server(() => {
+    admin = log_in("admin")
+    open_for_two(admin, [100; 5])
+    (ann, bob, dee) =
+      (hire(admin, "ann", "clerk"), hire(admin, "bob", "clerk"), hire(admin, "dee", "clerk"))
+    (sue, sam) = (hire(admin, "sue", "supervisor"), hire(admin, "sam", "supervisor"))
+    sheet = sheet_for_two()
+
+    // Sue reads Dee's entry while it's waiting, and Sam once it's been set aside.
+    for station in ["n1", "n2"] { expect enter(dee, station, sheet).status() == 201 }
+    expect story(sue, "n1").size == 1
+    expect disable(admin, "dee").status() == 204
+    expect standing_of("n1") == "awaiting" and standing_of("n2") == "awaiting"
+    expect story(sam, "n1").size == 2
+    for name in ["sue", "sam"] { expect_moved(admin, name, ["clerk"]) }
+    for reader in [sue, sam] { expect_conflict(enter(reader, "n1", sheet), "figures_seen") }
+    expect standing_of("n1") == "awaiting"
+    expect enter_all("n2", [(sue, sheet), (sam, sheet)]) == "accepted" and latest_publication() == 2
+
+    // Neither can make the second entry, though they never saw the new first.
+    expect enter_all("n1", [(ann, sheet)]) == "entered_once"
+    start([])
+    expect codes_in(bob.get("/queue")) == ["n1"]
+    for reader in [sue, sam] {
+      expect codes_in(reader.get("/queue")).is_empty()
+      expect_conflict(enter(reader, "n1", sheet), "figures_seen")
+    }
+
+    expect enter_all("n1", [(bob, sheet)]) == "accepted" and latest_publication() == 3
+    expect anonymous().get("/results").int_at("total.votes.ada") == 140
+    expect_conflict(enter(sue, "n1", sheet), "entries_complete")
+
+    // A recount ends the bar.
+    expect enter_all("n3", [(ann, sheet)]) == "entered_once"
+    expect_moved(admin, "sam", ["supervisor"])
+    expect story(sam, "n3").size == 1 and order(sam, "recounts", "n3").status() == 201
+    expect_moved(admin, "sam", ["clerk"])
+    recounted = sheet_for_two(round: 2)
+    expect enter_all("n3", [(sam, recounted), (ann, recounted)]) == "accepted"
+    results = anonymous().get("/results")
+    expect results.int_at("publication") == 4 and results.int_at("total.votes.ada") == 210
+    expect results.int_at("total.registered.outstanding") == 200
+  })
+}
+
 test "an entry that races with its clerk's move either comes before it, or gets 403"
     with scenarios {
   with_server(() => {
