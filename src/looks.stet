@@ -11,12 +11,10 @@ const any_earlier_supervisor = ""
 
 // Returns what has to be recorded before the viewer is shown these facts about a station.
 pub fn State.new_looks(self, viewer: Str, code: Str, facts: [Fact]) -> List<Look> {
-  // No waiting entry among them goes unrecorded.
+  // No entry among them goes unrecorded, unless its round can never take another.
   claim if succeeds and @ledger.stations.row(code) is some(shown) {
     every fact in facts {
-      if fact.act is :entry(_)
-          and fact.round == shown.round
-          and shown.stage.has_waiting_clerk(fact.by) {
+      if fact.act is :entry(_) and fact.round == shown.round and not shown.stage.is_closed() {
         @looks.row((viewer, code, fact.round, fact.by)) is not none
           or result.has((viewer, code, fact.round, fact.by))
       }
@@ -57,10 +55,7 @@ pub fn State.begin_recording_looks(edit self, supervisors: [Text]) {
 // Whether the viewer may have been shown an entry that's still waiting at this station.
 pub fn State.has_shown_entry(self, viewer: Str, code: Str, station: Station) -> Bool {
   claim every clerk: Text {
-    if station.stage.has_waiting_clerk(clerk)
-        and @looks.row((viewer, code, station.round, clerk)) is not none {
-      result
-    }
+    if @looks.row((viewer, code, station.round, clerk)) is not none { result }
   }
 
   @has_look(viewer, code, station)

@@ -1643,6 +1643,24 @@ test "every reply is the model's, when a clerk has been a supervisor" with scena
   ]))
 }
 
+test "every reply is the model's, at whatever point in a round a clerk read its facts"
+    with scenarios {
+  set_time_limit(5m)
+  (sheet, other) = (all_for(:ada), all_for(:bo))
+  events: List<Step> = [
+    :by_ann(:n1, sheet),
+    :replace_ann,
+    :by_bob(:n1, other),
+    :by_ann(:n1, sheet),
+    :replace_bob,
+  ]
+  done = each(0..=events.size)
+  reads_at = each(0..=done)
+  ending: List<Step> = [:read_worklists, :by_cat(:n1, sheet), :recount(:n1), :by_cat(:n1, sheet)]
+  steps = events[..reads_at] + [Step.cat_supervises(:n1)] + events[reads_at..done] + ending
+  with_server(() => model.expect_same_night(:any_vote, steps))
+}
+
 type Steps = List<Step> where it.size <= 14
 
 // `last` is entered at each station that's still awaiting its sheet, and Cat settles any dispute,

@@ -76,13 +76,14 @@ fn Paper.figures(self, place: Place) -> Figures {
 
 // ## Stations and totals
 
-// `entries` are those of the current round, with their clerks' names. `read_by_cat` has the entries
-// that there were when Cat last read its facts in that round.
+// `entries` are those of the current round, with their clerks' names. `has_figures` is whether that
+// round has had any, even one that was set aside, and `is_read_by_cat` whether Cat has read one.
 data Row {
   place: Place,
   round: Int = 1,
   entries: List<(Text, Figures)> = [],
-  read_by_cat: List<(Text, Figures)> = [],
+  has_figures: Bool = false,
+  is_read_by_cat: Bool = false,
   is_annulled: Bool = false,
 }
 
@@ -112,9 +113,7 @@ fn Row.has_entry_by(self, clerk: TestClient) -> Bool {
   @entries.any(entry => entry.0 == clerk.name)
 }
 
-fn Row.is_known_to(self, clerk: TestClient) -> Bool {
-  clerk.name == "cat" and @entries.any(entry => @read_by_cat.has(entry))
-}
+fn Row.is_known_to(self, clerk: TestClient) -> Bool { clerk.name == "cat" and @is_read_by_cat }
 
 fn Row.sheet(self) -> Figures? {
   if @status() == "accepted" { @agreed() } else { none }
@@ -390,6 +389,7 @@ fn Night.enter(edit self, clerk: TestClient, place: Place, figures: Figures) {
   }
 
   row.entries.push((clerk.name, figures))
+  row.has_figures = true
   expect reply.status() == 201 and reply.body == row.json()
   @record(row, "entry", clerk, ("sheet", figures.json().finish()))
 }
@@ -419,7 +419,7 @@ fn Night.supervise(edit self, looks_at: Place?) {
   if looks_at is some(place) {
     @expect_facts(@cat, place)
     edit row = @rows[Int(place)]
-    row.read_by_cat = row.entries
+    row.is_read_by_cat = row.has_figures
   }
 
   expect move_to(@center.admin, "cat", "clerk").status() == 200

@@ -130,8 +130,11 @@ pub fn Station.after(self, fact: Fact) -> Station {
   }
 
   // No clerk can undo a hold, an acceptance or an annulment, and a supervisor always can.
-  claim if fact.act is :entry(_) and @stage is :held(_) | :accepted(_, _) | :annulled { fails }
+  claim if fact.act is :entry(_) and @stage.is_closed() { fails }
   claim if fact.act is :recount(_) and fact.round == @round { succeeds }
+
+  // A round that's closed to entries stays closed.
+  claim if succeeds and @stage.is_closed() and result.round == @round { result.stage.is_closed() }
 
   // Only an entry that's still waiting can be set aside.
   claim if fact.act is :set_aside_of(clerk) and fact.round == @round {
@@ -247,6 +250,8 @@ pub fn a_round_has_three_entries_at_most(blank: Station, facts: [Fact]) -> Proof
 }
 
 // ## Terms for the claims
+
+pub spec fn Stage.is_closed(self) -> Bool { self is :held(_) | :accepted(_, _) | :annulled }
 
 spec fn Stage.has_waiting_sheet(self, sheet: Sheet) -> Bool {
   (self is :entered_once(only) and only.sheet == sheet)
