@@ -1,11 +1,7 @@
 # Notes
 
 ## Open questions about the spec
-- **May a worker enter a sheet whose waiting figures they read as a supervisor?** The ticket on moves
-  gives a moved worker the clerk's routes, with no exception. But they could then copy a first entry,
-  or pick the winner of a dispute, against rule 11 and the spec's "separately". So the move goes
-  through, and just that entry is refused (rule 12). Is that what you want? It means that reading a
-  waiting entry is now recorded.
+None.
 
 ## Rules that must always hold
 1. Every district, regional and national total is the exact sum of its accepted stations.
@@ -29,8 +25,8 @@
 10. A round never has more than three entries, besides any that were set aside.
 11. A third clerk learns nothing about the earlier figures before entering, not even which of them
     differ.
-12. Nobody makes a second or a third entry at a station where they were shown an entry that's still
-    waiting, whatever their role was then.
+12. Whoever was shown an entry, waiting or set aside, makes no entry at that station in that round, not
+    even a first, whatever their role was then.
 13. One account never counts as two clerks, however often it's moved.
 14. A move changes no station's status, no fact and no total, and publishes nothing.
 15. No move makes or unmakes an administrator, or lets a disabled account back in.
@@ -47,8 +43,8 @@
 - The administrator sets the winning rule before the count. A share is of the region's valid votes. A
   national lead is more votes than any other candidate, and needn't be a majority.
 - The administrator creates the accounts, picks their first passwords, and vouches that two accounts
-  are two people. They also vouch that they don't use a supervisor's account. There's no password
-  reset.
+  are two people. They also vouch that they don't use a supervisor's account, and for a worker's new
+  account, which isn't barred by what the old one was shown. There's no password reset.
 - No entry can be corrected. If a round's two entries differ, the station is `disputed`, and takes one
   more from a third clerk. An outvoted entry stays among the facts.
 - A sheet is only judged once two entries agree in every figure. Its doubt is the first of these that
@@ -60,8 +56,8 @@
 - Invalid ballots count toward the register's limit, but not toward a share.
 - An entry must give a figure for every candidate.
 - An entry, a recount or an annulment that names any round but the station's current one gets 409.
-- A supervisor may recount or annul a station at any stage, but can't annul it twice in one round. The
-  same clerks may enter a recount.
+- A supervisor may recount or annul a station at any stage, even one that they entered, but can't
+  annul it twice in one round. The same clerks may enter a recount.
 - An administrator gets 403 for a recount, an annulment and a station's facts. Any recount or
   annulment of theirs that's already on record stays in force.
 - The voters of a held, disputed or once-entered station are outstanding. Each may vote for anyone or
@@ -81,8 +77,8 @@
   earlier release's. An entry at such a station gets 409 `first_clerk_disabled`, until theirs is set
   aside or the station is recounted. It's in the clerks' queues meanwhile.
 - A clerk's queue has the `entered_once` and `disputed` stations where they have no entry in the
-  current round, and haven't been shown a waiting one. Its `status` has to be one of those two, so an
-  empty one gets 400.
+  current round, and haven't been shown one. Its `status` has to be one of those two, so an empty one
+  gets 400.
 - A supervisor's holds show each held station's entries from its current round, except those that were
   set aside.
 - The queue and the holds put the most registered voters first, and break ties by code. Like
@@ -95,15 +91,16 @@
   administrator's account, 409 `account_disabled`. Otherwise, asking for the role that they have gets
   200 and changes nothing.
 - A worker's write that's under way as they're moved either comes before the move, or gets 403.
-- An entry that rule 12 forbids gets 409 `figures_seen`, unless it gets `wrong_round` or `same_clerk`.
-  Only a page of the station's facts that had the waiting entry on it counts as being shown it. The bar
-  ends when that entry is set aside or the station is recounted, so a worker who looked over a hold may
-  enter its recount.
-- The first time that a supervisor is shown a waiting entry, that's saved before the reply. If it can't
-  be, the request fails as a write would, and shows nothing. Since a station's facts may save, `HEAD`
-  gets 405 there.
+- A worker who has been shown entries can still be moved. An entry that rule 12 forbids gets 409
+  `figures_seen`, unless it's refused for another reason. Only a page of the station's facts that had
+  the entry on it counts as being shown it. A recount ends the bar, so a worker who looked over a hold
+  may enter its recount.
+- The first time that a supervisor is shown an entry of a round that still takes entries, that's saved
+  before the reply. If it can't be, the request fails as a write would, and shows nothing. Since a
+  station's facts may save, `HEAD` gets 405 there.
 - An earlier release didn't record who read what. So whoever was a supervisor at the upgrade is taken
-  to have been shown every entry that was waiting then.
+  to have been shown every entry that was waiting then. Nobody is barred for reading, under an earlier
+  release, an entry that had already been set aside.
 - An `Idempotency-Key` is remembered for a day. An account that uses over 100,000 in that time gets 429.
 - The count can't open until every region has a station, and a region with stations can't be dropped.
 - A code is 1 to 40 lower-case letters, digits or hyphens. A station's is unique in the country, and a

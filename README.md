@@ -83,11 +83,11 @@ changes nothing in the count. Their waiting entries still count, and their recou
 in force. Disabling the account sets those entries aside, whatever its role is by then. An
 administrator's account gets 403, and any other disabled one gets 409 `account_disabled`.
 
-Entry stays blind. A worker who read a waiting entry among a station's facts can't make the second or
-the third there. That gets 409 `figures_seen`, and the station isn't in their queue. They can enter any
-other station, and that one after a recount, unless they've read a waiting entry of the new round. An
-earlier release didn't record who read what, so its supervisors are taken to have read every entry
-that's waiting at the upgrade.
+Entry stays blind. A worker who read an entry among a station's facts, waiting or set aside, can't enter
+that station in that round, not even first. That gets 409 `figures_seen`, and the station isn't in
+their queue. They can enter any other station, and that one after a recount, unless they've read an
+entry of the new round. An earlier release didn't record who read what, so its supervisors are taken to
+have read every entry that's waiting at the upgrade.
 
 ### A clerk who forgets their password
 There's no password reset. Disable the old account first, and then make a new one. Disabling sets aside
@@ -166,9 +166,10 @@ What's proved is this:
   any route, posts more than 500 facts. That a disabled clerk can't post, and that the route takes
   every step before its 204, are only tested.
 - **Moves.** The check on a move refuses an administrator's account and a disabled one. A worker who is
-  on record as having seen a waiting entry can't enter that sheet until the entry is set aside or the
-  station is recounted. That record is never lost. That the routes make the check, and record an entry
-  before they show it, are only tested.
+  on record as having seen an entry can't enter that station in that round. The record that's worked out
+  for a page of facts leaves out no entry of a round that could still take one, and once saved it's
+  never lost. That the routes make the check, and save the record before they show the page, are only
+  tested.
 - **Recounts and annulments.** A recount begins the next round with no entries, and an annulment
   leaves the station annulled. A held, accepted or annulled station takes no entry until a recount.
 - **The setup.** An election is saved just as it was given. So are a district's stations and voters,

@@ -16,7 +16,7 @@ pub fn add_routes(edit router: http.Router<Text>) {
   router.write("POST /stations/:code/entries", enter_sheet)
   router.write("POST /stations/:code/recounts", order_recount)
   router.write("POST /stations/:code/annulments", annul)
-  router.write("GET /stations/:code/facts", list_facts)  // It records who saw a waiting entry.
+  router.write("GET /stations/:code/facts", list_facts)  // It records who saw an entry.
 }
 
 data NewEntry is Json { round: Size, votes: Map<Text, Figure>, invalid: Figure, cast: Figure }
@@ -53,10 +53,10 @@ fn check_earlier_clerks(station: Station, round: Size, tx: Tx) {
   }
 }
 
-// The clerk may have read this station's facts as a supervisor. An entry in the wrong round, or a
-// clerk's second, is left to get its usual refusal.
+// The clerk may have read this station's facts as a supervisor. An entry that the station wouldn't
+// take anyway is left to get its usual refusal.
 fn check_is_blind(state: State, code: Code, station: Station, round: Size, tx: Tx) {
-  if round == station.round
+  if station.takes_entries_in(round)
       and not station.has_waiting_entry(tx.user_id)
       and state.has_shown_entry(tx.user_id, code, station) {
     fail error.conflict(
@@ -124,7 +124,7 @@ data FactView is Json {
 data FactPage is Json { facts: List<FactView>, next: Text? }
 
 // Only this route and a supervisor's holds show figures that haven't been accepted. A held station
-// takes no more entries in its round, so only this one can show a waiting entry.
+// takes no more entries in its round, so only this one can show an entry that could be copied.
 fn list_facts(supervisor: Supervisor, request: Request, code: Code, paging: Paging) -> FactPage {
   (election, page, looks) = database.read(request, state => {
     if not state.ledger.stations.has(code) { fail error.not_found() }

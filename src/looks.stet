@@ -1,5 +1,5 @@
-// Who has been shown which waiting entry. A supervisor may later be moved to clerk, and could then
-// copy a first entry, or pick the winner of a dispute.
+// Who has been shown which entry. A supervisor may later be moved to clerk, and could then copy an
+// entry, even one that's been set aside, or pick the winner of a dispute.
 part of state
 
 // A viewer's id, and then the station, the round and the clerk's id of the entry that they were
@@ -24,9 +24,8 @@ pub fn State.new_looks(self, viewer: Str, code: Str, facts: [Fact]) -> List<Look
   station = error.found(@ledger.stations.get(code))
   facts.filter_map(fact => {
     look: Look = (viewer, code, fact.round, fact.by)
-    is_waiting =
-      fact.act is :entry(_) and fact.round == station.round and station.has_waiting_entry(fact.by)
-    if is_waiting and not @looks.has(look) { look } else { none }
+    could_be_copied = fact.act is :entry(_) and station.takes_entries_in(fact.round)
+    if could_be_copied and not @looks.has(look) { look } else { none }
   })
 }
 
@@ -52,7 +51,7 @@ pub fn State.begin_recording_looks(edit self, supervisors: [Text]) {
   @records_looks = true
 }
 
-// Whether the viewer may have been shown an entry that's still waiting at this station.
+// Whether the viewer may have been shown any entry of this station's current round.
 pub fn State.has_shown_entry(self, viewer: Str, code: Str, station: Station) -> Bool {
   claim every clerk: Text {
     if @looks.row((viewer, code, station.round, clerk)) is not none { result }
@@ -63,8 +62,5 @@ pub fn State.has_shown_entry(self, viewer: Str, code: Str, station: Station) -> 
 }
 
 fn State.has_look(self, viewer: Str, code: Str, station: Station) -> Bool {
-  (station.stage is :entered_once(first) | :disputed(first, _)
-      and @looks.has((viewer, code, station.round, first.clerk)))
-    or (station.stage is :disputed(_, second)
-      and @looks.has((viewer, code, station.round, second.clerk)))
+  @looks.count_under((viewer, code, station.round)) > 0
 }

@@ -1321,7 +1321,8 @@ test "a supervisor who has read a waiting entry can't enter that sheet as a cler
   })
 }
 
-test "a clerk is only barred by a waiting entry that was on a page that they read" with scenarios {
+test "a clerk is only barred by an entry of this round that was on a page that they read"
+    with scenarios {
   with_server(() => {
     center = open_center()
     Center { admin, ann, bob, sue } = center
@@ -1348,11 +1349,31 @@ test "a clerk is only barred by a waiting entry that was on a page that they rea
     expect codes_in(sue.get("/queue")) == ["n1", "n2"]
 
     expect disable(admin, "cat").status() == 204
-    expect codes_in(sue.get("/queue")) == ["n1", "n2", "n3"]
-    expect_conflict(enter(sue, "s1", sheet), "figures_seen")
-    for (station, entry) in [("n1", recounted), ("n2", recounted), ("n3", sheet)] {
-      expect enter_all(station, [(sue, entry)]) == "accepted"
-    }
+    expect codes_in(sue.get("/queue")) == ["n1", "n2"]
+    for station in ["n3", "s1"] { expect_conflict(enter(sue, station, sheet), "figures_seen") }
+    for station in ["n1", "n2"] { expect enter_all(station, [(sue, recounted)]) == "accepted" }
+  })
+}
+
+test "a reader's entry that would be refused anyway keeps its error" with scenarios {
+  with_server(() => {
+    center = open_center()
+    Center { admin, ann, bob, sue } = center
+    (sheet, wrong) = (sheet_json([5, 0, 0]), sheet_json([5, 0, 0], cast: 6))
+    for station in ["n1", "n2", "n3"] { _ = enter(ann, station, wrong) }
+    _ = enter(hire(admin, "cat", "clerk"), "s1", sheet)
+    for station in ["n1", "n2", "n3", "s1"] { expect story(sue, station).size == 1 }
+    expect enter_all("n1", [(bob, wrong)]) == "held does_not_add_up"
+    expect order(sue, "annulments", "n2").status() == 201
+    expect_moved(admin, "ann", ["supervisor"])
+    expect story(ann, "n3").size == 1
+    for name in ["ann", "sue"] { expect_moved(admin, name, ["clerk"]) }
+    disable_the_old_way(account_id(admin, "cat"))
+
+    expect_conflict(enter(sue, "n1", sheet), "entries_complete")
+    expect_conflict(enter(sue, "n2", sheet), "annulled")
+    expect_conflict(enter(ann, "n3", sheet), "same_clerk")
+    expect_conflict(enter(sue, "s1", sheet), "first_clerk_disabled")
   })
 }
 

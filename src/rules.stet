@@ -169,7 +169,8 @@ inline fn look_rules(before: State, after: State, edit tx: Tx) {
       and before.has_shown_entry(fact.by, code, station))
   })
 
-  kept_blind = tx.keeps_rule("nobody enters a sheet after being shown a waiting entry", is_blind)
+  kept_blind =
+    tx.keeps_rule("nobody enters a station in a round whose entry they were shown", is_blind)
   proved require kept_blind
 }
 

@@ -166,18 +166,27 @@ fn State.show(edit self, viewer: Str, code: Str) {
   @record_looks(@new_looks(viewer, code, @facts.all().under(code).values()))
 }
 
-test "nobody enters a sheet after being shown a waiting entry" {
+test "nobody enters a station in a round whose entry they were shown" {
   (viewer, code) = (each("ann", "sue"), each("n1", "n2"))
   var state = counting()
   _ = state.post("n2", fact("bob", entry))
+  set_aside = each("never", "before", "after")
+  if set_aside == "before" {
+    expect state.set_aside_some_entries("bob", "admin", Moment.epoch())
+  }
+
   state.show(viewer, code)
+  if set_aside == "after" {
+    expect state.set_aside_some_entries("bob", "admin", Moment.epoch())
+  }
+
   if each(true, false) {
     _ = state.post("n1", fact("cat", :entry(Sheet { votes: [0, 0, 0], invalid: 0, cast: 0 })))
   }
 
   expect broken_rule(state, :clerk, it => _ = it.post("n1", fact("ann", entry)))
     == if viewer == "ann" and code == "n1" {
-      "nobody enters a sheet after being shown a waiting entry"
+      "nobody enters a station in a round whose entry they were shown"
     } else {
       ""
     }
@@ -198,7 +207,7 @@ test "an earlier release's supervisor may have seen either entry of a dispute th
   state.begin_recording_looks(["ann"])
   expect state.set_aside_some_entries(each("bob", "cat"), "admin", Moment.epoch())
   expect broken_rule(state, :clerk, it => _ = it.post("n1", fact("ann", entry)))
-    == "nobody enters a sheet after being shown a waiting entry"
+    == "nobody enters a station in a round whose entry they were shown"
 }
 
 test "a sheet has one figure for each candidate" {

@@ -69,6 +69,10 @@ pub fn Station.status(self) -> Status {
   }
 }
 
+pub fn Station.takes_entries_in(self, round: Size) -> Bool {
+  round == @round and @stage is :awaiting | :entered_once(_) | :disputed(_, _)
+}
+
 // Whether this clerk has an entry here that's waiting for a second or a third.
 pub fn Station.has_waiting_entry(self, clerk: Str) -> Bool {
   claim result == @stage.has_waiting_clerk(clerk)

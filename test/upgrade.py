@@ -55,9 +55,11 @@ try:
     assert night.read_list("/queue?", cy) == ["n6"] and night.read_list("/queue?", sue) == ["n3"]
     refused = call("POST", "/stations/n6/entries", {"round": 1, **sheet(71)}, sue, status=409)
     assert refused["error"] == "figures_seen"
-    night.move(admin, "sue", "supervisor")
 
     call("POST", f"/accounts/{night.account_id(admin, 'ann')}/disable", token=admin)
+    refused = call("POST", "/stations/n6/entries", {"round": 1, **sheet(71)}, sue, status=409)
+    assert refused["error"] == "figures_seen"
+    night.move(admin, "sue", "supervisor")
     assert story("n6") == start + [("set_aside", "admin", "ann")]
 finally:
     server.kill()
