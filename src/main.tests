@@ -5,7 +5,8 @@ import server/access_test { Customer }
 import server/request_search
 import server/rules
 import server/scenarios {
-  Reply, TestClient, anonymous, kill, main_host, power_loss, set_disk_fault, start, wait,
+  Reply, TestClient, anonymous, checkpoint, kill, main_host, power_loss, set_disk_fault, start,
+  wait,
 }
 import server/two_worlds
 import ./center {
@@ -224,6 +225,42 @@ test "a start that adds an administrator shuts out the earlier one" with scenari
     accounts = log_in("chief").get("/accounts")
     expect accounts.json_at("accounts.0.disabled") == "true"
     expect accounts.json_at("accounts.1.disabled") == "false"
+  })
+}
+
+// Restarts with these settings. Returns the error that the server exits with, or none if it serves.
+fn try_start(name: Str, password: Str) -> Text? {
+  kill()
+  since = checkpoint()
+  start(["ADMIN_NAME={name}", "ADMIN_PASSWORD={password}"])
+  [code] = since.exit_codes() else return none
+  expect code != 0 and anonymous().get("/healthz").end is not :status(_)
+  since.log_lines().last() else ""
+}
+
+// Expects a start to fail, and to name this setting alone. Then starts with no ADMIN_NAME.
+fn expect_refused_start(name: Str, password: Str, at_fault: Str) {
+  said = try_start(name, password) else "it serves"
+  for setting in ["ADMIN_NAME", "ADMIN_PASSWORD"] {
+    expect said.contains(setting) == (setting == at_fault)
+  }
+
+  start(["ADMIN_NAME="])
+}
+
+test "a start that can't replace the administrator fails, and changes no account" with scenarios {
+  with_server(() => {
+    center = open_center()
+    admin = center.admin
+    _ = center.enter_twice("n1", sheet_json([5, 0, 0]))
+    (accounts, results) = (admin.get("/accounts").body, anonymous().get("/results").body)
+    expect_refused_start("bob", "a long password", at_fault: "ADMIN_NAME")
+    expect_refused_start("chief", "short", at_fault: "ADMIN_PASSWORD")
+    expect try_start("admin", "short") is none and admin.get("/accounts").body == accounts
+
+    expect try_start("chief", "chief password") is none and admin.get("/accounts").status() == 401
+    expect_refused_start("admin", "admin password", at_fault: "ADMIN_NAME")
+    expect try_log_in("chief").status() == 200 and anonymous().get("/results").body == results
   })
 }
 
