@@ -5,8 +5,8 @@ import server/access_test { Customer }
 import server/request_search
 import server/rules
 import server/scenarios {
-  Reply, TestClient, anonymous, checkpoint, kill, main_host, power_loss, set_disk_fault, start,
-  wait,
+  Reply, TestClient, anonymous, as_user, checkpoint, kill, main_host, power_loss, set_disk_fault,
+  start, wait,
 }
 import server/two_worlds
 import ./center {
@@ -296,12 +296,59 @@ test "after any two starts, the administrator who was added last is the only one
       name = each("", "admin", "ann", "chief", "boss")
       has_good_password = each(true, false)
       password = if has_good_password { "{name} password" } else { "x" }
-      start(["ADMIN_NAME={name}", "ADMIN_PASSWORD={password}"])
+      is_used = (workers + administrators).any(it => it.name == name)
+      if name == "" or name == administrators[administrators.size - 1].name {
+        expect try_start(name, password) is none
+      } else if is_used or not has_good_password {
+        expect_refused_start(name, password, if is_used { "ADMIN_NAME" } else { "ADMIN_PASSWORD" })
+      } else {
+        expect try_start(name, password) is none
+        administrators.push(log_in(name))
+      }
 
-      is_new = name != "" and not (workers + administrators).any(it => it.name == name)
-      if is_new and has_good_password { administrators.push(log_in(name)) }
       expect_in_office(workers, administrators)
     }
+  })
+}
+
+test "a server only starts with a working administrator's name, however it's written"
+    with scenarios {
+  set_time_limit(5m)
+  with_server(() => {
+    admin = log_in("admin")
+    for name in ["dee", "bo@example.com"] { _ = hire(admin, name, "supervisor") }
+    expect disable(admin, "dee").status() == 204
+    accounts = admin.get("/accounts").body
+
+    password = each("a long password", "short", "password", "")
+    name =
+      each("Admin", "DEE", "bo@example.com", " ", "two\nlines", "x".repeat(400), "cy@example.com")
+    if name == "Admin" {
+      expect try_start(name, password) is none
+    } else if name != "cy@example.com" {
+      expect_refused_start(name, password, at_fault: "ADMIN_NAME")
+    } else if password != "a long password" {
+      expect_refused_start(name, password, at_fault: "ADMIN_PASSWORD")
+    } else {
+      for later in [password, ""] { expect try_start(name, later) is none }
+      reply = anonymous().post("/login", "name={name}&password=a+long+password", :form)
+      expect as_user("cy").with_login(reply).get("/accounts").status() == 200
+      return
+    }
+
+    expect admin.get("/accounts").body == accounts
+  })
+}
+
+test "the very first start names the setting at fault too" with scenarios {
+  scenarios.run(main, () => {
+    expect_refused_start(" ", "a long password", at_fault: "ADMIN_NAME")
+    for password in ["", "short"] {
+      expect_refused_start("admin", password, at_fault: "ADMIN_PASSWORD")
+    }
+
+    expect try_start("admin", "admin password") is none
+    expect log_in("admin").get("/accounts").int_at("accounts.size") == 1
   })
 }
 
@@ -873,13 +920,14 @@ test "the count goes on through disabled clerks and a new administrator" with sc
     expect enter(bob, "n4", sheet_for_two(round: 2)).status() == 201
     expect anonymous().get("/results").body == results and story(sue, "n1") == n1_story
 
-    for (name, password) in [
-      ("admin", "a long password"),
-      ("bob", "a long password"),
-      ("", "a long password"),
-      ("boss", "x"),
+    for (name, password, serves) in [
+      ("admin", "a long password", false),
+      ("bob", "a long password", false),
+      ("", "a long password", true),
+      ("boss", "x", false),
     ] {
-      start(["ADMIN_NAME={name}", "ADMIN_PASSWORD={password}"])
+      expect (try_start(name, password) is none) == serves
+      start(["ADMIN_NAME="])
       expect chief.get("/accounts").body == accounts.body
     }
   })
@@ -1000,15 +1048,13 @@ test "disablings that overlap set each entry aside once" with scenarios {
   })
 }
 
-test "whatever fails during a start, there's exactly one administrator" with scenarios {
+test "whatever fails during a start, a server that serves has just the new administrator"
+    with scenarios {
   set_time_limit(5m)
   with_server(() => {
     admin = log_in("admin")
     simulate(() => start(["ADMIN_NAME=chief", "ADMIN_PASSWORD=chief password"]))
-    expect_in_office(
-      [],
-      if try_log_in("chief").status() == 200 { [admin, log_in("chief")] } else { [admin] },
-    )
+    expect_in_office([], [admin, log_in("chief")])
   })
 }
 
