@@ -32,6 +32,7 @@ None.
 15. No move makes or unmakes an administrator, or lets a disabled account back in.
 16. However much a clerk has entered, disabling shuts them out within seconds, and other writes don't
     wait for the whole job. So no change posts more than 500 facts.
+17. A server that starts with an `ADMIN_NAME` has a working administrator of that name.
 
 ## Other rules
 - A recount carries no figures. It sets the station's sheet aside, and two clerks then enter the
@@ -101,6 +102,9 @@ None.
 - An earlier release didn't record who read what. So whoever was a supervisor at the upgrade is taken
   to have been shown every entry that was waiting then. Nobody is barred for reading, under an earlier
   release, an entry that had already been set aside.
+- `ADMIN_NAME` is matched as a login's name is, so case doesn't matter. One that no account could have,
+  such as a space, stops the start, and so does a new administrator who can't be saved. If the name and
+  the password are both at fault, the error names `ADMIN_NAME`.
 - An `Idempotency-Key` is remembered for a day. An account that uses over 100,000 in that time gets 429.
 - The count can't open until every region has a station, and a region with stations can't be dropped.
 - A code is 1 to 40 lower-case letters, digits or hyphens. A station's is unique in the country, and a

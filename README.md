@@ -106,9 +106,13 @@ release has started on the data, an earlier one won't.
 ### Replacing the administrator
 If the administrator's password is lost or stolen, restart with an `ADMIN_NAME` that has never been
 used, and a new `ADMIN_PASSWORD`. That adds an administrator, and disables every earlier one and ends
-their sessions. Log in to make sure: if the name was used before or the password is refused, the
-server still starts, but adds and disables nobody. The clerks and supervisors stay, so look over
-`GET /accounts`, and disable any that you can't vouch for. No route disables an administrator.
+their sessions. The clerks and supervisors stay, so look over `GET /accounts`, and disable any that you
+can't vouch for. No route disables an administrator.
+
+If `ADMIN_NAME` is a worker's or a disabled account's, or is new and its password is missing or refused,
+the server exits before it serves. It names the setting at fault, and changes no account. So after a
+replacement, take the old name out of your start script. A working administrator's name, an empty one or
+none starts the server with the accounts as they are.
 
 ## Routes
 | Who | Route | What it does |
@@ -197,7 +201,8 @@ What's proved is this:
 election, and each fact is in its author's name and suits their role. A move changes no station,
 fact, total or publication, and makes no administrator. The election's regions cover every station, so
 that a verdict leaves no voter out. Two proved things are checked again in other words: each verdict,
-by a separate calculation, and that each change to a total is published.
+by a separate calculation, and that each change to a total is published. Every start checks that
+`ADMIN_NAME`, if it's given, is a working administrator's.
 
 **Only tested:**
 - That a verdict comes as early as it can, and that each best and worst finish can really happen,
@@ -209,7 +214,8 @@ by a separate calculation, and that each change to a total is published.
 - That data from the release before third entries still reads rightly, and that its supervisors can't
   enter the sheets that it left waiting. test/upgrade.py starts on some.
 - That no route shows anyone but a supervisor unaccepted figures.
-- That a new administrator shuts out the earlier ones, and nobody else.
+- That a new administrator shuts out the earlier ones, and nobody else, and which setting a refused
+  start names.
 - What survives races, crashes and disk faults. That includes a disabling that's cut short, and then
   finished by another.
 - How soon a clerk is shut out, and how long other writes wait.
