@@ -117,6 +117,24 @@ test "only an administrator adds accounts, and only for clerks and supervisors" 
   })
 }
 
+test "a login and the refusal of a role both name roles rightly" with scenarios {
+  with_server(() => {
+    admin = open_center().admin
+    for (name, role) in [("ann", "clerk"), ("sue", "supervisor"), ("admin", "administrator")] {
+      reply = try_log_in(name)
+      expect reply.text_at("role") == role
+      expect as_user(name).with_login(reply).post("/logout", "").status() == 204
+    }
+
+    for reply in [
+      move_to(admin, "ann", "boss"),
+      admin.post("/accounts", account_json("eve", "boss")),
+    ] {
+      expect reply.status() == 400 and not reply.body.contains("administrator")
+    }
+  })
+}
+
 test "logging out ends that session, and not the clerk's others" with scenarios {
   with_server(() => {
     center = open_center()
