@@ -135,6 +135,42 @@ test "a login and the refusal of a role both name roles rightly" with scenarios 
   })
 }
 
+test "every reply that shows an account shows it as the list does" with scenarios {
+  with_server(() => {
+    admin = log_in("admin")
+    role = each("clerk", "supervisor")
+    added = admin.post("/accounts", account_json("ann", role))
+    listed = admin.get("/accounts").json_at("accounts.1")
+    expect added.body == listed and move_to(admin, "ann", role).body == listed
+
+    change = `{"old_password": "ann password", "new_password": "only ann knows"}`
+    for reply in [try_log_in("ann"), log_in("ann").post("/password", change)] {
+      expect reply.body == listed.replace("}", ",\"token\":{reply.json_at("token")}}")
+    }
+  })
+}
+
+test "a refusal offers just the roles that the route would take" with scenarios {
+  with_server(() => {
+    admin = open_center().admin
+    is_move = each(true, false)
+    roles = Role.all.map(role => role.name)
+    replies = (roles + ["boss", "Clerk", ""]).map(role => {
+      if is_move {
+        move_to(admin, "ann", role)
+      } else {
+        admin.post("/accounts", account_json("a-{role}", role))
+      }
+    })
+
+    for refusal in replies.filter(reply => reply.status() == 400) {
+      for at, role in roles {
+        expect refusal.text_at("message").contains(role) == (replies[at].status() < 300)
+      }
+    }
+  })
+}
+
 test "logging out ends that session, and not the clerk's others" with scenarios {
   with_server(() => {
     center = open_center()
