@@ -134,7 +134,7 @@ none starts the server with the accounts as they are.
 | | `POST /election/open` | Fixes those for good, and opens the count |
 | | `GET` or `POST /accounts`, `POST /accounts/:id/disable` | Manages accounts, whose `role` is `clerk` or `supervisor`. Disabling a clerk sets their waiting entries aside |
 | | `POST /accounts/:id/role` | With `{"role"}`, moves a worker to `clerk` or `supervisor`, and replies with the account |
-| Any worker | `POST /login`, `POST /logout`, `POST /password` | The last takes `{"old_password", "new_password"}` |
+| Any worker | `POST /login`, `POST /logout`, `POST /password` | The last takes `{"old_password", "new_password"}`. It and a login reply with `id`, `name`, `role`, `disabled` and `token` |
 
 Each change to the totals is a numbered publication, and the first three routes show an earlier one
 if they're given `?at=N`. A list takes a `limit` of up to 500. For more, pass its `next` as `from`, or

@@ -113,29 +113,30 @@ fn list(_: Administrator) -> Accounts {
   Accounts { accounts: database.members().list().items.map(member => Account.of(member)) }
 }
 
-data NewAccount is Json { name: Text, password: Text, role: Role }
+// The roles that a request may give an account.
+table WorkerRole | as_role: Role {
+  clerk          | :clerk
+  supervisor     | :supervisor
+}
+
+data NewAccount is Json { name: Text, password: Text, role: WorkerRole }
 
 fn add(caller: Administrator, request: Request, new: NewAccount) -> Response {
-  check_is_for_workers(new.role)
+  role = new.role.as_role
   password = members.hash_password(new.password, database)
   database.write(request, caller, (_, tx) => {
     member = members.add_account(edit tx, new.name, password, database)
-    members.set_role(edit tx, member.id, new.role.rank, members.as_staff(caller), database)
-    Created(Account { id: member.id, name: member.name, role: new.role, disabled: false }).respond()
+    members.set_role(edit tx, member.id, role.rank, members.as_staff(caller), database)
+    Created(Account { id: member.id, name: member.name, role, disabled: false }).respond()
   })
 }
 
-fn check_is_for_workers(role: Role) {
-  error.check(role is not :administrator, "The role must be clerk or supervisor.")
-}
-
-data NewRole is Json { role: Role }
+data NewRole is Json { role: WorkerRole }
 
 fn move_worker(caller: Administrator, request: Request, id: Str, new: NewRole) -> Response {
-  check_is_for_workers(new.role)
   database.write(request, caller, (_, tx) => {
     account = Account.of(error.found(tx.members.get(id)))
-    moved = account.moved_to(new.role)
+    moved = account.moved_to(new.role.as_role)
     if moved.role != account.role {
       members.set_role(edit tx, id, moved.role.rank, members.as_staff(caller), database)
     }
@@ -176,7 +177,8 @@ fn disable(caller: Administrator, request: Request, id: Str) -> Response {
 
 // server/members limits guesses itself.
 fn log_in(_: Anyone<NoLimit>, request: Request) -> Response {
-  members.log_in_by_name(request, database)
+  login = members.login_in(request, "name")
+  members.log_in(request, login, database, (_, member) => http.json_of(200, Account.of(member)))
 }
 
 fn log_out(caller: SignedIn<Text>, request: Request) -> Response {
