@@ -114,6 +114,38 @@ the server exits before it serves. It names the setting at fault, and changes no
 replacement, take the old name out of your start script. A working administrator's name, an empty one or
 none starts the server with the accounts as they are.
 
+### Backing up and restoring
+The server doesn't warn you of two things:
+- **A broken copy can lose publications quietly.** If the server was killed, or was running as the copy
+  was made, it can't tell a file that's been cut short from a write that never finished. It starts from
+  what's left, even with `DATA_THERE=1`. With data/state.1 cut in half after publication 201, it started
+  at 92. After a clean stop, the same cut is refused.
+- **`/healthz` doesn't say that entries can be saved.** If the data folder is moved while the server
+  runs, writes get 503 from a moment later, but `/healthz` still gives 200. So watch the log, and the
+  clerks' errors.
+
+To back up, note the `publication` in `GET /results`, which is 21 here. Stop the server with SIGTERM, and
+wait until it has exited with 0. Then copy the whole folder:
+
+    cp -a data backup-21 && diff -r data backup-21 && sync
+
+Start the server again with `DATA_THERE=1`, and keep the copy on another machine. It has the password
+hashes and the unaccepted entries, so keep it private.
+
+**Never restore under a running server.** That can lose entries that it has acknowledged. Instead:
+1. Keep the workers out, stop the server, and wait until it has exited.
+2. Move the folder aside, and put the whole backup in its place:
+
+       mv data data-before-restore && cp -a backup-21 data && diff -r backup-21 data && sync
+
+3. Start the server with `DATA_THERE=1`.
+4. **Compare the `publication` in `GET /results` with the last one that was announced.** If it's lower,
+   the ones after it are lost, and their numbers will be given to other totals. Look for a later copy,
+   or else tell the observers before the count goes on.
+5. Redo whatever came after the backup, even if the numbers agree. That means entries and orders, and
+   also disablings, moves, new passwords and a change of administrator. The record of who read which
+   entry goes back too.
+
 ## Routes
 | Who | Route | What it does |
 |-|-|-|
@@ -218,6 +250,7 @@ by a separate calculation, and that each change to a total is published. Every s
   start names.
 - What survives races, crashes and disk faults. That includes a disabling that's cut short, and then
   finished by another.
+- The steps for backing up and restoring, and the two limits beside them. test/backup.py follows them.
 - How soon a clerk is shut out, and how long other writes wait.
 - That a write which races with its author's move comes before it, or is refused.
 
