@@ -100,8 +100,8 @@ None.
   before the reply. If it can't be, the request fails as a write would, and shows nothing. Since a
   station's facts may save, `HEAD` gets 405 there.
 - An earlier release didn't record who read what. So whoever was a supervisor at the upgrade is taken
-  to have been shown every entry that was waiting then. Nobody is barred for reading, under an earlier
-  release, an entry that had already been set aside.
+  to have been shown every entry that was waiting then. Earlier releases never recorded a look at an
+  entry that had already been set aside, so those looks bar nobody.
 - `ADMIN_NAME` is matched as a login's name is, so case doesn't matter. One that no account could have,
   such as a space, stops the start, and so does a new administrator who can't be saved. If the name and
   the password are both at fault, the error names `ADMIN_NAME`.

@@ -257,12 +257,15 @@ by a separate calculation, and that each change to a total is published. Every s
 Finishes aren't stored, but worked out from a publication's totals when it's read. So no release may
 change how they're worked out, and a test has those of five publications written out.
 
-slow/national.py counts 177,600 stations with 18 candidates. On four cores the count took 105 to 130
-seconds and 225 MB of memory, and the server restarted in about two. Before the count, it disables a
-clerk who has entered every station. That took 4 seconds and another 300 MB. Other writes wait
-meanwhile, and so does a supervisor's first look at a waiting entry, but other reads don't.
+slow/national.py counts 177,600 stations with 18 candidates. On four cores the count took 105 to 155
+seconds and 225 MB of memory, and the server restarted in two or three. Before the count, it disables a
+clerk who has entered every station, which took 3 seconds.
 
-It then starts afresh, and has every station disputed and held. A page of the holds took under 0.1
-seconds, and so did the queue of a clerk who had entered every station. A page steps over the
-stations that the caller can't enter, so with 100 candidates that took up to 0.4 seconds. The queue of
-a former supervisor who had read every station took 0.2 seconds, and a move a few milliseconds.
+It then starts afresh, and has every station disputed and held. A page of the holds took about 0.1
+seconds at most, and so did the queue of a clerk who had entered every station. A page steps over
+the stations that the caller can't enter, so with 100 candidates that took up to 0.4 seconds. The queue
+of a former supervisor who had read every station took up to 0.3 seconds, and a move a few milliseconds.
+
+slow/disabling.py disables a clerk who has entered 500,000 stations, while another clerk works. The 204
+took 9 seconds, and the other's slowest entry 13 milliseconds. It does the same at 177,600 stations with
+`STET_MEMORY=512M`, and also kills the server as soon as the clerk is shut out.
