@@ -3,19 +3,18 @@ import json
 import tasks
 import server/access_test { Customer }
 import server/request_search
-import server/rules
 import server/scenarios {
   Reply, TestClient, anonymous, as_user, checkpoint, kill, main_host, power_loss, set_disk_fault,
   start, wait,
 }
 import server/two_worlds
-import ./center {
-  Center, account_id, account_json, admin_settings, disable, election_json, enter, hire, log_in,
-  move_to, open_center, order, role_json, put_district, set_up, sheet_json, try_log_in,
+import ./scenes/center {
+  Center, account_id, account_json, codes_in, disable, disable_the_old_way, election_json, enter,
+  enter_all, expect_conflict, expect_moved, hire, latest_publication, list_statuses, log_in,
+  move_to, open_center, order, outcome, role_json, put_district, set_up, sheet_json, standing_of,
+  story, try_log_in, try_start, with_server,
 }
-import ./model { Ballot, Earlier, Paper, Place, Rule, Runner, Step }
-
-fn with_server(scene: fn()) { scenarios.run(main, settings: admin_settings, scene) }
+import ./scenes/model { Ballot, Earlier, Paper, Place, Rule, Runner, Step }
 
 test "an administrator describes the election" with scenarios {
   with_server(() => {
@@ -210,22 +209,6 @@ test "a disabled clerk's entry stays on record, but needs two new ones in its pl
   })
 }
 
-// Disables an account as an earlier release did, which left its entries waiting.
-fn disable_the_old_way(id: Str) {
-  kill()
-  main_host().run_function(() => {
-    with saved_state.Store = database.open() {
-      database.change(rules.no_caller(), (_, tx) => {
-        members.disable(edit tx, id, members.allowed_by_app(), database)
-      })
-
-      database.close()
-    }
-  })
-
-  start([])
-}
-
 test "an entry that an earlier release left waiting takes no second, until it's set aside"
     with scenarios {
   with_server(() => {
@@ -280,16 +263,6 @@ test "a start that adds an administrator shuts out the earlier one" with scenari
     expect accounts.json_at("accounts.0.disabled") == "true"
     expect accounts.json_at("accounts.1.disabled") == "false"
   })
-}
-
-// Restarts with these settings. Returns the error that the server exits with, or none if it serves.
-fn try_start(name: Str, password: Str) -> Text? {
-  kill()
-  since = checkpoint()
-  start(["ADMIN_NAME={name}", "ADMIN_PASSWORD={password}"])
-  [code] = since.exit_codes() else return none
-  expect code != 0 and anonymous().get("/healthz").end is not :status(_)
-  since.log_lines().last() else ""
 }
 
 // Expects a start to fail, and to name this setting alone. Then starts with no ADMIN_NAME.
@@ -884,17 +857,6 @@ fn open_for_two(admin: TestClient, voters: [Int]) {
   expect admin.post("/election/open", "").status() == 204
 }
 
-// Each of a station's facts, as in "entry by ann in 1".
-fn story(supervisor: TestClient, station: Str) -> List<Text> {
-  facts = supervisor.get("/stations/{station}/facts")
-  List.filled_by(facts.int_at("facts.size"), at => {
-    (kind, by) = (facts.text_at("facts.{at}.kind"), facts.text_at("facts.{at}.by"))
-    "{kind} by {by} in {facts.int_at("facts.{at}.round")}"
-  })
-}
-
-fn latest_publication() -> Int { anonymous().get("/results").int_at("publication") }
-
 test "the count goes on through disabled clerks and a new administrator" with scenarios {
   with_server(() => {
     admin = log_in("admin")
@@ -1023,11 +985,6 @@ test "an entry that races with a disabling either comes before it, or doesn't co
   })
 }
 
-// The station's status after an entry, or else the refusal.
-fn outcome(reply: Reply) -> Text {
-  if reply.status() == 201 { standing(reply) } else { "{reply.status()} {reply.text_at("error")}" }
-}
-
 test "whatever fails, a clerk is shut out before any entry is set aside, and a retry finishes the job"
     with scenarios {
   set_time_limit(5m)
@@ -1114,10 +1071,6 @@ test "whatever fails during a start, a server that serves has just the new admin
 
 // ## What's waiting for each worker
 
-fn codes_in(page: Reply) -> List<Text> {
-  List.filled_by(page.int_at("stations.size"), at => page.text_at("stations.{at}.code"))
-}
-
 test "a queue's next page goes on from its last, whatever has happened to the stations"
     with scenarios {
   with_server(() => {
@@ -1167,25 +1120,6 @@ test "both lists need an election, and are empty until a sheet is entered" with 
 }
 
 // ## Typing slips
-
-// A station's status, followed by its doubt if it has one.
-fn standing(station: Reply) -> Text {
-  status = station.text_at("status")
-  if station.body.contains("doubt") { "{status} {station.text_at("doubt")}" } else { status }
-}
-
-fn standing_of(station: Str) -> Text { standing(anonymous().get("/stations/{station}")) }
-
-// Makes these entries in order, and returns how the station stands after the last.
-fn enter_all(station: Str, entries: [(TestClient, Text)]) -> Text {
-  replies = entries.map(((clerk, sheet)) => enter(clerk, station, sheet))
-  expect replies.all(reply => reply.status() == 201)
-  standing(replies[replies.size - 1])
-}
-
-fn expect_conflict(reply: Reply, code: Str) {
-  expect reply.status() == 409 and reply.text_at("error") == code
-}
 
 // test/upgrade.py has a station that an earlier release held.
 test "clerks clear their own slips, and leave a supervisor the doubtful sheets" with scenarios {
@@ -1313,18 +1247,6 @@ test "a third entry that races with a disabling only agrees with that clerk if i
 }
 
 // ## Moves between clerk and supervisor
-
-fn expect_moved(admin: TestClient, name: Str, roles: [Str]) {
-  for role in roles {
-    reply = move_to(admin, name, role)
-    expect reply.status() == 200 and reply.text_at("role") == role
-  }
-}
-
-// The statuses that a worker gets for the holds and for the queue.
-fn list_statuses(worker: TestClient) -> [Int; 2] {
-  [worker.get("/holds").status(), worker.get("/queue").status()]
-}
 
 test "the count goes on while workers change desks" with scenarios {
   with_server(() => {

@@ -2,7 +2,7 @@
 // would notice if a rule were weakened or removed.
 import json
 import server/members
-import ./center { election_json }
+import ./scenes/center { election_json }
 import ./station { Act, Figure, Sheet }
 
 // Returns the name of the rule that this edit breaks, or "" if it may be saved.

@@ -1,8 +1,33 @@
-// Helpers for the scenes, which run the real server on a simulated network, disk and clock.
+// The helpers that the scenes share. A scene runs the real server on a simulated network, disk and
+// clock. Each other file in this folder has one subject's scenes, and the helpers that only they
+// use.
 import json
-import server/scenarios { Reply, TestClient, anonymous, as_user }
+import server/members
+import server/rules
+import server/saved_state
+import server/scenarios {
+  Reply, TestClient, anonymous, as_user, checkpoint, kill, main_host, start,
+}
+import ../main
+import ../state { database }
 
-pub const admin_settings: List<Text> = ["ADMIN_NAME=admin", "ADMIN_PASSWORD=admin password"]
+// ## Starting the server
+
+pub fn with_server(scene: fn()) {
+  scenarios.run(main.main, settings: ["ADMIN_NAME=admin", "ADMIN_PASSWORD=admin password"], scene)
+}
+
+// Restarts with these settings. Returns the error that the server exits with, or none if it serves.
+pub fn try_start(name: Str, password: Str) -> Text? {
+  kill()
+  since = checkpoint()
+  start(["ADMIN_NAME={name}", "ADMIN_PASSWORD={password}"])
+  [code] = since.exit_codes() else return none
+  expect code != 0 and anonymous().get("/healthz").end is not :status(_)
+  since.log_lines().last() else ""
+}
+
+// ## Accounts
 
 pub fn try_log_in(name: Str) -> Reply {
   anonymous().post("/login", "name={name}&password={name}+password", :form)
@@ -33,11 +58,41 @@ pub fn disable(admin: TestClient, name: Str) -> Reply {
   admin.post("/accounts/{account_id(admin, name)}/disable", "")
 }
 
+// Disables an account as an earlier release did, which left its entries waiting.
+pub fn disable_the_old_way(id: Str) {
+  kill()
+  main_host().run_function(() => {
+    with saved_state.Store = database.open() {
+      database.change(rules.no_caller(), (_, tx) => {
+        members.disable(edit tx, id, members.allowed_by_app(), database)
+      })
+
+      database.close()
+    }
+  })
+
+  start([])
+}
+
 pub fn role_json(role: Str) -> Text { json.object().put("role", role).finish() }
 
 pub fn move_to(admin: TestClient, name: Str, role: Str) -> Reply {
   admin.post("/accounts/{account_id(admin, name)}/role", role_json(role))
 }
+
+pub fn expect_moved(admin: TestClient, name: Str, roles: [Str]) {
+  for role in roles {
+    reply = move_to(admin, name, role)
+    expect reply.status() == 200 and reply.text_at("role") == role
+  }
+}
+
+// The statuses that a worker gets for the holds and for the queue.
+pub fn list_statuses(worker: TestClient) -> [Int; 2] {
+  [worker.get("/holds").status(), worker.get("/queue").status()]
+}
+
+// ## Setting up
 
 // To win takes a quarter of the votes in both regions.
 pub const election_json = """
@@ -82,6 +137,8 @@ pub fn open_center() -> Center {
   }
 }
 
+// ## Posting facts
+
 // A sheet's own total is right unless `cast` is given.
 pub fn sheet_json(votes: [Int; 3], invalid: Int = 0, round: Int = 1, cast: Int? = none) -> Text {
   json.object()
@@ -102,8 +159,49 @@ pub fn Center.enter_twice(self, station: Str, sheet: Str) -> Reply {
   enter(@bob, station, sheet)
 }
 
+// Makes these entries in order, and returns how the station stands after the last.
+pub fn enter_all(station: Str, entries: [(TestClient, Text)]) -> Text {
+  replies = entries.map(((clerk, sheet)) => enter(clerk, station, sheet))
+  expect replies.all(reply => reply.status() == 201)
+  standing(replies[replies.size - 1])
+}
+
 // `kind` is "recounts" or "annulments".
 pub fn order(supervisor: TestClient, kind: Str, station: Str, round: Int = 1) -> Reply {
   body = json.object().put("round", round).put("reason", "A complaint").finish()
   supervisor.post("/stations/{station}/{kind}", body)
 }
+
+// ## Reading replies
+
+pub fn expect_conflict(reply: Reply, code: Str) {
+  expect reply.status() == 409 and reply.text_at("error") == code
+}
+
+// A station's status, followed by its doubt if it has one.
+fn standing(station: Reply) -> Text {
+  status = station.text_at("status")
+  if station.body.contains("doubt") { "{status} {station.text_at("doubt")}" } else { status }
+}
+
+pub fn standing_of(station: Str) -> Text { standing(anonymous().get("/stations/{station}")) }
+
+// The station's status after an entry, or else the refusal.
+pub fn outcome(reply: Reply) -> Text {
+  if reply.status() == 201 { standing(reply) } else { "{reply.status()} {reply.text_at("error")}" }
+}
+
+// Each of a station's facts, as in "entry by ann in 1".
+pub fn story(supervisor: TestClient, station: Str) -> List<Text> {
+  facts = supervisor.get("/stations/{station}/facts")
+  List.filled_by(facts.int_at("facts.size"), at => {
+    (kind, by) = (facts.text_at("facts.{at}.kind"), facts.text_at("facts.{at}.by"))
+    "{kind} by {by} in {facts.int_at("facts.{at}.round")}"
+  })
+}
+
+pub fn codes_in(page: Reply) -> List<Text> {
+  List.filled_by(page.int_at("stations.size"), at => page.text_at("stations.{at}.code"))
+}
+
+pub fn latest_publication() -> Int { anonymous().get("/results").int_at("publication") }
