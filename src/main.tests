@@ -11,8 +11,8 @@ import server/two_worlds
 import ./scenes/center {
   Center, account_id, account_json, codes_in, disable, disable_the_old_way, election_json, enter,
   enter_all, expect_conflict, expect_moved, hire, latest_publication, list_statuses, log_in,
-  move_to, open_center, order, outcome, role_json, put_district, set_up, sheet_json, standing_of,
-  story, try_log_in, try_start, with_server,
+  move_to, one_district, open_center, open_count, order, outcome, role_json, put_district, set_up,
+  sheet_json, standing_of, story, try_log_in, try_start, with_server,
 }
 import ./scenes/model { Ballot, Earlier, Paper, Place, Rule, Runner, Step }
 
@@ -50,8 +50,8 @@ test "an election that makes no sense is refused" with scenarios {
       (`"south"`, `""`),
       ("2500", "0"),
       ("2500", "10001"),
-      (`"min_regions": 2`, `"min_regions": 3`),
-      (`"min_regions": 2`, `"min_regions": 0`),
+      (`"min_regions":2`, `"min_regions":3`),
+      (`"min_regions":2`, `"min_regions":0`),
     ] {
       expect admin.put("/election", election_json.replace(right, wrong)).status() == 400
     }
@@ -823,48 +823,16 @@ fn finishes_of(results: Reply, candidate: Int) -> Text {
 
 // ## Changes of staff
 
-// A sheet for an election with just Ada and Bo.
-fn sheet_for_two(
-  ada: Int = 70,
-  bo: Int = 20,
-  invalid: Int = 2,
-  cast: Int = 92,
-  round: Int = 1,
-) -> Text {
-  json.object()
-    .put("round", round)
-    .object("votes", json.object().put("ada", ada).put("bo", bo))
-    .put("invalid", invalid)
-    .put("cast", cast)
-    .finish()
-}
-
-// The stations are n1, n2 and so on, with these numbers of voters.
-fn set_up_for_two(admin: TestClient, voters: [Int]) {
-  election = """
-    \{"name": "President", "regions": ["north"],
-     "candidates": [\{"code": "ada", "name": "Ada"}, \{"code": "bo", "name": "Bo"}],
-     "rule": \{"min_share_basis_points": 2500, "min_regions": 1}}
-    """
-  codes = List.filled_by(voters.size, at => "n{at + 1}")
-  stations = List.filled_by(voters.size, at => (codes[at][..], voters[at]))
-  expect admin.put("/election", election).status() == 200
-  expect put_district(admin, "north", "hills", stations).status() == 204
-}
-
-fn open_for_two(admin: TestClient, voters: [Int]) {
-  set_up_for_two(admin, voters)
-  expect admin.post("/election/open", "").status() == 204
-}
-
 test "the count goes on through disabled clerks and a new administrator" with scenarios {
   with_server(() => {
     admin = log_in("admin")
-    open_for_two(admin, [100; 6])
+    open_count(admin, one_district([100; 6]))
     (ann, bob) = (hire(admin, "ann", "clerk"), hire(admin, "bob", "clerk"))
     (cy, dee) = (hire(admin, "cy", "clerk"), hire(admin, "dee", "clerk"))
     sue = hire(admin, "sue", "supervisor")
-    sheet = sheet_for_two()
+    sheet = sheet_json([70, 20], invalid: 2)
+    slip = sheet_json([71, 20], invalid: 2, cast: 92)
+    recounted = sheet_json([70, 20], invalid: 2, round: 2)
 
     // Ann forgets her password.
     expect enter(ann, "n1", sheet).status() == 201
@@ -890,7 +858,7 @@ test "the count goes on through disabled clerks and a new administrator" with sc
     expect not facts.json_at("facts.1").contains("sheet")
 
     // Cy enters nonsense.
-    expect enter(cy, "n2", sheet_for_two(0, 99, 0, 99)).status() == 201
+    expect enter(cy, "n2", sheet_json([0, 99])).status() == 201
     expect disable(admin, "cy").status() == 204
     expect enter(bob, "n2", sheet).status() == 201
     expect enter(ann2, "n2", sheet).text_at("status") == "accepted" and latest_publication() == 3
@@ -900,9 +868,9 @@ test "the count goes on through disabled clerks and a new administrator" with sc
     dees = ["n3", "n4", "n5", "n6"]
     for station in dees { expect enter(dee, station, sheet).status() == 201 }
     expect enter(bob, "n3", sheet).text_at("status") == "accepted"
-    expect enter(bob, "n4", sheet_for_two(ada: 71)).text_at("status") == "disputed"
+    expect enter(bob, "n4", slip).text_at("status") == "disputed"
     expect order(sue, "recounts", "n5").status() == 201
-    expect enter(bob, "n5", sheet_for_two(round: 2)).status() == 201
+    expect enter(bob, "n5", recounted).status() == 201
     expect order(sue, "annulments", "n6").status() == 201 and latest_publication() == 5
     stations = anonymous().get("/stations").body
     var stories = dees.map(code => story(sue, code))
@@ -910,7 +878,7 @@ test "the count goes on through disabled clerks and a new administrator" with sc
     expect disable(admin, "dee").status() == 204 and latest_publication() == 5
     expect anonymous().get("/stations").body == stations.replace("disputed", "entered_once")
     expect dees.map(code => story(sue, code)) == stories
-    expect enter(ann2, "n5", sheet_for_two(round: 2)).text_at("status") == "accepted"
+    expect enter(ann2, "n5", recounted).text_at("status") == "accepted"
 
     expect disable(admin, "ann").status() == 204 and story(sue, "n1") == n1_story
 
@@ -933,7 +901,7 @@ test "the count goes on through disabled clerks and a new administrator" with sc
         == "{name is "admin" | "ann" | "cy" | "dee"}"
     }
 
-    expect enter(bob, "n4", sheet_for_two(round: 2)).status() == 201
+    expect enter(bob, "n4", recounted).status() == 201
     expect anonymous().get("/results").body == results and story(sue, "n1") == n1_story
 
     for (name, password, serves) in [
@@ -1037,16 +1005,13 @@ test "disablings that overlap set each entry aside once" with scenarios {
   set_time_limit(5m)
   with_server(() => {
     admin = log_in("admin")
-    open_for_two(admin, [100; 1001])
+    open_count(admin, one_district([100; 1001]))
     (ann, bob) = (hire(admin, "ann", "clerk"), hire(admin, "bob", "clerk"))
     sue = hire(admin, "sue", "supervisor")
-    for number in 1..=1001 {
-      expect enter(ann, "n{number}", sheet_for_two()).status() == 201
-    }
-
-    for number in 1..=500 {
-      expect enter(bob, "n{number}", sheet_for_two(71)).status() == 201
-    }
+    sheet = sheet_json([70, 20], invalid: 2)
+    slip = sheet_json([71, 20], invalid: 2, cast: 92)
+    for number in 1..=1001 { expect enter(ann, "n{number}", sheet).status() == 201 }
+    for number in 1..=500 { expect enter(bob, "n{number}", slip).status() == 201 }
 
     names = ["ann", "bob", "ann"]
     expect tasks.map_index(3, at => disable(admin, names[at]).status()) == [204, 204, 204]
@@ -1125,12 +1090,16 @@ test "both lists need an election, and are empty until a sheet is entered" with 
 test "clerks clear their own slips, and leave a supervisor the doubtful sheets" with scenarios {
   with_server(() => {
     admin = log_in("admin")
-    open_for_two(admin, [100, 100, 90, 150, 100, 100, 200])
+    open_count(admin, one_district([100, 100, 90, 150, 100, 100, 200]))
     (ann, bob) = (hire(admin, "ann", "clerk"), hire(admin, "bob", "clerk"))
     (cy, dee) = (hire(admin, "cy", "clerk"), hire(admin, "dee", "clerk"))
     sue = hire(admin, "sue", "supervisor")
-    (s, t) = (sheet_for_two(), sheet_for_two(ada: 71))
-    (u, v) = (sheet_for_two(bo: 21), sheet_for_two(cast: 93))
+
+    // Each of the other three has one figure that isn't as in s.
+    s = sheet_json([70, 20], invalid: 2)
+    t = sheet_json([71, 20], invalid: 2, cast: 92)
+    u = sheet_json([70, 21], invalid: 2, cast: 92)
+    v = sheet_json([70, 20], invalid: 2, cast: 93)
 
     // Cy settles Ann's slip.
     expect enter_all("n1", [(ann, t), (bob, s)]) == "disputed" and latest_publication() == 1
@@ -1170,7 +1139,8 @@ test "clerks clear their own slips, and leave a supervisor the doubtful sheets" 
     expect codes_in(sue.get("/holds?limit=2&from={page.text_at("next")}")) == ["n5"]
 
     // Each clerk has a different queue.
-    expect enter_all("n3", [(bob, sheet_for_two(round: 2))]) == "entered_once"
+    recounted = sheet_json([70, 20], invalid: 2, round: 2)
+    expect enter_all("n3", [(bob, recounted)]) == "entered_once"
     expect enter_all("n6", [(ann, s), (bob, t)]) == "disputed"
     expect enter_all("n7", [(dee, s)]) == "entered_once"
     queues = [cy, ann, bob, dee].map(clerk => clerk.get("/queue"))
@@ -1251,10 +1221,10 @@ test "a third entry that races with a disabling only agrees with that clerk if i
 test "the count goes on while workers change desks" with scenarios {
   with_server(() => {
     admin = log_in("admin")
-    set_up_for_two(admin, [100; 5])
+    set_up(admin, one_district([100; 5]))
     (ann, bob) = (hire(admin, "ann", "clerk"), hire(admin, "bob", "clerk"))
     (cy, sue) = (hire(admin, "cy", "clerk"), hire(admin, "sue", "supervisor"))
-    sheet = sheet_for_two()
+    sheet = sheet_json([70, 20], invalid: 2)
 
     // Cy is moved before the count.
     shown = json.object()
@@ -1440,11 +1410,11 @@ test "those who read a disabled clerk's entry can't copy it, until there's a rec
     with scenarios {
   with_server(() => {
     admin = log_in("admin")
-    open_for_two(admin, [100; 5])
+    open_count(admin, one_district([100; 5]))
     (ann, bob, dee) =
       (hire(admin, "ann", "clerk"), hire(admin, "bob", "clerk"), hire(admin, "dee", "clerk"))
     (sue, sam) = (hire(admin, "sue", "supervisor"), hire(admin, "sam", "supervisor"))
-    sheet = sheet_for_two()
+    sheet = sheet_json([70, 20], invalid: 2)
 
     // Sue reads Dee's entry while it's waiting, and Sam once it's been set aside.
     for station in ["n1", "n2"] { expect enter(dee, station, sheet).status() == 201 }
@@ -1475,7 +1445,7 @@ test "those who read a disabled clerk's entry can't copy it, until there's a rec
     expect_moved(admin, "sam", ["supervisor"])
     expect story(sam, "n3").size == 1 and order(sam, "recounts", "n3").status() == 201
     expect_moved(admin, "sam", ["clerk"])
-    recounted = sheet_for_two(round: 2)
+    recounted = sheet_json([70, 20], invalid: 2, round: 2)
     expect enter_all("n3", [(sam, recounted), (ann, recounted)]) == "accepted"
     results = anonymous().get("/results")
     expect results.int_at("publication") == 4 and results.int_at("total.votes.ada") == 210
@@ -1483,21 +1453,35 @@ test "those who read a disabled clerk's entry can't copy it, until there's a rec
   })
 }
 
+// Moves a worker while their write to n1 is under way. Expects it to leave n1 as `if_saved` by the
+// time of the move's reply, or else to be refused.
+fn expect_before_move_or_refused(
+  admin: TestClient,
+  author: Str,
+  new_role: Str,
+  if_saved: Str,
+  write: concurrent fn() -> Reply,
+) {
+  path = "/accounts/{account_id(admin, author)}/role"
+  seen = simulate(only: [], () => tasks.map_index(2, at => match at {
+    0 => {
+      expect admin.post(path, role_json(new_role)).status() == 200
+      standing_of("n1")
+    }
+    else => "{write().status()}"
+  }))
+
+  expect seen.join(" ") == "{if_saved} 201" or seen.join(" ") == "awaiting 403"
+  expect standing_of("n1") == seen[0]
+}
+
 test "an entry that races with its clerk's move either comes before it, or gets 403"
     with scenarios {
   with_server(() => {
     center = open_center()
-    path = "/accounts/{account_id(center.admin, "ann")}/role"
-    seen = simulate(only: [], () => tasks.map_index(2, at => match at {
-      0 => {
-        expect center.admin.post(path, role_json("supervisor")).status() == 200
-        standing_of("n1")
-      }
-      else => "{enter(center.ann, "n1", sheet_json([5, 0, 0])).status()}"
-    }))
-
-    expect seen.join(" ") is "entered_once 201" | "awaiting 403"
-    expect standing_of("n1") == seen[0]
+    expect_before_move_or_refused(center.admin, "ann", "supervisor", "entered_once", () => {
+      enter(center.ann, "n1", sheet_json([5, 0, 0]))
+    })
   })
 }
 
@@ -1505,17 +1489,9 @@ test "an annulment that races with its supervisor's move either comes before it,
     with scenarios {
   with_server(() => {
     center = open_center()
-    path = "/accounts/{account_id(center.admin, "sue")}/role"
-    seen = simulate(only: [], () => tasks.map_index(2, at => match at {
-      0 => {
-        expect center.admin.post(path, role_json("clerk")).status() == 200
-        standing_of("n1")
-      }
-      else => "{order(center.sue, "annulments", "n1").status()}"
-    }))
-
-    expect seen.join(" ") is "annulled 201" | "awaiting 403"
-    expect standing_of("n1") == seen[0]
+    expect_before_move_or_refused(center.admin, "sue", "clerk", "annulled", () => {
+      order(center.sue, "annulments", "n1")
+    })
   })
 }
 

@@ -94,14 +94,47 @@ pub fn list_statuses(worker: TestClient) -> [Int; 2] {
 
 // ## Setting up
 
-// To win takes a quarter of the votes in both regions.
-pub const election_json = """
-  \{"name": "President",
-   "candidates": [\{"code": "ada", "name": "Ada"}, \{"code": "bo", "name": "Bo"},
-                  \{"code": "cy", "name": "Cy"}],
-   "regions": ["north", "south"],
-   "rule": \{"min_share_basis_points": 2500, "min_regions": 2}}
-  """
+// An election or a sheet has the first two of these, or all three.
+const candidates: List<(Text, Text)> = [("ada", "Ada"), ("bo", "Bo"), ("cy", "Cy")]
+
+// To win takes a quarter of the votes in every region.
+fn election_between(runners: Int, regions: [Text]) -> Text {
+  listed = candidates[..runners].map(
+    ((code, name)) => json.object().text("code", code).text("name", name).finish()
+  )
+  rule = json.object().put("min_share_basis_points", 2500).put("min_regions", regions.size)
+  json.object()
+    .text("name", "President")
+    .raw_list("candidates", listed)
+    .texts("regions", regions)
+    .object("rule", rule)
+    .finish()
+}
+
+pub const election_json = election_between(3, ["north", "south"])
+
+// `stations` has each one's code and voters.
+pub data District { region: Text, code: Text, stations: List<(Text, Int)> }
+pub data Country { election: Text, districts: List<District> }
+
+// Ada, Bo and Cy stand at four stations, with 300 voters between them.
+const two_regions = Country {
+  election: election_json,
+  districts: [
+    District { region: "north", code: "hills", stations: [("n1", 100), ("n2", 60)] },
+    District { region: "north", code: "lakes", stations: [("n3", 40)] },
+    District { region: "south", code: "coast", stations: [("s1", 100)] },
+  ],
+}
+
+// Ada and Bo stand at the stations n1, n2 and so on, which have these numbers of voters.
+pub fn one_district(voters: [Int]) -> Country {
+  stations = List.filled_by(voters.size, at => ("n{at + 1}", voters[at]))
+  Country {
+    election: election_between(2, ["north"]),
+    districts: [District { region: "north", code: "hills", stations }],
+  }
+}
 
 pub fn put_district(
   admin: TestClient,
@@ -114,12 +147,17 @@ pub fn put_district(
   admin.put("/regions/{region}/districts/{district}", "\{\"stations\": [{items.join(", ")}]}")
 }
 
-// Describes the election, and registers four stations with 300 voters between them.
-pub fn set_up(admin: TestClient) {
-  expect admin.put("/election", election_json).status() == 200
-  expect put_district(admin, "north", "hills", [("n1", 100), ("n2", 60)]).status() == 204
-  expect put_district(admin, "north", "lakes", [("n3", 40)]).status() == 204
-  expect put_district(admin, "south", "coast", [("s1", 100)]).status() == 204
+pub fn set_up(admin: TestClient, country: Country = two_regions) {
+  expect admin.put("/election", country.election).status() == 200
+  for district in country.districts {
+    stations = district.stations.map(((code, voters)) => (code[..], voters))
+    expect put_district(admin, district.region, district.code, stations).status() == 204
+  }
+}
+
+pub fn open_count(admin: TestClient, country: Country = two_regions) {
+  set_up(admin, country)
+  expect admin.post("/election/open", "").status() == 204
 }
 
 pub data Center { admin: TestClient, ann: TestClient, bob: TestClient, sue: TestClient }
@@ -127,8 +165,7 @@ pub data Center { admin: TestClient, ann: TestClient, bob: TestClient, sue: Test
 // Opens the count, with the clerks Ann and Bob, and Sue as their supervisor.
 pub fn open_center() -> Center {
   admin = log_in("admin")
-  set_up(admin)
-  expect admin.post("/election/open", "").status() == 204
+  open_count(admin)
   Center {
     admin,
     ann: hire(admin, "ann", "clerk"),
@@ -140,10 +177,12 @@ pub fn open_center() -> Center {
 // ## Posting facts
 
 // A sheet's own total is right unless `cast` is given.
-pub fn sheet_json(votes: [Int; 3], invalid: Int = 0, round: Int = 1, cast: Int? = none) -> Text {
+pub fn sheet_json(votes: [Int], invalid: Int = 0, round: Int = 1, cast: Int? = none) -> Text {
+  var named = json.object()
+  for at, figure in votes { named = named.put(candidates[at].0, figure) }
   json.object()
     .put("round", round)
-    .object("votes", json.object().put("ada", votes[0]).put("bo", votes[1]).put("cy", votes[2]))
+    .object("votes", named)
     .put("invalid", invalid)
     .put("cast", cast else (votes.sum() + invalid))
     .finish()
