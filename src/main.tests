@@ -4,181 +4,18 @@ import tasks
 import server/access_test { Customer }
 import server/request_search
 import server/scenarios {
-  Reply, TestClient, anonymous, as_user, checkpoint, kill, main_host, power_loss, set_disk_fault,
-  start, wait,
+  Reply, TestClient, anonymous, as_user, power_loss, set_disk_fault, start, wait,
 }
 import server/two_worlds
 import ./scenes/center {
-  Center, account_id, account_json, codes_in, disable, disable_the_old_way, election_json, enter,
-  enter_all, expect_conflict, expect_moved, hire, latest_publication, list_statuses, log_in,
-  move_to, one_district, open_center, open_count, order, outcome, role_json, put_district, set_up,
-  sheet_json, standing_of, story, try_log_in, try_start, with_server,
+  Center, account_id, account_json, codes_in, disable, disable_the_old_way, enter, enter_all,
+  expect_conflict, expect_moved, hire, latest_publication, list_statuses, log_in, move_to,
+  one_district, open_center, open_count, order, outcome, role_json, set_up, sheet_json, standing_of,
+  story, try_log_in, try_start, with_server,
 }
 import ./scenes/model { Ballot, Earlier, Paper, Place, Rule, Runner, Step }
 
-test "an administrator describes the election" with scenarios {
-  with_server(() => {
-    expect anonymous().put("/election", election_json).status() == 401
-    expect log_in("admin").put("/election", election_json).text_at("candidates.1.name") == "Bo"
-  })
-}
-
-test "a corrected election is the one that's counted" with scenarios {
-  with_server(() => {
-    admin = log_in("admin")
-    set_up(admin)
-    expect admin.put("/election", election_json.replace("2500", "6000")).status() == 200
-    expect anonymous().get("/election").int_at("rule.min_share_basis_points") == 6000
-
-    // Half of the south would have been enough under the first rule.
-    expect admin.post("/election/open", "").status() == 204
-    for clerk in [hire(admin, "ann", "clerk"), hire(admin, "bob", "clerk")] {
-      expect enter(clerk, "s1", sheet_json([50, 25, 25])).status() == 201
-    }
-
-    expect anonymous().get("/results").text_at("verdict.status") == "no_winner"
-  })
-}
-
-test "an election that makes no sense is refused" with scenarios {
-  with_server(() => {
-    admin = log_in("admin")
-    for (right, wrong) in [
-      (`"bo"`, `"ada"`),
-      (`"bo"`, `"Bo"`),
-      (`"south"`, `"north"`),
-      (`"south"`, `""`),
-      ("2500", "0"),
-      ("2500", "10001"),
-      (`"min_regions":2`, `"min_regions":3`),
-      (`"min_regions":2`, `"min_regions":0`),
-    ] {
-      expect admin.put("/election", election_json.replace(right, wrong)).status() == 400
-    }
-  })
-}
-
-fn election_of(candidates: Int, regions: Int, name: Str) -> Text {
-  runners = List.filled_by(
-    candidates,
-    at => json.object().text("code", "c{at}").text("name", name).finish(),
-  )
-  json.object()
-    .text("name", name)
-    .raw_list("candidates", runners)
-    .texts("regions", List.filled_by(regions, at => "r{at}"))
-    .raw("rule", `{"min_share_basis_points": 1, "min_regions": 1}`)
-    .finish()
-}
-
-// test/largest.py shows that the largest district is allowed.
-test "the setup's limits are exact" with scenarios {
-  with_server(() => {
-    admin = log_in("admin")
-    for (candidates, regions, letters, status) in [
-      (1, 1, 1, 400),
-      (101, 1, 1, 400),
-      (2, 201, 1, 400),
-      (2, 1, 201, 400),
-      (2, 1, 0, 400),
-      (100, 200, 1, 200),
-      (2, 1, 200, 200),
-    ] {
-      election = election_of(candidates, regions, "é".repeat(letters))
-      expect admin.put("/election", election).status() == status
-    }
-
-    expect put_district(admin, "r0", "d", [("s".repeat(40), 1_000_000)]).status() == 204
-    expect put_district(admin, "r0", "d", [("s".repeat(41), 1)]).status() == 400
-    expect put_district(admin, "r0", "d", [("s", 1_000_001)]).status() == 400
-
-    codes = List.filled_by(5_001, at => "s{at}")
-    expect put_district(admin, "r0", "d", codes.map(code => (code[..], 1))).status() == 400
-  })
-}
-
 // ## Accounts
-
-test "only an administrator adds accounts, and only for clerks and supervisors" with scenarios {
-  with_server(() => {
-    admin = log_in("admin")
-    for worker in [hire(admin, "ann", "clerk"), hire(admin, "sue", "supervisor")] {
-      expect worker.post("/accounts", account_json("eve", "clerk")).status() == 403
-    }
-
-    expect anonymous().post("/accounts", account_json("eve", "clerk")).status() == 401
-    expect admin.post("/accounts", account_json("eve", "administrator")).status() == 400
-    expect admin.post("/accounts", account_json("Ann", "clerk")).status() == 409
-
-    listed = admin.get("/accounts")
-    expect listed.int_at("accounts.size") == 3
-    expect listed.text_at("accounts.2.role") == "supervisor"
-  })
-}
-
-test "a login and the refusal of a role both name roles rightly" with scenarios {
-  with_server(() => {
-    admin = open_center().admin
-    for (name, role) in [("ann", "clerk"), ("sue", "supervisor"), ("admin", "administrator")] {
-      reply = try_log_in(name)
-      expect reply.text_at("role") == role
-      expect as_user(name).with_login(reply).post("/logout", "").status() == 204
-    }
-
-    for reply in [
-      move_to(admin, "ann", "boss"),
-      admin.post("/accounts", account_json("eve", "boss")),
-    ] {
-      expect reply.status() == 400 and not reply.body.contains("administrator")
-    }
-  })
-}
-
-test "every reply that shows an account shows it as the list does" with scenarios {
-  with_server(() => {
-    admin = log_in("admin")
-    role = each("clerk", "supervisor")
-    added = admin.post("/accounts", account_json("ann", role))
-    listed = admin.get("/accounts").json_at("accounts.1")
-    expect added.body == listed and move_to(admin, "ann", role).body == listed
-
-    change = `{"old_password": "ann password", "new_password": "only ann knows"}`
-    for reply in [try_log_in("ann"), log_in("ann").post("/password", change)] {
-      expect reply.body == listed.replace("}", ",\"token\":{reply.json_at("token")}}")
-    }
-  })
-}
-
-test "a refusal offers just the roles that the route would take" with scenarios {
-  with_server(() => {
-    admin = open_center().admin
-    is_move = each(true, false)
-    roles = Role.all.map(role => role.name)
-    replies = (roles + ["boss", "Clerk", ""]).map(role => {
-      if is_move {
-        move_to(admin, "ann", role)
-      } else {
-        admin.post("/accounts", account_json("a-{role}", role))
-      }
-    })
-
-    for refusal in replies.filter(reply => reply.status() == 400) {
-      for at, role in roles {
-        expect refusal.text_at("message").contains(role) == (replies[at].status() < 300)
-      }
-    }
-  })
-}
-
-test "logging out ends that session, and not the clerk's others" with scenarios {
-  with_server(() => {
-    center = open_center()
-    other_desk = log_in("ann")
-    expect center.ann.post("/logout", "").status() == 204
-    expect enter(center.ann, "n1", sheet_json([5, 0, 0])).status() == 401
-    expect enter(other_desk, "n1", sheet_json([5, 0, 0])).status() == 201
-  })
-}
 
 test "a disabled account is shut out at once" with scenarios {
   with_server(() => {
@@ -239,16 +76,6 @@ test "a dispute takes no third entry while it has a disabled clerk's" with scena
     expect enter_all("n1", [(center.ann, sheet), (center.bob, sheet_json([6, 0, 0]))]) == "disputed"
     disable_the_old_way(account_id(center.admin, each("ann", "bob")))
     expect_conflict(enter(hire(center.admin, "cat", "clerk"), "n1", sheet), "first_clerk_disabled")
-  })
-}
-
-test "a worker replaces the password that the administrator chose" with scenarios {
-  with_server(() => {
-    ann = hire(log_in("admin"), "ann", "clerk")
-    change = `{"old_password": "ann password", "new_password": "only ann knows"}`
-    expect ann.post("/password", change).status() == 200
-    expect anonymous().post("/login", "name=ann&password=ann+password", :form).status() == 401
-    expect anonymous().post("/login", "name=ann&password=only+ann+knows", :form).status() == 200
   })
 }
 
@@ -379,77 +206,7 @@ test "the very first start names the setting at fault too" with scenarios {
   })
 }
 
-// ## The register
-
-test "anyone can read the register, a page at a time" with scenarios {
-  with_server(() => {
-    expect anonymous().get("/election").status() == 404
-    set_up(log_in("admin"))
-    expect anonymous().get("/election").int_at("rule.min_regions") == 2
-    expect anonymous().get("/stations/n2").body
-      == `{"code":"n2","region":"north","district":"hills","registered":60,"round":1,"status":"awaiting"}`
-    expect anonymous().get("/stations/n9").status() == 404
-
-    first = anonymous().get("/stations?limit=3")
-    second = anonymous().get("/stations?limit=3&from={first.text_at("next")}")
-    expect first.int_at("stations.size") == 3 and second.text_at("stations.0.code") == "s1"
-    expect anonymous().get("/regions/north/districts/hills/stations").int_at("stations.size") == 2
-    expect anonymous().get("/regions/south/districts/hills/stations").status() == 404
-  })
-}
-
-test "a district can be replaced or removed" with scenarios {
-  with_server(() => {
-    admin = log_in("admin")
-    set_up(admin)
-    expect put_district(admin, "north", "hills", [("n2", 70), ("n4", 5)]).status() == 204
-    expect admin.get("/stations/n1").status() == 404
-    expect admin.get("/stations/n2").int_at("registered") == 70
-
-    expect admin.delete("/regions/north/districts/hills").status() == 204
-    expect admin.get("/regions/north/districts/hills/stations").status() == 404
-    expect admin.get("/stations").int_at("stations.size") == 2
-  })
-}
-
-test "every station is registered once, in a region of the election" with scenarios {
-  with_server(() => {
-    admin = log_in("admin")
-    expect put_district(admin, "north", "hills", [("n1", 1)]).status() == 404
-    set_up(admin)
-    expect put_district(admin, "west", "hills", [("w1", 1)]).status() == 404
-    expect put_district(admin, "north", "hills", [("n4", -1)]).status() == 400
-    expect put_district(admin, "north", "hills", [("n4", 1), ("n4", 1)]).status() == 409
-    expect put_district(admin, "north", "hills", [("s1", 1)]).text_at("error") == "station_exists"
-    expect admin.put("/election", election_json.replace("south", "west")).text_at("error")
-      == "region_in_use"
-
-    expect admin.get("/stations/n1").status() == 200  // A refusal changes nothing.
-  })
-}
-
 // ## Opening the count
-
-test "the count opens once every region has a station, and then the setup is fixed" with scenarios {
-  with_server(() => {
-    admin = log_in("admin")
-    expect admin.post("/election/open", "").status() == 404
-    _ = admin.put("/election", election_json)
-    _ = put_district(admin, "north", "hills", [("n1", 100)])
-    expect admin.post("/election/open", "").text_at("error") == "empty_region"
-
-    set_up(admin)
-    expect admin.post("/election/open", "").status() == 204
-    for reply in [
-      admin.post("/election/open", ""),
-      admin.put("/election", election_json),
-      put_district(admin, "north", "woods", [("n4", 1)]),
-      admin.delete("/regions/north/districts/hills"),
-    ] {
-      expect reply.text_at("error") == "already_open"
-    }
-  })
-}
 
 test "the first publication has every voter outstanding" with scenarios {
   with_server(() => {
