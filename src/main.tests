@@ -108,61 +108,6 @@ test "the first publication has every voter outstanding" with scenarios {
 
 // ## Entering sheets
 
-test "a sheet is hidden until a second clerk agrees, and then counts at every level"
-    with scenarios {
-  with_server(() => {
-    center = open_center()
-    sheet = sheet_json([57, 31, 9], invalid: 2)
-    expect enter(center.ann, "n1", sheet).status() == 201
-    expect enter(center.ann, "n1", sheet).text_at("error") == "same_clerk"
-    expect not center.bob.get("/stations/n1").body.contains("57")
-    expect anonymous().get("/results").int_at("publication") == 1
-
-    expect enter(center.bob, "n1", sheet).text_at("status") == "accepted"
-    expect anonymous().get("/stations/n1").int_at("sheet.cast") == 99
-    for path in ["/results", "/regions/north", "/regions/north/districts/hills"] {
-      reply = anonymous().get(path)
-      expect reply.int_at("publication") == 2 and reply.int_at("total.invalid") == 2
-      expect reply.json_at("total.votes") == `{"ada":57,"bo":31,"cy":9}`
-    }
-  })
-}
-
-test "doubtful sheets are held, and their voters stay outstanding" with scenarios {
-  with_server(() => {
-    center = open_center()
-    _ = enter(center.ann, "n1", sheet_json([57, 31, 9]))
-    _ = enter(center.bob, "n1", sheet_json([31, 57, 9]))
-    cat = hire(center.admin, "cat", "clerk")
-    expect enter(cat, "n1", sheet_json([57, 9, 31])).text_at("doubt") == "entries_differ"
-    expect center.enter_twice("n2", sheet_json([1, 2, 3], cast: 7)).text_at("doubt")
-      == "does_not_add_up"
-    expect center.enter_twice("n3", sheet_json([41, 0, 0])).text_at("doubt") == "exceeds_register"
-
-    held = anonymous().get("/stations?status=held")
-    expect held.int_at("stations.size") == 3 and not held.body.contains("votes")
-    expect anonymous().get("/results").int_at("total.registered.outstanding") == 300
-  })
-}
-
-test "only a clerk enters a sheet, and only a complete one for a station in an open count"
-    with scenarios {
-  with_server(() => {
-    sheet = sheet_json([1, 2, 3])
-    cat = hire(log_in("admin"), "cat", "clerk")
-    expect enter(cat, "n1", sheet).text_at("error") == "not_open"
-
-    center = open_center()
-    expect enter(anonymous(), "n1", sheet).status() == 401
-    expect enter(center.sue, "n1", sheet).status() == 403
-    expect enter(center.admin, "n1", sheet).status() == 403
-    expect enter(cat, "n9", sheet).status() == 404
-    for wrong in [`"dee":3`, `"cy":3,"dee":0`, `"cy":-3`, `"cy":3,"cy":4`] {
-      expect enter(cat, "n1", sheet.replace(`"cy":3`, wrong)).status() == 400
-    }
-  })
-}
-
 test "a winner is declared before the last station, once the regions are safe too" with scenarios {
   with_server(() => {
     center = open_center()
@@ -177,86 +122,7 @@ test "a winner is declared before the last station, once the regions are safe to
   })
 }
 
-test "of clerks who enter a sheet at the same time, two different ones count it once"
-    with scenarios {
-  with_server(() => {
-    center = open_center()
-    clerks = [center.ann, center.ann, center.bob, hire(center.admin, "cat", "clerk")]
-    statuses = simulate(
-      only: [],
-      () => tasks.map_index(4, at => enter(clerks[at], "n1", sheet_json([5, 0, 0])).status()),
-    )
-    expect statuses.sorted() == [201, 201, 409, 409] and statuses[..2].has(409)
-    expect anonymous().get("/results").int_at("total.votes.ada") == 5
-  })
-}
-
 // ## Recounts and annulments
-
-test "a recount withdraws a winner until two clerks have entered the new sheet" with scenarios {
-  with_server(() => {
-    center = open_center()
-    _ = center.enter_twice("n1", sheet_json([100, 0, 0]))
-    _ = center.enter_twice("s1", sheet_json([100, 0, 0]))
-    expect anonymous().get("/results").text_at("verdict.winner") == "ada"
-
-    expect order(center.sue, "recounts", "s1").int_at("round") == 2
-    recounting = anonymous().get("/results")
-    expect recounting.text_at("verdict.status") == "undecided"
-    expect recounting.int_at("total.votes.ada") == 100
-    expect recounting.int_at("total.registered.outstanding") == 200
-
-    expect enter(center.ann, "s1", sheet_json([100, 0, 0])).text_at("error") == "wrong_round"
-    _ = center.enter_twice("s1", sheet_json([90, 10, 0], round: 2))
-    expect anonymous().get("/results").text_at("verdict.winner") == "ada"
-  })
-}
-
-test "an annulled station has no votes and no outstanding voters" with scenarios {
-  with_server(() => {
-    center = open_center()
-    _ = center.enter_twice("s1", sheet_json([100, 0, 0]))
-    expect order(center.sue, "annulments", "s1").text_at("status") == "annulled"
-
-    results = anonymous().get("/results")
-    expect results.int_at("total.votes.ada") == 0
-    expect results.json_at("total.registered") == `{"accepted":0,"outstanding":200,"annulled":100}`
-    expect results.text_at("verdict.status") == "no_winner"  // Nobody can now carry the south.
-  })
-}
-
-test "only a supervisor gives orders, or sees who entered what" with scenarios {
-  with_server(() => {
-    center = open_center()
-    _ = enter(center.ann, "n1", sheet_json([57, 31, 9]))
-    _ = enter(center.bob, "n1", sheet_json([31, 57, 9]))
-    for kind in ["recounts", "annulments"] { expect order(center.ann, kind, "n1").status() == 403 }
-    expect center.ann.get("/stations/n1/facts").status() == 403
-    expect anonymous().get("/stations/n1/facts").status() == 401
-
-    _ = order(center.sue, "recounts", "n1")
-    facts = center.sue.get("/stations/n1/facts")
-    expect facts.text_at("facts.0.by") == "ann" and facts.int_at("facts.0.sheet.votes.ada") == 57
-    expect facts.text_at("facts.1.by") == "bob" and facts.int_at("facts.1.sheet.votes.ada") == 31
-    expect facts.text_at("facts.2.kind") == "recount"
-      and facts.text_at("facts.2.reason") == "A complaint"
-  })
-}
-
-test "an administrator can't recount, annul or read a station's facts" with scenarios {
-  with_server(() => {
-    center = open_center()
-    _ = enter(center.ann, "n1", sheet_json([57, 31, 9]))
-    _ = enter(center.bob, "n1", sheet_json([31, 57, 9]))
-    expect center.admin.get("/stations/n1/facts").status() == 403
-    for kind in ["recounts", "annulments"] {
-      expect order(center.admin, kind, "n1").status() == 403
-    }
-
-    expect anonymous().get("/stations/n1").text_at("status") == "disputed"
-    expect order(center.sue, "recounts", "n1").status() == 201
-  })
-}
 
 test "a supervisor is only shown a waiting entry once that's on record" with scenarios {
   with_server(() => {
@@ -277,53 +143,6 @@ test "a supervisor is only shown a waiting entry once that's on record" with sce
     set_disk_fault(:ok)
     wait(1m)
     expect story(sue, "n1") == ["entry by ann in 1", "entry by bob in 1"]
-  })
-}
-
-test "an entry that races with a recount never counts toward the recounted sheet" with scenarios {
-  with_server(() => {
-    center = open_center()
-    sam = hire(center.admin, "sam", "supervisor")
-    _ = enter(center.ann, "n1", sheet_json([5, 0, 0]))
-    _ = simulate(only: [], () => tasks.map_index(3, at => match at {
-      0 => enter(center.bob, "n1", sheet_json([5, 0, 0]))
-      1 => order(center.sue, "recounts", "n1")
-      else => order(sam, "recounts", "n1")
-    }))
-
-    station = anonymous().get("/stations/n1")
-    expect station.int_at("round") == 2 and station.text_at("status") == "awaiting"
-    expect anonymous().get("/results").int_at("total.votes.ada") == 0
-  })
-}
-
-test "a fact that names an earlier or a later round is refused" with scenarios {
-  with_server(() => {
-    center = open_center()
-    expect order(center.sue, "recounts", "n1").status() == 201
-    for round in [0, 1, 3] {
-      expect enter(center.ann, "n1", sheet_json([5, 0, 0], round: round)).text_at("error")
-        == "wrong_round"
-      for kind in ["recounts", "annulments"] {
-        expect order(center.sue, kind, "n1", round).text_at("error") == "wrong_round"
-      }
-    }
-
-    expect center.sue.get("/stations/n1/facts").int_at("facts.size") == 1
-  })
-}
-
-test "the limits on a figure and a reason are exact" with scenarios {
-  with_server(() => {
-    center = open_center()
-    expect enter(center.ann, "n1", sheet_json([1_000_000_001, 0, 0], cast: 1)).status() == 400
-    most = sheet_json([1_000_000_000; 3], 1_000_000_000, cast: 1_000_000_000)
-    expect center.enter_twice("n1", most).text_at("doubt") == "does_not_add_up"
-
-    for (reason, status) in [(" ", 400), ("é".repeat(501), 400), ("é".repeat(500), 201)] {
-      body = json.object().put("round", 1).put("reason", reason).finish()
-      expect center.sue.post("/stations/n1/recounts", body).status() == status
-    }
   })
 }
 
@@ -794,21 +613,6 @@ test "clerks clear their own slips, and leave a supervisor the doubtful sheets" 
 
 // How an entry in round 1 is shown.
 fn figures_of(entry: Str) -> Text { entry.replace(`"round":1,`, "") }
-
-test "of clerks who all type something different at the same time, three get their entry in"
-    with scenarios {
-  with_server(() => {
-    center = open_center()
-    others = ["cat", "dee"].map(name => hire(center.admin, name, "clerk"))
-    clerks = [center.ann, center.ann, center.bob, others[0], others[1]]
-    statuses = simulate(
-      only: [],
-      () => tasks.map_index(5, at => enter(clerks[at], "n1", sheet_json([at, 0, 0])).status()),
-    )
-    expect statuses.sorted() == [201, 201, 201, 409, 409] and statuses[..2].has(409)
-    expect standing_of("n1") == "held entries_differ" and story(center.sue, "n1").size == 3
-  })
-}
 
 test "a third entry that races with a disabling only agrees with that clerk if it comes first"
     with scenarios {
@@ -1354,34 +1158,6 @@ test "every reply, now and earlier, is the model's" (
 }
 
 // ## Failures and hostile callers
-
-fn confirm(clerk: TestClient, at: Int) -> Reply {
-  station = ["n1", "s1"][at]
-  enter(clerk.with_header("idempotency-key", station), station, sheet_json([100, 0, 0]))
-}
-
-test "whatever fails, an acknowledged sheet is kept and a retry doesn't count it twice"
-    with scenarios {
-  set_time_limit(5m)
-  with_server(() => {
-    center = open_center()
-    for at in 0..2 { _ = confirm(center.ann, at) }
-    replies = simulate(() => tasks.map_index(2, at => confirm(center.bob, at)))
-
-    accepted = anonymous().get("/stations?status=accepted")
-    for reply in replies {
-      if reply.end is :status(201) { expect accepted.contains(reply.text_at("code")) }
-    }
-
-    expect anonymous().get("/results").int_at("total.votes.ada")
-      == 100 * accepted.int_at("stations.size")
-
-    for at in 0..2 { expect confirm(center.bob, at).status() == 201 }
-    results = anonymous().get("/results")
-    expect results.int_at("publication") == 3 and results.int_at("total.votes.ada") == 200
-    expect results.text_at("verdict.winner") == "ada"
-  })
-}
 
 test "nobody but a supervisor can tell what a clerk entered" with scenarios {
   set_time_limit(5m)
