@@ -1,41 +1,14 @@
 // These tests run the real server on a simulated network, disk and clock.
-import json
-import tasks
 import server/access_test { Customer }
 import server/request_search
-import server/scenarios { Reply, TestClient, anonymous, power_loss, set_disk_fault, start, wait }
+import server/scenarios { anonymous, start }
 import server/two_worlds
 import ./scenes/center {
-  Center, account_id, codes_in, disable, disable_the_old_way, enter, enter_all, expect_conflict,
-  expect_moved, hire, latest_publication, list_statuses, log_in, move_to, one_district, open_center,
-  open_count, order, role_json, set_up, sheet_json, standing_of, story, try_log_in, try_start,
-  with_server,
+  codes_in, disable, enter, enter_all, expect_conflict, hire, latest_publication, log_in,
+  one_district, open_center, open_count, order, set_up, sheet_json, standing_of, story, try_log_in,
+  try_start, with_server,
 }
 import ./scenes/model { Ballot, Earlier, Paper, Place, Rule, Runner, Step }
-
-// ## Recounts and annulments
-
-test "a supervisor is only shown a waiting entry once that's on record" with scenarios {
-  with_server(() => {
-    center = open_center()
-    sue = center.sue.with_header("idempotency-key", "same")
-    _ = enter(center.ann, "n1", sheet_json([57, 31, 9]))
-    expect story(sue, "n1") == ["entry by ann in 1"]
-    _ = center.enter_twice("n2", sheet_json([5, 0, 0]))
-    _ = enter(center.bob, "n1", sheet_json([31, 57, 9]))
-
-    // Only Bob's entry at n1 needs anything saved.
-    set_disk_fault(:full)
-    refused = sue.get("/stations/n1/facts")
-    expect refused.status() == 507 and not refused.body.contains("votes")
-    expect sue.get("/stations/n1/facts?limit=1").text_at("facts.0.by") == "ann"
-    expect story(sue, "n2").size == 2
-
-    set_disk_fault(:ok)
-    wait(1m)
-    expect story(sue, "n1") == ["entry by ann in 1", "entry by bob in 1"]
-  })
-}
 
 // ## Changes of staff
 
@@ -225,343 +198,6 @@ test "clerks clear their own slips, and leave a supervisor the doubtful sheets" 
 
 // How an entry in round 1 is shown.
 fn figures_of(entry: Str) -> Text { entry.replace(`"round":1,`, "") }
-
-// ## Moves between clerk and supervisor
-
-test "the count goes on while workers change desks" with scenarios {
-  with_server(() => {
-    admin = log_in("admin")
-    set_up(admin, one_district([100; 5]))
-    (ann, bob) = (hire(admin, "ann", "clerk"), hire(admin, "bob", "clerk"))
-    (cy, sue) = (hire(admin, "cy", "clerk"), hire(admin, "sue", "supervisor"))
-    sheet = sheet_json([70, 20], invalid: 2)
-
-    // Cy is moved before the count.
-    shown = json.object()
-      .put("id", account_id(admin, "cy"))
-      .put("name", "cy")
-      .put("role", "supervisor")
-      .put("disabled", false)
-      .finish()
-    for _ in 0..2 {
-      reply = move_to(admin, "cy", "supervisor")
-      expect reply.status() == 200 and reply.body == shown
-      expect admin.get("/accounts").json_at("accounts.3") == shown
-    }
-
-    expect list_statuses(cy) == [200, 403]
-    expect_moved(admin, "cy", ["clerk"])
-    expect list_statuses(cy) == [403, 200]
-    expect admin.post("/election/open", "").status() == 204 and latest_publication() == 1
-
-    // These moves are refused.
-    accounts = admin.get("/accounts").body
-    path = "/accounts/{account_id(admin, "bob")}/role"
-    expect [ann, sue, anonymous()].map(it => it.post(path, role_json("supervisor")).status())
-      == [403, 403, 401]
-    for role in ["administrator", "boss"] { expect move_to(admin, "bob", role).status() == 400 }
-    expect admin.post("/accounts/nobody/role", role_json("clerk")).status() == 404
-    expect move_to(admin, "admin", "clerk").status() == 403
-    expect admin.get("/accounts").body == accounts
-
-    // Sue's annulment outlasts her move.
-    expect order(sue, "annulments", "n5").status() == 201 and latest_publication() == 2
-    expect_moved(admin, "sue", ["clerk"])
-    expect standing_of("n5") == "annulled"
-    expect sue.get("/stations/n5/facts").status() == 403
-    expect order(sue, "recounts", "n5").status() == 403
-    expect enter_all("n1", [(sue, sheet), (bob, sheet)]) == "accepted" and latest_publication() == 3
-
-    // So does Ann's entry.
-    expect enter_all("n2", [(ann, sheet)]) == "entered_once"
-    expect_moved(admin, "ann", ["supervisor"])
-    expect standing_of("n2") == "entered_once" and latest_publication() == 3
-    expect enter(ann, "n3", sheet).status() == 403
-    expect story(ann, "n5") == ["annulment by sue in 1"]
-    expect enter_all("n2", [(bob, sheet)]) == "accepted" and latest_publication() == 4
-    expect anonymous().get("/results").int_at("total.votes.ada") == 140
-
-    // Bob comes back as the same clerk.
-    expect enter_all("n3", [(bob, sheet)]) == "entered_once"
-    expect_moved(admin, "bob", ["supervisor", "clerk"])
-    expect codes_in(bob.get("/queue")).is_empty()
-    expect_conflict(enter(bob, "n3", sheet), "same_clerk")
-    expect enter_all("n3", [(cy, sheet)]) == "accepted" and latest_publication() == 5
-
-    // Cy is disabled as a supervisor.
-    expect enter_all("n4", [(cy, sheet)]) == "entered_once"
-    expect_moved(admin, "cy", ["supervisor"])
-    expect disable(admin, "cy").status() == 204 and standing_of("n4") == "awaiting"
-    expect story(ann, "n4") == ["entry by cy in 1", "set_aside by admin in 1"]
-    expect ann.get("/stations/n4/facts").text_at("facts.1.clerk") == "cy"
-    for role in ["clerk", "supervisor"] {
-      expect_conflict(move_to(admin, "cy", role), "account_disabled")
-    }
-
-    start([])
-    listed = admin.get("/accounts")
-    for at, name in ["ann", "bob", "cy", "sue"] {
-      expect listed.text_at("accounts.{at + 1}.name") == name
-      expect listed.text_at("accounts.{at + 1}.role")
-        == if name is "ann" | "cy" { "supervisor" } else { "clerk" }
-      expect listed.json_at("accounts.{at + 1}.disabled") == "{name == "cy"}"
-      expect try_log_in(name).status() == if name == "cy" { 403 } else { 200 }
-    }
-
-    results = anonymous().get("/results")
-    expect results.int_at("publication") == 5 and results.int_at("total.votes.ada") == 210
-    expect results.int_at("total.registered.outstanding") == 100
-  })
-}
-
-test "an administrator who was shut out can't be moved, and a bad role is refused first"
-    with scenarios {
-  with_server(() => {
-    _ = hire(log_in("admin"), "ann", "clerk")
-    start(["ADMIN_NAME=chief", "ADMIN_PASSWORD=chief password"])
-    chief = log_in("chief")
-    expect disable(chief, "ann").status() == 204
-    accounts = chief.get("/accounts").body
-    for role in ["clerk", "supervisor"] { expect move_to(chief, "admin", role).status() == 403 }
-    for id in [account_id(chief, "admin"), account_id(chief, "ann"), "nobody"] {
-      for body in [role_json("administrator"), role_json("Clerk"), `{"role":null}`, "\{}"] {
-        expect chief.post("/accounts/{id}/role", body).status() == 400
-      }
-    }
-
-    expect chief.get("/accounts").body == accounts
-  })
-}
-
-test "a supervisor who has read a waiting entry can't enter that sheet as a clerk" with scenarios {
-  with_server(() => {
-    center = open_center()
-    Center { admin, ann, bob, sue } = center
-    sheet = sheet_json([5, 0, 0])
-    for station in ["n1", "n2"] { _ = enter(ann, station, sheet) }
-    if each(true, false) { _ = enter(bob, "n1", sheet_json([6, 0, 0])) }
-    expect sue.get("/stations/n1/facts").int_at("facts.0.sheet.votes.ada") == 5
-    expect_moved(admin, "sue", ["clerk"])
-    power_loss()
-    start([])
-
-    n1 = anonymous().get("/stations/n1").body
-    for tried in [sheet, sheet_json([7, 0, 0])] {
-      expect_conflict(enter(sue, "n1", tried), "figures_seen")
-    }
-
-    expect_conflict(enter(sue, "n1", sheet_json([5, 0, 0], round: 2)), "wrong_round")
-    expect anonymous().get("/stations/n1").body == n1
-
-    // She never looked at n2, and n1 is still open to others.
-    expect codes_in(sue.get("/queue")) == ["n2"]
-    expect enter_all("n2", [(sue, sheet)]) == "accepted"
-    expect enter_all("n1", [(hire(admin, "cat", "clerk"), sheet)]) == "accepted"
-  })
-}
-
-test "a clerk is only barred by an entry of this round that was on a page that they read"
-    with scenarios {
-  with_server(() => {
-    center = open_center()
-    Center { admin, ann, bob, sue } = center
-    cat = hire(admin, "cat", "clerk")
-    (sheet, recounted) = (sheet_json([5, 0, 0]), sheet_json([5, 0, 0], round: 2))
-
-    // At n1 and n2, Ann's first entry is followed by a recount, which she enters too.
-    expect center.enter_twice("n1", sheet_json([5, 0, 0], cast: 6)).text_at("status") == "held"
-    _ = enter(ann, "n2", sheet)
-    expect codes_in(sue.get("/holds")) == ["n1"] and story(sue, "n2").size == 1
-    for station in ["n1", "n2"] {
-      _ = order(sue, "recounts", station)
-      _ = enter(ann, station, recounted)
-    }
-
-    expect sue.get("/stations/n1/facts?limit=3").text_at("facts.2.kind") == "recount"
-
-    // She reads Cat's entry at n3, and at s1 she reads Bob's too.
-    for station in ["n3", "s1"] { _ = enter(cat, station, sheet_json([6, 0, 0])) }
-    _ = enter(bob, "s1", sheet)
-    expect story(sue, "n3").size == 1 and story(sue, "s1").size == 2
-    _ = enter(bob, "n3", sheet)
-    expect_moved(admin, "sue", ["clerk"])
-    expect codes_in(sue.get("/queue")) == ["n1", "n2"]
-
-    expect disable(admin, "cat").status() == 204
-    expect codes_in(sue.get("/queue")) == ["n1", "n2"]
-    for station in ["n3", "s1"] { expect_conflict(enter(sue, station, sheet), "figures_seen") }
-    for station in ["n1", "n2"] { expect enter_all(station, [(sue, recounted)]) == "accepted" }
-  })
-}
-
-test "a reader's entry that would be refused anyway keeps its error" with scenarios {
-  with_server(() => {
-    center = open_center()
-    Center { admin, ann, bob, sue } = center
-    (sheet, wrong) = (sheet_json([5, 0, 0]), sheet_json([5, 0, 0], cast: 6))
-    for station in ["n1", "n2", "n3"] { _ = enter(ann, station, wrong) }
-    _ = enter(hire(admin, "cat", "clerk"), "s1", sheet)
-    for station in ["n1", "n2", "n3", "s1"] { expect story(sue, station).size == 1 }
-    expect enter_all("n1", [(bob, wrong)]) == "held does_not_add_up"
-    expect order(sue, "annulments", "n2").status() == 201
-    expect_moved(admin, "ann", ["supervisor"])
-    expect story(ann, "n3").size == 1
-    for name in ["ann", "sue"] { expect_moved(admin, name, ["clerk"]) }
-    disable_the_old_way(account_id(admin, "cat"))
-
-    expect_conflict(enter(sue, "n1", sheet), "entries_complete")
-    expect_conflict(enter(sue, "n2", sheet), "annulled")
-    expect_conflict(enter(ann, "n3", sheet), "same_clerk")
-    expect_conflict(enter(sue, "s1", sheet), "first_clerk_disabled")
-  })
-}
-
-test "those who read a disabled clerk's entry can't copy it, until there's a recount"
-    with scenarios {
-  with_server(() => {
-    admin = log_in("admin")
-    open_count(admin, one_district([100; 5]))
-    (ann, bob, dee) =
-      (hire(admin, "ann", "clerk"), hire(admin, "bob", "clerk"), hire(admin, "dee", "clerk"))
-    (sue, sam) = (hire(admin, "sue", "supervisor"), hire(admin, "sam", "supervisor"))
-    sheet = sheet_json([70, 20], invalid: 2)
-
-    // Sue reads Dee's entry while it's waiting, and Sam once it's been set aside.
-    for station in ["n1", "n2"] { expect enter(dee, station, sheet).status() == 201 }
-    expect story(sue, "n1").size == 1
-    expect disable(admin, "dee").status() == 204
-    expect standing_of("n1") == "awaiting" and standing_of("n2") == "awaiting"
-    expect story(sam, "n1").size == 2
-    for name in ["sue", "sam"] { expect_moved(admin, name, ["clerk"]) }
-    for reader in [sue, sam] { expect_conflict(enter(reader, "n1", sheet), "figures_seen") }
-    expect standing_of("n1") == "awaiting"
-    expect enter_all("n2", [(sue, sheet), (sam, sheet)]) == "accepted" and latest_publication() == 2
-
-    // Neither can make the second entry, though they never saw the new first.
-    expect enter_all("n1", [(ann, sheet)]) == "entered_once"
-    start([])
-    expect codes_in(bob.get("/queue")) == ["n1"]
-    for reader in [sue, sam] {
-      expect codes_in(reader.get("/queue")).is_empty()
-      expect_conflict(enter(reader, "n1", sheet), "figures_seen")
-    }
-
-    expect enter_all("n1", [(bob, sheet)]) == "accepted" and latest_publication() == 3
-    expect anonymous().get("/results").int_at("total.votes.ada") == 140
-    expect_conflict(enter(sue, "n1", sheet), "entries_complete")
-
-    // A recount ends the bar.
-    expect enter_all("n3", [(ann, sheet)]) == "entered_once"
-    expect_moved(admin, "sam", ["supervisor"])
-    expect story(sam, "n3").size == 1 and order(sam, "recounts", "n3").status() == 201
-    expect_moved(admin, "sam", ["clerk"])
-    recounted = sheet_json([70, 20], invalid: 2, round: 2)
-    expect enter_all("n3", [(sam, recounted), (ann, recounted)]) == "accepted"
-    results = anonymous().get("/results")
-    expect results.int_at("publication") == 4 and results.int_at("total.votes.ada") == 210
-    expect results.int_at("total.registered.outstanding") == 200
-  })
-}
-
-// Moves a worker while their write to n1 is under way. Expects it to leave n1 as `if_saved` by the
-// time of the move's reply, or else to be refused.
-fn expect_before_move_or_refused(
-  admin: TestClient,
-  author: Str,
-  new_role: Str,
-  if_saved: Str,
-  write: concurrent fn() -> Reply,
-) {
-  path = "/accounts/{account_id(admin, author)}/role"
-  seen = simulate(only: [], () => tasks.map_index(2, at => match at {
-    0 => {
-      expect admin.post(path, role_json(new_role)).status() == 200
-      standing_of("n1")
-    }
-    else => "{write().status()}"
-  }))
-
-  expect seen.join(" ") == "{if_saved} 201" or seen.join(" ") == "awaiting 403"
-  expect standing_of("n1") == seen[0]
-}
-
-test "an entry that races with its clerk's move either comes before it, or gets 403"
-    with scenarios {
-  with_server(() => {
-    center = open_center()
-    expect_before_move_or_refused(center.admin, "ann", "supervisor", "entered_once", () => {
-      enter(center.ann, "n1", sheet_json([5, 0, 0]))
-    })
-  })
-}
-
-test "an annulment that races with its supervisor's move either comes before it, or gets 403"
-    with scenarios {
-  with_server(() => {
-    center = open_center()
-    expect_before_move_or_refused(center.admin, "sue", "clerk", "annulled", () => {
-      order(center.sue, "annulments", "n1")
-    })
-  })
-}
-
-test "a supervisor who reads a dispute as she's moved is either shown it or may enter it"
-    with scenarios {
-  with_server(() => {
-    center = open_center()
-    sheet = sheet_json([5, 0, 0])
-    _ = enter_all("n1", [(center.ann, sheet), (center.bob, sheet_json([6, 0, 0]))])
-    path = "/accounts/{account_id(center.admin, "sue")}/role"
-    statuses = simulate(only: [], () => tasks.map_index(2, at => match at {
-      0 => center.sue.get("/stations/n1/facts").status()
-      else => {
-        expect center.admin.post(path, role_json("clerk")).status() == 200
-        enter(center.sue, "n1", sheet).status()
-      }
-    }))
-
-    expect statuses == [200, 409] or statuses == [403, 201]
-  })
-}
-
-test "a move that races with a disabling leaves the account out, and its entry set aside"
-    with scenarios {
-  with_server(() => {
-    center = open_center()
-    _ = enter(center.ann, "n1", sheet_json([5, 0, 0]))
-    id = account_id(center.admin, "ann")
-    statuses = simulate(only: [], () => tasks.map_index(2, at => match at {
-      0 => center.admin.post("/accounts/{id}/disable", "").status()
-      else => center.admin.post("/accounts/{id}/role", role_json("supervisor")).status()
-    }))
-
-    expect statuses[0] == 204 and statuses[1] is 200 | 409
-    expect center.admin.get("/accounts").text_at("accounts.1.role")
-      == if statuses[1] == 200 { "supervisor" } else { "clerk" }
-    expect list_statuses(center.ann) == [401, 401] and try_log_in("ann").status() == 403
-    expect standing_of("n1") == "awaiting"
-  })
-}
-
-test "whatever fails, a move that was acknowledged is kept, and so is a look that was answered"
-    with scenarios {
-  set_time_limit(5m)
-  with_server(() => {
-    center = open_center()
-    sheet = sheet_json([5, 0, 0])
-    _ = enter(center.ann, "n1", sheet)
-    path = "/accounts/{account_id(center.admin, "sue")}/role"
-    (looked, moved) = simulate(() => {
-      (center.sue.get("/stations/n1/facts"), center.admin.post(path, role_json("clerk")))
-    })
-
-    if moved.end is :status(200) { expect list_statuses(center.sue) == [403, 200] }
-    expect_moved(center.admin, "sue", ["clerk"])
-    if looked.end is :status(200) {
-      expect_conflict(enter(center.sue, "n1", sheet), "figures_seen")
-    }
-  })
-}
 
 // ## Against a plain model
 

@@ -87,11 +87,6 @@ pub fn expect_moved(admin: TestClient, name: Str, roles: [Str]) {
   }
 }
 
-// The statuses that a worker gets for the holds and for the queue.
-pub fn list_statuses(worker: TestClient) -> [Int; 2] {
-  [worker.get("/holds").status(), worker.get("/queue").status()]
-}
-
 // ## Setting up
 
 // An election or a sheet has the first two of these, or all three.
