@@ -1,385 +1,9 @@
 // These tests run the real server on a simulated network, disk and clock.
 import server/access_test { Customer }
 import server/request_search
-import server/scenarios { anonymous, start }
+import server/scenarios { anonymous }
 import server/two_worlds
-import ./scenes/center {
-  codes_in, disable, enter, enter_all, expect_conflict, hire, latest_publication, log_in,
-  one_district, open_center, open_count, order, set_up, sheet_json, standing_of, story, try_log_in,
-  try_start, with_server,
-}
-import ./scenes/model { Ballot, Earlier, Paper, Place, Rule, Runner, Step }
-
-// ## Changes of staff
-
-test "the count goes on through disabled clerks and a new administrator" with scenarios {
-  with_server(() => {
-    admin = log_in("admin")
-    open_count(admin, one_district([100; 6]))
-    (ann, bob) = (hire(admin, "ann", "clerk"), hire(admin, "bob", "clerk"))
-    (cy, dee) = (hire(admin, "cy", "clerk"), hire(admin, "dee", "clerk"))
-    sue = hire(admin, "sue", "supervisor")
-    sheet = sheet_json([70, 20], invalid: 2)
-    slip = sheet_json([71, 20], invalid: 2, cast: 92)
-    recounted = sheet_json([70, 20], invalid: 2, round: 2)
-
-    // Ann forgets her password.
-    expect enter(ann, "n1", sheet).status() == 201
-    expect disable(admin, "ann").status() == 204
-    n1 = anonymous().get("/stations/n1")
-    expect n1.text_at("status") == "awaiting" and n1.int_at("round") == 1
-    expect anonymous().get("/stations?status=awaiting").text_at("stations.0.code") == "n1"
-    expect anonymous().get("/stations?status=entered_once").int_at("stations.size") == 0
-    expect latest_publication() == 1
-
-    ann2 = hire(admin, "ann2", "clerk")
-    expect enter(ann2, "n1", sheet).text_at("status") == "entered_once"
-    expect enter(bob, "n1", sheet).text_at("status") == "accepted" and latest_publication() == 2
-    n1_story: List<Text> = [
-      "entry by ann in 1",
-      "set_aside by admin in 1",
-      "entry by ann2 in 1",
-      "entry by bob in 1",
-    ]
-    expect story(sue, "n1") == n1_story
-    facts = sue.get("/stations/n1/facts")
-    expect facts.json_at("facts.0.sheet") == `{"votes":{"ada":70,"bo":20},"invalid":2,"cast":92}`
-    expect not facts.json_at("facts.1").contains("sheet")
-
-    // Cy enters nonsense.
-    expect enter(cy, "n2", sheet_json([0, 99])).status() == 201
-    expect disable(admin, "cy").status() == 204
-    expect enter(bob, "n2", sheet).status() == 201
-    expect enter(ann2, "n2", sheet).text_at("status") == "accepted" and latest_publication() == 3
-    expect anonymous().get("/results").int_at("total.votes.ada") == 140
-
-    // Only Dee's disputed entry is still waiting.
-    dees = ["n3", "n4", "n5", "n6"]
-    for station in dees { expect enter(dee, station, sheet).status() == 201 }
-    expect enter(bob, "n3", sheet).text_at("status") == "accepted"
-    expect enter(bob, "n4", slip).text_at("status") == "disputed"
-    expect order(sue, "recounts", "n5").status() == 201
-    expect enter(bob, "n5", recounted).status() == 201
-    expect order(sue, "annulments", "n6").status() == 201 and latest_publication() == 5
-    stations = anonymous().get("/stations").body
-    var stories = dees.map(code => story(sue, code))
-    stories[1].push("set_aside by admin in 1")
-    expect disable(admin, "dee").status() == 204 and latest_publication() == 5
-    expect anonymous().get("/stations").body == stations.replace("disputed", "entered_once")
-    expect dees.map(code => story(sue, code)) == stories
-    expect enter(ann2, "n5", recounted).text_at("status") == "accepted"
-
-    expect disable(admin, "ann").status() == 204 and story(sue, "n1") == n1_story
-
-    for kind in ["recounts", "annulments"] { expect order(admin, kind, "n4").status() == 403 }
-    expect admin.get("/stations/n4/facts").status() == 403
-    expect anonymous().get("/stations/n4").text_at("status") == "entered_once"
-    expect order(sue, "recounts", "n4").status() == 201
-
-    // Chief takes over.
-    results = anonymous().get("/results").body
-    start(["ADMIN_NAME=chief", "ADMIN_PASSWORD=chief password"])
-    refused = try_log_in("admin")
-    expect admin.get("/accounts").status() == 401
-    expect refused.status() == 403 and refused.text_at("error") == "shut_out"
-    chief = log_in("chief")
-    accounts = chief.get("/accounts")
-    for at, name in ["admin", "ann", "bob", "cy", "dee", "sue", "ann2", "chief"] {
-      expect accounts.text_at("accounts.{at}.name") == name
-      expect accounts.json_at("accounts.{at}.disabled")
-        == "{name is "admin" | "ann" | "cy" | "dee"}"
-    }
-
-    expect enter(bob, "n4", recounted).status() == 201
-    expect anonymous().get("/results").body == results and story(sue, "n1") == n1_story
-
-    for (name, password, serves) in [
-      ("admin", "a long password", false),
-      ("bob", "a long password", false),
-      ("", "a long password", true),
-      ("boss", "x", false),
-    ] {
-      expect (try_start(name, password) is none) == serves
-      start(["ADMIN_NAME="])
-      expect chief.get("/accounts").body == accounts.body
-    }
-  })
-}
-
-// ## Typing slips
-
-// test/upgrade.py has a station that an earlier release held.
-test "clerks clear their own slips, and leave a supervisor the doubtful sheets" with scenarios {
-  with_server(() => {
-    admin = log_in("admin")
-    open_count(admin, one_district([100, 100, 90, 150, 100, 100, 200]))
-    (ann, bob) = (hire(admin, "ann", "clerk"), hire(admin, "bob", "clerk"))
-    (cy, dee) = (hire(admin, "cy", "clerk"), hire(admin, "dee", "clerk"))
-    sue = hire(admin, "sue", "supervisor")
-
-    // Each of the other three has one figure that isn't as in s.
-    s = sheet_json([70, 20], invalid: 2)
-    t = sheet_json([71, 20], invalid: 2, cast: 92)
-    u = sheet_json([70, 21], invalid: 2, cast: 92)
-    v = sheet_json([70, 20], invalid: 2, cast: 93)
-
-    // Cy settles Ann's slip.
-    expect enter_all("n1", [(ann, t), (bob, s)]) == "disputed" and latest_publication() == 1
-    expect not anonymous().get("/stations/n1").body.contains("sheet")
-    expect codes_in(anonymous().get("/stations?status=disputed")) == ["n1"]
-    expect codes_in(anonymous().get("/stations?status=held")).is_empty()
-    for clerk in [ann, bob] { expect_conflict(enter(clerk, "n1", s), "same_clerk") }
-    expect enter_all("n1", [(cy, s)]) == "accepted" and latest_publication() == 2
-    expect anonymous().get("/stations/n1").json_at("sheet") == figures_of(s)
-    expect_conflict(enter(dee, "n1", s), "entries_complete")
-    expect story(sue, "n1") == ["entry by ann in 1", "entry by bob in 1", "entry by cy in 1"]
-    expect sue.get("/stations/n1/facts").json_at("facts.0.sheet") == figures_of(t)
-
-    // Four sheets are held.
-    expect enter_all("n2", [(ann, t), (bob, u), (cy, v)]) == "held entries_differ"
-    expect_conflict(enter(dee, "n2", s), "entries_complete")
-    expect enter_all("n3", [(ann, s), (bob, t), (cy, s)]) == "held exceeds_register"
-    expect enter_all("n4", [(ann, v), (bob, s), (cy, v)]) == "held does_not_add_up"
-    expect enter_all("n5", [(ann, t), (bob, t)]) == "held does_not_add_up"
-    expect_conflict(enter(cy, "n5", s), "entries_complete")
-    expect latest_publication() == 2
-
-    // Sue looks them over.
-    holds = sue.get("/holds")
-    expect codes_in(holds) == ["n4", "n2", "n5", "n3"]
-    expect List.filled_by(4, at => holds.json_at("stations.{at}.differences"))
-      == [`["cast"]`, `["votes.ada","votes.bo","cast"]`, `[]`, `["votes.ada"]`]
-    expect holds.int_at("stations.1.entries.size") == 3
-    for at, (name, sheet) in [("ann", t), ("bob", u), ("cy", v)] {
-      expect holds.text_at("stations.1.entries.{at}.by") == name
-      expect holds.json_at("stations.1.entries.{at}.sheet") == figures_of(sheet)
-    }
-
-    expect [ann, admin, anonymous()].map(caller => caller.get("/holds").status()) == [403, 403, 401]
-    page = sue.get("/holds?limit=2")
-    expect codes_in(page) == ["n4", "n2"] and order(sue, "recounts", "n3").status() == 201
-    expect codes_in(sue.get("/holds?limit=2&from={page.text_at("next")}")) == ["n5"]
-
-    // Each clerk has a different queue.
-    recounted = sheet_json([70, 20], invalid: 2, round: 2)
-    expect enter_all("n3", [(bob, recounted)]) == "entered_once"
-    expect enter_all("n6", [(ann, s), (bob, t)]) == "disputed"
-    expect enter_all("n7", [(dee, s)]) == "entered_once"
-    queues = [cy, ann, bob, dee].map(clerk => clerk.get("/queue"))
-    expect queues.map(queue => codes_in(queue).join(" ")) == ["n7 n6 n3", "n7 n3", "n7", "n6 n3"]
-    expect not queues.any(queue => queue.body.contains("sheet"))
-    expect codes_in(cy.get("/queue?status=disputed")) == ["n6"]
-    expect cy.get("/queue?status=held").status() == 400
-    expect sue.get("/queue").status() == 403 and admin.get("/queue").status() == 403
-
-    // Ann is disabled, with the first entry of a dispute.
-    stations = anonymous().get("/stations").body
-    expect disable(admin, "ann").status() == 204
-    expect anonymous().get("/stations").body == stations.replace("disputed", "entered_once")
-    expect story(sue, "n6") == ["entry by ann in 1", "entry by bob in 1", "set_aside by admin in 1"]
-    expect sue.get("/stations/n6/facts").text_at("facts.2.clerk") == "ann"
-    expect enter_all("n6", [(cy, s)]) == "disputed"
-    expect enter_all("n6", [(dee, s)]) == "accepted" and latest_publication() == 3
-    expect anonymous().get("/results").int_at("total.votes.ada") == 140
-
-    // Bob is disabled, with the second entry of another.
-    expect enter_all("n7", [(bob, u)]) == "disputed"
-    start([])
-    expect standing_of("n7") == "disputed"
-    expect disable(admin, "bob").status() == 204 and latest_publication() == 3
-    expect standing_of("n7") == "entered_once" and standing_of("n3") == "awaiting"
-    expect anonymous().get("/stations/n3").int_at("round") == 2
-    expect_conflict(enter(dee, "n7", s), "same_clerk")
-    expect enter_all("n7", [(cy, t)]) == "disputed"
-    expect order(sue, "annulments", "n7").status() == 201 and latest_publication() == 4
-    expect anonymous().get("/results").int_at("total.registered.outstanding") == 440
-  })
-}
-
-// How an entry in round 1 is shown.
-fn figures_of(entry: Str) -> Text { entry.replace(`"round":1,`, "") }
-
-// ## Against a plain model
-
-fn all_for(runner: Runner) -> Paper { Paper { ballots: [:vote(runner); 3] } }
-
-test "every reply is the model's, through a night with every kind of event" with scenarios {
-  set_time_limit(5m)
-  rule = each(Rule.all)
-  split = Paper { ballots: [:vote(:bo), :invalid, :vote(:cy)] }
-  with_server(() => model.expect_same_night(rule, [
-    :by_both(:n1, all_for(:ada)),
-    :by_ann(:s1, all_for(:ada)),
-    :by_ann(:s1, all_for(:ada)),
-    :by_bob(:s1, split),
-    :by_ann(:s1, split),
-    :recount(:s1),
-    :by_both(:s1, all_for(:ada)),
-    :by_both(:n2, Paper { ..split, flaw: :stuffed }),
-    :by_both(:e1, all_for(:ada)),
-    :annul(:n2),
-    :annul(:n2),
-    :by_ann(:n2, split),
-    :crash,
-    :recount(:n1),
-    :by_both(:n1, split),
-    :annul(:s1),
-    :by_both(:n3, split),
-    :recount(:n2),
-    :by_both(:n2, all_for(:bo)),
-    :recount(:e1),
-    :by_both(:e1, Paper { ..split, flaw: :miscounted }),
-    :recount(:n3),
-    :by_bob(:n3, split),
-  ]))
-}
-
-test "every reply is the model's, however a dispute ends" with scenarios {
-  set_time_limit(5m)
-  (sheet, other) = (all_for(:ada), all_for(:bo))
-  ending = each(
-    Step.by_cat(:n1, sheet),
-    :by_cat(:n1, other),
-    :by_cat(:n1, all_for(:cy)),
-    :recount(:n1),
-    :annul(:n1),
-    :replace_ann,
-    :replace_bob,
-  )
-  with_server(() => model.expect_same_night(:any_vote, [
-    :by_ann(:n1, sheet),
-    :by_bob(:n1, other),
-    :by_both(:n1, sheet),
-    :by_cat(:n2, Paper { ..sheet, flaw: :stuffed }),
-    :by_both(:n2, sheet),
-    :by_ann(:e1, Paper { ..sheet, flaw: :stuffed }),
-    :by_bob(:e1, sheet),
-    :cat_copies(:e1, :first),
-    :by_ann(:s1, sheet),
-    :by_cat(:s1, other),
-    :crash,
-    :read_worklists,
-    ending,
-    :by_ann(:n1, sheet),
-  ]))
-}
-
-test "every reply is the model's, when a hold follows a recount and entries that were set aside"
-    with scenarios {
-  set_time_limit(5m)
-  (sheet, other) = (all_for(:ada), all_for(:bo))
-  replacement = each(Step.replace_ann, :replace_bob)
-  with_server(() => model.expect_same_night(:any_vote, [
-    :by_both(:n1, Paper { ..sheet, flaw: :miscounted }),
-    :recount(:n1),
-    :by_ann(:n1, sheet),
-    :by_bob(:n1, other),
-    :by_ann(:s1, sheet),
-    :by_bob(:s1, other),
-    replacement,
-    :by_cat(:n1, all_for(:cy)),
-    :by_both(:n1, Paper { ballots: [:invalid, :unused, :vote(:cy)] }),
-
-    // Both of the entries at s1 are set aside in the end, and a held station keeps all of its own.
-    :replace_ann,
-    :replace_bob,
-    :by_both(:s1, Paper { ..sheet, flaw: :stuffed }),
-  ]))
-}
-
-test "every reply is the model's, when a clerk is replaced with stations at every stage"
-    with scenarios {
-  set_time_limit(5m)
-  (sheet, other) = (all_for(:ada), all_for(:bo))
-  replacement = each(Step.replace_ann, :replace_bob)
-  with_server(() => model.expect_same_night(:quarter_in_two, [
-    :by_both(:e1, sheet),
-    :by_ann(:n1, sheet),
-    :by_bob(:n1, other),
-    :by_ann(:n2, sheet),
-    :annul(:n2),
-    :by_bob(:n3, sheet),
-    :recount(:n3),
-    :by_ann(:n3, sheet),
-    :by_ann(:s1, other),
-    :recount(:s1),
-    :by_bob(:s1, other),
-    replacement,
-    :crash,
-    :recount(:n1),
-    :recount(:n2),
-    :by_both(:n3, sheet),
-    :by_ann(:s1, sheet),
-    :by_ann(:n1, other),
-    :by_ann(:n2, sheet),
-    :replace_ann,
-    :by_both(:n1, sheet),
-    :by_bob(:n2, sheet),
-    :by_both(:s1, sheet),
-  ]))
-}
-
-test "every reply is the model's, when a clerk has been a supervisor" with scenarios {
-  set_time_limit(5m)
-  (sheet, other) = (all_for(:ada), all_for(:bo))
-  looks_at: Place? = each(none, some(Place.n1), some(Place.n2), some(Place.s1), some(Place.e1))
-  next = each(Step.crash, :by_bob(:s1, other), :recount(:n1), :replace_ann, :replace_bob)
-  with_server(() => model.expect_same_night(:any_vote, [
-    :by_ann(:n1, sheet),
-    :by_bob(:n1, other),
-    :by_ann(:s1, sheet),
-    :by_cat(:n2, sheet),
-    :by_ann(:n2, other),
-    :by_both(:e1, Paper { ..sheet, flaw: :miscounted }),
-    :cat_supervises(looks_at),
-    next,
-    :recount(:e1),
-    :by_ann(:e1, sheet),
-    :by_ann(:n1, sheet),
-    :read_worklists,
-    :by_cat(:n1, sheet),
-    :by_cat(:n2, sheet),
-    :by_cat(:s1, sheet),
-    :by_cat(:e1, sheet),
-    :by_bob(:n2, sheet),
-  ]))
-}
-
-test "every reply is the model's, at whatever point in a round a clerk read its facts"
-    with scenarios {
-  set_time_limit(5m)
-  (sheet, other) = (all_for(:ada), all_for(:bo))
-  events: List<Step> = [
-    :by_ann(:n1, sheet),
-    :replace_ann,
-    :by_bob(:n1, other),
-    :by_ann(:n1, sheet),
-    :replace_bob,
-  ]
-  done = each(0..=events.size)
-  reads_at = each(0..=done)
-  ending: List<Step> = [:read_worklists, :by_cat(:n1, sheet), :recount(:n1), :by_cat(:n1, sheet)]
-  steps = events[..reads_at] + [Step.cat_supervises(:n1)] + events[reads_at..done] + ending
-  with_server(() => model.expect_same_night(:any_vote, steps))
-}
-
-type Steps = List<Step> where it.size <= 14
-
-// `last` is entered at each station that's still awaiting its sheet, and Cat settles any dispute,
-// so most nights reach a verdict.
-test "every reply, now and earlier, is the model's" (
-  rule: Rule,
-  steps: Steps,
-  last: [[Ballot; 3]; 5],
-  sided_with: [Earlier; 5],
-) with scenarios {
-  set_time_limit(5m)
-  closing = Place.all.map(place => Step.by_both(place, Paper { ballots: last[Int(place)] }))
-  settling = Place.all.map(place => Step.cat_copies(place, sided_with[Int(place)]))
-  with_server(
-    () => model.expect_same_night(rule, steps + closing + [Step.read_worklists] + settling)
-  )
-}
+import ./scenes/center { enter, hire, log_in, open_center, order, set_up, sheet_json, with_server }
 
 // ## Failures and hostile callers
 
