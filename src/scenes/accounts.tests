@@ -2,7 +2,8 @@
 import server/scenarios { anonymous, as_user }
 import ../access { Role }
 import ./center {
-  account_json, enter, hire, log_in, move_to, open_center, sheet_json, try_log_in, with_server,
+  account_json, change_password, enter, hire, log_in, move_to, open_center, sheet_json, try_log_in,
+  with_server,
 }
 
 with scenarios
@@ -50,8 +51,10 @@ test "every reply that shows an account shows it as the list does" {
     listed = admin.get("/accounts").json_at("accounts.1")
     expect added.body == listed and move_to(admin, "ann", role).body == listed
 
-    change = `{"old_password": "ann password", "new_password": "only ann knows"}`
-    for reply in [try_log_in("ann"), log_in("ann").post("/password", change)] {
+    for reply in [
+      try_log_in("ann"),
+      change_password(log_in("ann"), "ann password", "only ann knows"),
+    ] {
       expect reply.body == listed.replace("}", ",\"token\":{reply.json_at("token")}}")
     }
   })
@@ -91,8 +94,7 @@ test "logging out ends that session, and not the clerk's others" {
 test "a worker replaces the password that the administrator chose" {
   with_server(() => {
     ann = hire(log_in("admin"), "ann", "clerk")
-    change = `{"old_password": "ann password", "new_password": "only ann knows"}`
-    expect ann.post("/password", change).status() == 200
+    expect change_password(ann, "ann password", "only ann knows").status() == 200
     expect anonymous().post("/login", "name=ann&password=ann+password", :form).status() == 401
     expect anonymous().post("/login", "name=ann&password=only+ann+knows", :form).status() == 200
   })

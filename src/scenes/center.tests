@@ -17,14 +17,19 @@ pub fn with_server(scene: fn()) {
   scenarios.run(main.main, settings: ["ADMIN_NAME=admin", "ADMIN_PASSWORD=admin password"], scene)
 }
 
-// Restarts with these settings. Returns the error that the server exits with, or none if it serves.
-pub fn try_start(name: Str, password: Str) -> Text? {
-  kill()
+// Starts a server that's stopped. Returns the error that it exits with, or none if it serves.
+pub fn try_start_with(settings: [Text]) -> Text? {
   since = checkpoint()
-  start(["ADMIN_NAME={name}", "ADMIN_PASSWORD={password}"])
+  start(settings)
   [code] = since.exit_codes() else return none
   expect code != 0 and anonymous().get("/healthz").end is not :status(_)
   since.log_lines().last() else ""
+}
+
+// Kills the server, and tries to start it with this administrator.
+pub fn try_start(name: Str, password: Str) -> Text? {
+  kill()
+  try_start_with(["ADMIN_NAME={name}", "ADMIN_PASSWORD={password}"])
 }
 
 // ## Accounts
@@ -34,6 +39,11 @@ pub fn try_log_in(name: Str) -> Reply {
 }
 
 pub fn log_in(name: Str) -> TestClient { as_user(name).with_login(try_log_in(name)) }
+
+pub fn change_password(worker: TestClient, current: Str, next: Str) -> Reply {
+  body = json.object().put("old_password", current).put("new_password", next).finish()
+  worker.post("/password", body)
+}
 
 pub fn account_json(name: Str, role: Str) -> Text {
   json.object().put("name", name).put("password", "{name} password").put("role", role).finish()

@@ -1,9 +1,10 @@
 // Longer stories, which take one server through several subjects in turn.
-import server/scenarios { anonymous, start }
+import io
+import server/scenarios { anonymous, as_user, main_host, send_sigterm, start }
 import ./center {
-  codes_in, disable, enter, enter_all, expect_conflict, hire, latest_publication, log_in,
-  one_district, open_count, order, sheet_json, standing_of, story, try_log_in, try_start,
-  with_server,
+  change_password, codes_in, disable, enter, enter_all, expect_conflict, expect_moved, hire,
+  latest_publication, log_in, one_district, open_count, order, outcome, put_district, set_up,
+  sheet_json, standing_of, story, try_log_in, try_start, try_start_with, with_server,
 }
 
 with scenarios
@@ -190,5 +191,73 @@ test "clerks clear their own slips, and leave a supervisor the doubtful sheets" 
     expect enter_all("n7", [(cy, t)]) == "disputed"
     expect order(sue, "annulments", "n7").status() == 201 and latest_publication() == 4
     expect anonymous().get("/results").int_at("total.registered.outstanding") == 440
+  })
+}
+
+test "requests that are early, mistaken or repeated leave the count as it should be" {
+  with_server(() => {
+    admin = log_in("admin")
+    set_up(admin, one_district([100; 3]))
+    (ann, bob) = (hire(admin, "ann", "clerk"), hire(admin, "bob", "clerk"))
+    sue = hire(admin, "sue", "supervisor")
+    sheet = sheet_json([70, 20], invalid: 2)
+
+    // The count isn't open yet.
+    feed = anonymous().get("/publications")
+    expect feed.status() == 200 and feed.body == `{"publications":[],"latest":0}`
+    expect anonymous().get("/regions/north").status() == 404
+    expect story(sue, "n1").is_empty()
+    for kind in ["recounts", "annulments"] { expect_conflict(order(sue, kind, "n1"), "not_open") }
+
+    // None of these changes the register.
+    expect admin.delete("/regions/north/districts/woods").status() == 204
+    expect admin.delete("/regions/west/districts/hills").status() == 404
+    expect put_district(admin, "north", "hills", []).status() == 400
+    expect codes_in(anonymous().get("/stations")) == ["n1", "n2", "n3"]
+    expect admin.post("/election/open", "").status() == 204
+
+    // These name things that don't exist.
+    expect sue.get("/stations/n9/facts").status() == 404
+    expect order(sue, "recounts", "n9").status() == 404
+    expect admin.post("/accounts/nobody/disable", "").status() == 404
+    without_bo = enter(ann, "n9", sheet_json([70], invalid: 2, cast: 92))
+    expect outcome(without_bo) == "400 wrong_candidates"
+    expect anonymous().get("/publications?after=9").body == `{"publications":[],"latest":1}`
+
+    // An idempotency key belongs to one account, and to one of its requests.
+    keyed_ann = ann.with_header("idempotency-key", "k")
+    first = enter(keyed_ann, "n1", sheet)
+    expect outcome(first) == "entered_once"
+    expect outcome(enter(bob.with_header("idempotency-key", "k"), "n1", sheet)) == "accepted"
+    repeated = enter(keyed_ann, "n1", sheet)
+    expect repeated.status() == 201 and repeated.body == first.body
+    expect_conflict(enter(keyed_ann, "n2", sheet), "key_reused")
+    expect standing_of("n1") == "accepted" and story(sue, "n1").size == 2
+    expect standing_of("n2") == "awaiting"
+
+    // Ann's sessions only end once her password has really changed.
+    other_desk = log_in("ann")
+    expect change_password(ann, "not her password", "only ann knows").status() == 403
+    expect change_password(ann, "ann password", "short").status() == 400
+    expect other_desk.get("/queue").status() == 200
+    renewed = as_user("ann").with_login(change_password(ann, "ann password", "only ann knows"))
+    expect [ann, other_desk, renewed].map(it => it.get("/queue").status()) == [401, 401, 200]
+
+    // A HEAD request shows Sue nothing, so it doesn't bar her.
+    expect enter_all("n2", [(renewed, sheet)]) == "entered_once"
+    expect sue.call("HEAD", "/stations/n2/facts", "").status() == 405
+    expect_moved(admin, "sue", ["clerk"])
+    expect enter_all("n2", [(sue, sheet)]) == "accepted"
+    results = anonymous().get("/results")
+    expect results.int_at("publication") == 3 and results.int_at("total.votes.ada") == 140
+    expect results.int_at("total.registered.outstanding") == 100
+    expect results.text_at("verdict.status") == "undecided"
+
+    // A mistyped folder doesn't begin an empty election.
+    send_sigterm()
+    said = try_start_with(["DATA_THERE=1", "DATA=mistyped"]) else "it serves"
+    expect said.contains("DATA_THERE")
+    main_host().run_function(() => { expect io.exists("data") and not io.exists("mistyped") })
+    expect try_start_with(["DATA_THERE=1", "DATA=data"]) is none and latest_publication() == 3
   })
 }
