@@ -5,19 +5,13 @@ import os
 import subprocess
 import time
 
-import night
-from night import call
+from harness import Server, call, hire, log_in, open_count
 
 SHEET = {"round": 1, "votes": {"ada": 70, "bo": 20}, "invalid": 2, "cast": 92}
 
 
 def shell(commands):
     subprocess.run(commands, shell=True, check=True)
-
-
-def stop():
-    server.terminate()
-    assert server.wait(30) == 0
 
 
 def count(codes):
@@ -38,34 +32,32 @@ def cut_journal():
 
 
 os.environ["DATA"] = "data"
-server = night.start()
-os.environ["DATA_THERE"] = "1"
-try:
-    admin = night.log_in("admin")
-    clerks = [night.hire(admin, "ann"), night.hire(admin, "bob")]
+with Server() as server:
+    os.environ["DATA_THERE"] = "1"
+    admin = log_in("admin")
+    clerks = [hire(admin, "ann"), hire(admin, "bob")]
     districts = {(region, "hills"): [f"{region}-{number}" for number in range(101)] for region in ["north", "south"]}
-    codes = night.open_count(admin, ["ada", "bo"], districts, registered=100)
+    codes = open_count(admin, ["ada", "bo"], districts, registered=100)
     count(codes[:20])
     backed_up = call("GET", "/results")
 
-    stop()
+    server.stop()
     shell("cp -a data backup-21 && diff -r data backup-21 && sync")
-    server = night.start()
+    server.start()
     count(codes[20:200])
     assert latest() == 201
 
     # After a kill, a journal that's cut short still starts, at an earlier publication.
     server.kill()
-    server.wait()
     cut_journal()
-    server = night.start()
+    server.start()
     assert latest() < 201
 
-    stop()
+    server.stop()
     shell("mv data data-before-restore && cp -a backup-21 data && diff -r backup-21 data && sync")
-    server = night.start()
+    server.start()
     assert call("GET", "/results") == backed_up
-    assert night.send("GET", "/results?at=201")[0] == 404
+    call("GET", "/results?at=201", status=404)
     count(codes[20:21])
     assert latest() == 22
 
@@ -73,14 +65,11 @@ try:
     os.rename("data", "moved")
     time.sleep(1)  # The store takes a few milliseconds to notice, and meanwhile saves in the moved folder.
     call("POST", f"/stations/{codes[21]}/entries", SHEET, clerks[0], status=503)
-    night.local.connection.request("GET", "/healthz")
-    assert night.local.connection.getresponse().status == 200
-    stop()
+    call("GET", "/healthz", status=200)
+    server.stop()
 
     # The same cut is refused in a copy that was made after a clean stop.
     shell("cp -a backup-21 data")
     cut_journal()
     refused = subprocess.run([os.environ["PROGRAM"]], capture_output=True, text=True, timeout=30)
     assert refused.returncode != 0 and "is cut short" in refused.stderr
-finally:
-    server.kill()

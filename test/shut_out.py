@@ -2,41 +2,32 @@
 import time
 from concurrent.futures import ThreadPoolExecutor
 
-import night
-from night import call, send, timed
+from harness import Server, call, disable, enter, enter_all, for_each, hire, log_in, open_count, send, timed
 
 CANDIDATES = [f"c{number}" for number in range(18)]
 SHEET = {"round": 1, "votes": dict.fromkeys(CANDIDATES, 10), "invalid": 0, "cast": 180}
 
 
-def for_each(codes, work):
-    with ThreadPoolExecutor(16) as desks:
-        return list(desks.map(work, codes))
-
-
-def enter(clerk, code):
-    """Returns the station's new status, or else the refusal."""
-    status, reply = send("POST", f"/stations/{code}/entries", SHEET, clerk)
-    return reply["status"] if status == 201 else f"{status} {reply['error']}"
-
-
 def enter_everywhere(stations):
-    """Returns the stations' codes, the path that disables ann, and the tokens of admin, ann, bob and sue."""
-    admin = night.log_in("admin")
-    ann, bob, sue = night.hire(admin, "ann"), night.hire(admin, "bob"), night.hire(admin, "sue", "supervisor")
+    """Returns the stations' codes, and the tokens of admin, ann, bob and sue."""
+    admin = log_in("admin")
+    ann, bob, sue = hire(admin, "ann"), hire(admin, "bob"), hire(admin, "sue", "supervisor")
     districts = {}
     for number in range(stations):
         districts.setdefault((f"r{number % 37}", f"d{number // 10_000}"), []).append(f"s{number}")
-    codes = night.open_count(admin, CANDIDATES, districts, registered=600)
-    disabling = f"/accounts/{night.account_id(admin, 'ann')}/disable"
-    statuses = timed(f"enter {stations} sheets", lambda: for_each(codes, lambda code: enter(ann, code)))
-    assert set(statuses) == {"entered_once"}
-    night.local.connection = None  # It may have been closed as idle.
-    return codes, disabling, admin, ann, bob, sue
+    codes = open_count(admin, CANDIDATES, districts, registered=600)
+    timed(f"enter {stations} sheets", lambda: enter_all(ann, codes, SHEET, "entered_once"))
+    return codes, admin, ann, bob, sue
 
 
 def is_shut_out(clerk):
-    return send("GET", "/stations/s0/facts", token=clerk)[0] == 401
+    """Asks for something that no clerk may have, since the refusal comes at once and changes nothing.
+
+    It's 403 while her token works, and 401 afterwards. Her queue would step over every station first.
+    """
+    status, _ = send("GET", "/stations/s0/facts", token=clerk)
+    assert status in (401, 403), status
+    return status == 401
 
 
 def expect_set_aside_once(codes, sue):
@@ -48,18 +39,17 @@ def expect_set_aside_once(codes, sue):
 
 
 def while_another_clerk_works(stations):
-    server = night.start()
-    try:
-        codes, disabling, admin, ann, bob, sue = enter_everywhere(stations)
-        assert enter(bob, codes.pop()) == "accepted"
+    with Server():
+        codes, admin, ann, bob, sue = enter_everywhere(stations)
+        assert enter(bob, codes.pop(), SHEET) == "accepted"
         accepted, slowest = 1, 0
         with ThreadPoolExecutor(1) as desk:
             began = time.monotonic()
-            job = desk.submit(timed, "disable ann", lambda: send("POST", disabling, token=admin)[0])
+            job = desk.submit(timed, "disable ann", lambda: disable(admin, "ann"))
             for code in codes[:]:
                 was_done, sent = job.done(), time.monotonic()
                 was_out = is_shut_out(ann)
-                outcome = enter(bob, code)
+                outcome = enter(bob, code, SHEET)
                 slowest = max(slowest, time.monotonic() - sent)
                 assert was_out or (sent - began < 3 and not was_done), "ann is still in"
                 if outcome == "accepted":
@@ -73,35 +63,27 @@ def while_another_clerk_works(stations):
                 time.sleep(1)
 
         print(f"{slowest:8.3f} s  bob's slowest entry", flush=True)
-        assert job.result() == 204 and slowest <= 3
+        job.result()  # This raises if the disabling got anything but 204.
+        assert slowest <= 3
         assert call("GET", "/results")["total"]["stations"]["accepted"] == accepted
         expect_set_aside_once(codes, sue)
-    finally:
-        server.kill()
-        server.wait()
 
 
 def through_a_kill(stations):
-    server = night.start()
-    try:
-        codes, disabling, admin, ann, bob, sue = enter_everywhere(stations)
+    with Server() as server:
+        codes, admin, ann, bob, sue = enter_everywhere(stations)
         with ThreadPoolExecutor(1) as desk:
-            job = desk.submit(send, "POST", disabling, token=admin)
+            job = desk.submit(disable, admin, "ann")
             while not job.done() and not is_shut_out(ann):
                 pass
             server.kill()
-            server.wait()
 
-        server = night.start()
+        server.start()
         assert is_shut_out(ann)
-        outcomes = for_each(codes, lambda code: enter(bob, code))
+        outcomes = for_each(codes, lambda code: enter(bob, code, SHEET))
         print(f"{outcomes.count('entered_once')} of {stations} entries were set aside before the kill", flush=True)
         assert set(outcomes) <= {"entered_once", "409 first_clerk_disabled"}
 
-        night.local.connection = None
-        timed("disable ann again", lambda: call("POST", disabling, token=admin, status=204))
+        timed("disable ann again", lambda: disable(admin, "ann"))
         assert call("GET", "/results")["publication"] == 1
         expect_set_aside_once(codes, sue)
-    finally:
-        server.kill()
-        server.wait()

@@ -5,8 +5,7 @@
 import os
 import tarfile
 
-import night
-from night import call
+from harness import Server, call, disable, enter, log_in, move, read_list
 
 with tarfile.open(os.path.join(os.path.dirname(__file__), "earlier-data.tar.gz")) as earlier:
     earlier.extractall()
@@ -26,15 +25,13 @@ def story(code):
     return facts
 
 
-server = night.start()
-try:
-    admin, cy, sue = map(night.log_in, ["admin", "cy", "sue"])
+with Server() as server:
+    admin, cy, sue = map(log_in, ["admin", "cy", "sue"])
     assert call("GET", "/results")["total"]["votes"] == {"ada": 70, "bo": 20}
 
     n2 = call("GET", "/stations/n2")
     assert (n2["status"], n2["doubt"]) == ("held", "entries_differ")
-    refused = call("POST", "/stations/n2/entries", {"round": 1, **sheet(70)}, cy, status=409)
-    assert refused["error"] == "entries_complete"
+    assert enter(cy, "n2", {"round": 1, **sheet(70)}) == "409 entries_complete"
 
     entries = [{"by": "ann", "sheet": sheet(71)}, {"by": "bob", "sheet": sheet(70)}]
     hold = {**n2, "entries": entries, "differences": ["votes.ada"]}
@@ -46,20 +43,15 @@ try:
 
     # Nothing says whether sue read ann's entry at n6 before the upgrade. She can't have read one
     # that's made after it, and cy can't have read any.
-    call("POST", "/stations/n3/entries", {"round": 1, **sheet(70)}, cy)
+    assert enter(cy, "n3", {"round": 1, **sheet(70)}) == "entered_once"
     server.kill()
-    server.wait()
-    server = night.start()
+    server.start()
     for name, role in [("cy", "supervisor"), ("cy", "clerk"), ("sue", "clerk")]:
-        night.move(admin, name, role)
-    assert night.read_list("/queue?", cy) == ["n6"] and night.read_list("/queue?", sue) == ["n3"]
-    refused = call("POST", "/stations/n6/entries", {"round": 1, **sheet(71)}, sue, status=409)
-    assert refused["error"] == "figures_seen"
+        move(admin, name, role)
+    assert read_list("/queue?", cy) == ["n6"] and read_list("/queue?", sue) == ["n3"]
+    assert enter(sue, "n6", {"round": 1, **sheet(71)}) == "409 figures_seen"
 
-    call("POST", f"/accounts/{night.account_id(admin, 'ann')}/disable", token=admin)
-    refused = call("POST", "/stations/n6/entries", {"round": 1, **sheet(71)}, sue, status=409)
-    assert refused["error"] == "figures_seen"
-    night.move(admin, "sue", "supervisor")
+    disable(admin, "ann")
+    assert enter(sue, "n6", {"round": 1, **sheet(71)}) == "409 figures_seen"
+    move(admin, "sue", "supervisor")
     assert story("n6") == start + [("set_aside", "admin", "ann")]
-finally:
-    server.kill()
