@@ -26,7 +26,7 @@ data NewEntry is Json { round: Size, votes: Map<Text, Figure>, invalid: Figure, 
 fn enter_sheet(clerk: Clerk, request: Request, code: Code, new: NewEntry) -> Response {
   database.write(request, clerk.caller, (state, tx) => {
     access.check_is_still_clerk(tx)
-    sheet = new.sheet(state.open_election())
+    sheet = new.sheet(state.election_being_counted())
     station = error.found(state.ledger.stations.get(code))
     check_earlier_clerks(station, new.round, tx)
     check_is_blind(state, code, station, new.round, tx)
@@ -106,7 +106,7 @@ fn annul(supervisor: Supervisor, request: Request, code: Code, order: Order) -> 
 
 fn post(edit state: State, tx: Tx, code: Code, round: Size, take act: Act) -> Response {
   station = state.post(code, Fact { by: tx.user_id, at: tx.now, round, act })
-  Created(StationView.of(state.open_election(), code, station)).respond()
+  Created(StationView.of(state.election_being_counted(), code, station)).respond()
 }
 
 type FactKind = entry | recount | annulment | set_aside

@@ -118,7 +118,7 @@ inline fn fact_rules(before: State, after: State, edit tx: Tx) {
 
 fn fits(act: Act, election: Election?) -> Bool {
   :entry(sheet) = act else return true
-  election is some(held) and sheet.votes.size == held.candidates.size
+  election is some(contest) and sheet.votes.size == contest.candidates.size
 }
 
 fn leads_to(was: Station?, fact: Fact, now: Station?) -> Bool {

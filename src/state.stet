@@ -155,7 +155,8 @@ pub fn State.open_count(edit self, now: Moment) {
 
 // ## Counting
 
-pub fn State.open_election(self) -> Election {
+// Fails if the count isn't open yet.
+pub fn State.election_being_counted(self) -> Election {
   if not @is_open() {
     fail error.conflict("The count isn't open yet.", code: "not_open")
   }
@@ -189,7 +190,7 @@ pub fn State.post(edit self, code: Code, fact: Fact) -> Station {
     }
   }
 
-  election = @open_election()
+  election = @election_being_counted()
   station = @record(code, fact)
   (region, district) =
     (Area.region(station.region), Area.district(station.region, station.district))

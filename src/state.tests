@@ -327,7 +327,7 @@ test "a publication names its cause, and shows no sheet that wasn't accepted" {
 
   expect broken_rule(opened(), :clerk, state => {
     _ = state.post("n1", fact("ann", entry))
-    state.publish(state.open_election(), Moment.epoch(), :fact("n1", entry))
+    state.publish(state.election_being_counted(), Moment.epoch(), :fact("n1", entry))
   }) == rule
 
   expect broken_rule(registered(), :administrator, state => {
@@ -357,7 +357,7 @@ test "the rule supports the verdict that's worked out, and no other" (counts: [C
   var state = opened()
   for at, code in ["n1", "n2", "s1"] { state.settle(Code(code), counts[at]) }
 
-  right = state.race(state.open_election()).verdict()
+  right = state.race(state.election_being_counted()).verdict()
   for verdict in [Verdict.undecided, :no_winner, :winner(0), :winner(1), :winner(2), :winner(3)] {
     expect state.supports(verdict) == (verdict == right)
   }

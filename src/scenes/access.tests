@@ -75,7 +75,7 @@ test "nobody but a supervisor can tell what a clerk entered" {
   })
 }
 
-// This fails if a request breaks a rule in state.stet, causes a panic or gets a 500.
+// This fails if a request breaks a rule in src/rules.stet, causes a panic or gets a 500.
 test "no sequence of requests breaks a rule" (seed: request_search.Seed) {
   set_time_limit(10m)
   request_search.run(with_open_count, seed, add_workers)

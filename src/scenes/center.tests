@@ -68,8 +68,9 @@ pub fn disable(admin: TestClient, name: Str) -> Reply {
   admin.post("/accounts/{account_id(admin, name)}/disable", "")
 }
 
-// Disables an account as an earlier release did, which left its entries waiting.
-pub fn disable_the_old_way(id: Str) {
+// Disables an account, but leaves its entries waiting. A disabling that's cut short does that, and
+// so did every disabling in the first release.
+pub fn shut_out_only(id: Str) {
   kill()
   main_host().run_function(() => {
     with saved_state.Store = database.open() {

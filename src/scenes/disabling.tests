@@ -2,9 +2,9 @@
 import tasks
 import server/scenarios { TestClient, anonymous }
 import ./center {
-  account_id, codes_in, disable, disable_the_old_way, enter, enter_all, expect_conflict, hire,
-  latest_publication, log_in, one_district, open_center, open_count, outcome, sheet_json,
-  standing_of, story, with_server,
+  account_id, codes_in, disable, enter, enter_all, expect_conflict, hire, latest_publication,
+  log_in, one_district, open_center, open_count, outcome, sheet_json, shut_out_only, standing_of,
+  story, with_server,
 }
 
 with scenarios
@@ -58,12 +58,12 @@ test "a disabling under another request's idempotency key changes nothing" {
 
 // ## A disabling that was left unfinished
 
-test "an entry that an earlier release left waiting takes no second, until it's set aside" {
+test "a disabled clerk's entry that was left waiting takes no second, until it's set aside" {
   with_server(() => {
     center = open_center()
     sheet = sheet_json([5, 0, 0])
     _ = enter(center.ann, "n1", sheet)
-    disable_the_old_way(account_id(center.admin, "ann"))
+    shut_out_only(account_id(center.admin, "ann"))
     for second in [sheet, sheet_json([0, 5, 0])] {
       refused = enter(center.bob, "n1", second)
       expect refused.status() == 409 and refused.text_at("error") == "first_clerk_disabled"
@@ -79,13 +79,12 @@ test "an entry that an earlier release left waiting takes no second, until it's 
   })
 }
 
-// No release leaves this behind, but the rule doesn't rest on that.
 test "a dispute takes no third entry while it has a disabled clerk's" {
   with_server(() => {
     center = open_center()
     sheet = sheet_json([5, 0, 0])
     expect enter_all("n1", [(center.ann, sheet), (center.bob, sheet_json([6, 0, 0]))]) == "disputed"
-    disable_the_old_way(account_id(center.admin, each("ann", "bob")))
+    shut_out_only(account_id(center.admin, each("ann", "bob")))
     expect_conflict(enter(hire(center.admin, "cat", "clerk"), "n1", sheet), "first_clerk_disabled")
   })
 }

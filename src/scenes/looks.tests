@@ -2,9 +2,9 @@
 import tasks
 import server/scenarios { anonymous, power_loss, set_disk_fault, start, wait }
 import ./center {
-  Center, account_id, codes_in, disable, disable_the_old_way, enter, enter_all, expect_conflict,
-  expect_moved, hire, latest_publication, log_in, one_district, open_center, open_count, order,
-  role_json, sheet_json, standing_of, story, with_server,
+  Center, account_id, codes_in, disable, enter, enter_all, expect_conflict, expect_moved, hire,
+  latest_publication, log_in, one_district, open_center, open_count, order, role_json, sheet_json,
+  shut_out_only, standing_of, story, with_server,
 }
 
 with scenarios
@@ -104,7 +104,7 @@ test "a reader's entry that would be refused anyway keeps its error" {
     expect_moved(admin, "ann", ["supervisor"])
     expect story(ann, "n3").size == 1
     for name in ["ann", "sue"] { expect_moved(admin, name, ["clerk"]) }
-    disable_the_old_way(account_id(admin, "cat"))
+    shut_out_only(account_id(admin, "cat"))
 
     expect_conflict(enter(sue, "n1", sheet), "entries_complete")
     expect_conflict(enter(sue, "n2", sheet), "annulled")
