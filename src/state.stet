@@ -1,5 +1,5 @@
 // The stored data, and the changes that routes make to it. rules.stet says which may be saved.
-part entries, history, looks, rules, verdicts
+part entries, history, looks, rules, setting_aside, verdicts
 
 import error
 import server/saved_state { Tx }
@@ -204,61 +204,6 @@ pub fn State.post(edit self, code: Code, fact: Fact) -> Station {
   }
 
   station
-}
-
-// Sets aside as many of a clerk's waiting entries as one change may, in `by`'s name. Returns true
-// if that leaves none.
-pub fn State.set_aside_some_entries(edit self, clerk: Str, by: Str, now: Moment) -> Bool {
-  claim succeeds and @publishes_the_same(old self)
-  claim if (old @ledger).is_exact() { @ledger.is_exact() }
-  claim succeeds and every code: Text {
-    if @is_open() and (old self).waits_on(code, clerk) {
-      @has_set_aside(old self, code, clerk, by, now)
-        or (not result and @has_left_alone(old self, code))
-    } else {
-      @has_left_alone(old self, code)
-    }
-  }
-
-  // A call that leaves some has done its full share, so the job comes to an end.
-  claim @facts.size() <= (old @facts).size() + max_facts_in_a_change
-  claim succeeds and (result or @facts.size() == (old @facts).size() + max_facts_in_a_change)
-
-  if not @is_open() { return true }
-  codes = @ledger.stations.all_with_key(it => it.waiting, clerk).limit(max_facts_in_a_change).keys()
-  for done, code in codes {
-    invariant @publishes_the_same(old self)
-    invariant @facts.size() == (old @facts).size() + done
-    invariant every other: Text {
-      if codes[..done].has(other) {
-        @has_set_aside(old self, other, clerk, by, now)
-      } else {
-        @has_left_alone(old self, other)
-      }
-    }
-
-    @set_aside(code, clerk, by, now)
-  }
-
-  codes.size < max_facts_in_a_change
-}
-
-// The station's voters stay outstanding, so there's nothing to publish.
-fn State.set_aside(edit self, code: Text, clerk: Str, by: Str, now: Moment) {
-  proved require @waits_on(code, clerk)
-  claim succeeds
-    and @publishes_the_same(old self)
-    and @has_set_aside(old self, code, clerk, by, now)
-  claim if (old @ledger).is_exact() { @ledger.is_exact() }
-  claim every other: Text { other == code or @has_left_alone(old self, other) }
-  claim @facts.size() == (old @facts).size() + 1
-
-  round = @ledger.stations.get(code)?.round else panic("only a registered station has an entry")
-  station = @record(code, Fact { by, at: now, round, act: :set_aside_of(clerk) })
-  _ = @ledger.replace(code, station)
-  prove every other: Text {
-    other == code or @facts.count_in(:under(other)) == (old @facts).count_in(:under(other))
-  }
 }
 
 // Adds a fact after the station's last. Returns the station as the caller has to save it.
