@@ -15,6 +15,7 @@ import ./counting
 import ./privacy
 import ./results
 import ./setup
+import ./startup
 import ./state { database }
 import ./stations
 import ./worklists
@@ -45,7 +46,7 @@ fn main() {
   // Check the settings first, since opening the data may upgrade it, and that can't be undone.
   http_config.validate(host)
   with saved_state.Store = database.open(store_options) {
-    accounts.appoint_administrator()
+    startup.appoint_administrator()
     accounts.begin_recording_looks()
     cores.each(config.core_count(port), _ => {
       http.serve(
