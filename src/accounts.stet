@@ -7,7 +7,6 @@ import json { Json }
 import server/account { Password }
 import server/http { Anyone, Created, NoLimit, Reply, Request, Response, SignedIn }
 import server/members { Member }
-import server/rules
 import server/verbs { Verbs }
 import ./access { Administrator, Role }
 import ./state { database }
@@ -28,15 +27,6 @@ pub fn add_routes(edit router: http.Router<Text>) {
     group.write("POST /accounts", add)
     group.write("POST /login", log_in)
     group.write("POST /password", change_password)
-  })
-}
-
-// This only saves anything at the first start, or the first since an earlier release.
-pub fn begin_recording_looks() {
-  if database.state().records_looks { return }
-  database.change(rules.no_caller(), (state, tx) => {
-    supervisors = tx.members.list().items.filter(member => member.role == Role.supervisor.rank)
-    state.begin_recording_looks(supervisors.map(member => member.id))
   })
 }
 

@@ -35,8 +35,8 @@ fn enter_sheet(clerk: Clerk, request: Request, code: Code, new: NewEntry) -> Res
 }
 
 // An entry may still be waiting though its clerk is disabled, if the disabling is under way, was
-// cut short, or was an earlier release's. Only an administrator can set it aside, since that's a
-// fact in their name.
+// cut short, or was from before set-asides (older_data.stet). Only an administrator can set it
+// aside, since that's a fact in their name.
 fn check_earlier_clerks(station: Station, round: Size, tx: Tx) {
   is_blocked = match station.stage {
     :entered_once(first) => access.is_disabled(tx, first.clerk)
@@ -129,7 +129,7 @@ fn list_facts(supervisor: Supervisor, request: Request, code: Code, paging: Pagi
   (election, page, looks) = database.read(request, state => {
     if not state.ledger.stations.has(code) { fail error.not_found() }
     facts = state.facts.all().under(code).page(paging.from, paging.limit, ((_, position), fact) => {
-      state.with_clerk(code, position, fact)
+      state.upgraded_fact(code, position, fact)
     })
 
     looks = state.new_looks(supervisor.caller.id, code, facts.items)
@@ -163,6 +163,6 @@ fn FactView.of(election: Election, fact: Fact) -> FactView {
     :recount(reason) => FactView { ..view, kind: :recount, reason }
     :annulment(reason) => FactView { ..view, kind: :annulment, reason }
     :set_aside_of(clerk) => FactView { ..view, kind: :set_aside, clerk: accounts.name_of(clerk) }
-    :set_aside => panic("`State.with_clerk` has given it a clerk")
+    :set_aside => panic("`State.upgraded_fact` has given it a clerk")
   }
 }

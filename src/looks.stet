@@ -6,9 +6,6 @@ part of state
 // shown. A clerk makes one entry in a round at most.
 pub type Look = (Text, Text, Int, Text)
 
-// The viewer in a look that stands for all of `State.earlier_supervisors`. No account has this id.
-const any_earlier_supervisor = ""
-
 // Returns what has to be recorded before the viewer is shown these facts about a station.
 pub fn State.new_looks(self, viewer: Str, code: Str, facts: [Fact]) -> List<Look> {
   // No entry among them goes unrecorded, unless its round can never take another.
@@ -33,32 +30,13 @@ pub fn State.record_looks(edit self, looks: [Look]) {
   for look in looks { @looks.put(look, ()) }
 }
 
-// An earlier release recorded no looks, so each of its supervisors may have been shown each entry
-// that it left waiting.
-pub fn State.begin_recording_looks(edit self, supervisors: [Text]) {
-  for id in supervisors { @earlier_supervisors.put(id, ()) }
-  for row in @ledger.stations.all() {
-    (code, station) = (row.key(), row.value())
-    if station.stage is :entered_once(first) | :disputed(first, _) {
-      @looks.put((any_earlier_supervisor, code, station.round, first.clerk), ())
-    }
-
-    if station.stage is :disputed(_, second) {
-      @looks.put((any_earlier_supervisor, code, station.round, second.clerk), ())
-    }
-  }
-
-  @records_looks = true
-}
-
 // Whether the viewer may have been shown any entry of this station's current round.
 pub fn State.has_shown_entry(self, viewer: Str, code: Str, station: Station) -> Bool {
   claim every clerk: Text {
     if @looks.row((viewer, code, station.round, clerk)) is not none { result }
   }
 
-  @has_look(viewer, code, station)
-    or (@earlier_supervisors.has(viewer) and @has_look(any_earlier_supervisor, code, station))
+  @has_look(viewer, code, station) or @has_assumed_look(viewer, code, station)
 }
 
 fn State.has_look(self, viewer: Str, code: Str, station: Station) -> Bool {

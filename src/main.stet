@@ -34,9 +34,6 @@ fn sign_in(request: http.SignInRequest) -> auth.SignIn<Text> {
   members.identify_caller(request, database.members())
 }
 
-// An upgrade records a look at every waiting entry at once, and there's no limit on their number.
-const store_options = saved_state.Options { max_change_bytes: system.no_limit }
-
 fn main() {
   system.private_file_modes()  // so that this machine's other users can't read what it saves
   host = settings.host("HOST") else "127.0.0.1"
@@ -45,9 +42,9 @@ fn main() {
 
   // Check the settings first, since opening the data may upgrade it, and that can't be undone.
   http_config.validate(host)
-  with saved_state.Store = database.open(store_options) {
+  with saved_state.Store = database.open(state.store_options) {
     startup.appoint_administrator()
-    accounts.begin_recording_looks()
+    state.upgrade_older_data()
     cores.each(config.core_count(port), _ => {
       http.serve(
         host,

@@ -1,7 +1,9 @@
 // The stored data, and the changes that routes make to it. rules.stet says which may be saved.
-part entries, history, looks, rules, setting_aside, verdicts
+part entries, history, looks, older_data, rules, setting_aside, verdicts
 
 import error
+import system
+import server/rules
 import server/saved_state { Tx }
 import server/store
 import ./access { Role }
@@ -30,7 +32,9 @@ pub type State {
   superseded: store.Table<(Text, Text, Int), Tally> = store.Table(),
 
   looks: store.Table<Look, ()> = store.Table(),
-  pub readonly records_looks: Bool = false,  // It's false in an earlier release's data.
+
+  // These two are for data from before looks were recorded. See older_data.stet.
+  records_looks: Bool = false,
   earlier_supervisors: store.Table<Text, ()> = store.Table(),
 }
 
@@ -216,20 +220,12 @@ fn State.record(edit self, code: Str, fact: Fact) -> Station {
   station
 }
 
-// Returns a saved fact, with the clerk that an earlier release left out of a `set_aside`. It only
-// set aside a station's lone entry, so that's the fact before.
-pub fn State.with_clerk(self, code: Str, position: Int, take fact: Fact) -> Fact {
-  if fact.act is not :set_aside { return fact }
-  entry = @facts.get((code, position - 1)) else panic("an entry comes before its setting aside")
-  Fact { ..fact, act: :set_aside_of(entry.by) }
-}
-
 // The entries of a station's current round that weren't set aside, oldest first. They come from its
 // facts, since a held station keeps no figures.
 pub fn State.standing_entries(self, code: Str, round: Size) -> List<Entry> {
   var entries = List<Entry>(), set_aside = Set<Text>()
   for row in @facts.all().under(code).reversed() {
-    fact = @with_clerk(code, row.key().1, row.value())
+    fact = @upgraded_fact(code, row.key().1, row.value())
     if fact.round != round { break }
     match fact.act {
       :set_aside_of(clerk) => set_aside.add(clerk)

@@ -195,16 +195,16 @@ test "nobody enters a station in a round whose entry they were shown" {
 test "a look is never forgotten" {
   var state = counting()
   state.show("sue", "n1")
-  state.begin_recording_looks(["sam"])
+  state.assume_earlier_looks(["sam"])
   rule = "a look is never forgotten"
   expect broken_rule(state, :administrator, it => it.looks.remove(("sue", "n1", 1, "bob"))) == rule
   expect broken_rule(state, :administrator, it => it.earlier_supervisors.remove("sam")) == rule
 }
 
-test "an earlier release's supervisor may have seen either entry of a dispute that it left" {
+test "a supervisor from before moves may have seen either entry of a dispute that was waiting" {
   var state = counting()
   _ = state.post("n1", fact("cat", :entry(Sheet { votes: [0, 0, 0], invalid: 0, cast: 0 })))
-  state.begin_recording_looks(["ann"])
+  state.assume_earlier_looks(["ann"])
   expect state.set_aside_some_entries(each("bob", "cat"), "admin", Moment.epoch())
   expect broken_rule(state, :clerk, it => _ = it.post("n1", fact("ann", entry)))
     == "nobody enters a station in a round whose entry they were shown"

@@ -91,7 +91,7 @@ pub type Act =
   | recount(Reason)
   | annulment(Reason)
   | set_aside_of(clerk: Text)
-  | set_aside  // from an earlier release, which didn't save the clerk
+  | set_aside  // This is never posted now. See older_data.stet.
 
 pub type Reason = Text
   where not it.is_blank() and it.char_count() <= 500, "must be 1 to 500 characters"

@@ -69,7 +69,7 @@ pub fn disable(admin: TestClient, name: Str) -> Reply {
 }
 
 // Disables an account, but leaves its entries waiting. A disabling that's cut short does that, and
-// so did every disabling in the first release.
+// so did every disabling before set-asides (src/older_data.stet).
 pub fn shut_out_only(id: Str) {
   kill()
   main_host().run_function(() => {

@@ -106,7 +106,7 @@ test "the count goes on through disabled clerks and a new administrator" {
 // How an entry in round 1 is shown.
 fn figures_of(entry: Str) -> Text { entry.replace(`"round":1,`, "") }
 
-// test/upgrade.py has a station that an earlier release held.
+// test/upgrade.py has a station that was held before there were third entries.
 test "clerks clear their own slips, and leave a supervisor the doubtful sheets" {
   with_server(() => {
     admin = log_in("admin")
