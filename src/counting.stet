@@ -38,13 +38,7 @@ fn enter_sheet(clerk: Clerk, request: Request, code: Code, new: NewEntry) -> Res
 // cut short, or was from before set-asides (older_data.stet). Only an administrator can set it
 // aside, since that's a fact in their name.
 fn check_earlier_clerks(station: Station, round: Size, tx: Tx) {
-  is_blocked = match station.stage {
-    :entered_once(first) => access.is_disabled(tx, first.clerk)
-    :disputed(first, second) =>
-      access.is_disabled(tx, first.clerk) or access.is_disabled(tx, second.clerk)
-    else => false
-  }
-
+  is_blocked = station.any_waiting_clerk(clerk => access.is_disabled(tx, clerk))
   if round == station.round and is_blocked {
     fail error.conflict(
       "The first entry's clerk is disabled. An administrator has to disable them again.",

@@ -17,8 +17,7 @@ pub StationIndexes is store.Indexes<Text, Station> {
   fn add_keys(edit self, _code: Text, station: Station) {
     @district.add((station.region, station.district))
     @status.add(station.status().name)
-    if station.stage is :entered_once(first) | :disputed(first, _) { @waiting.add(first.clerk) }
-    if station.stage is :disputed(_, second) { @waiting.add(second.clerk) }
+    station.for_each_waiting_clerk(clerk => @waiting.add(clerk))
     if station.stage is :entered_once(_) | :disputed(_, _) {
       @worklist.add(("queue", -station.registered))
     }

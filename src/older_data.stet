@@ -52,13 +52,9 @@ fn State.assume_earlier_looks(edit self, supervisors: [Text]) {
   for id in supervisors { @earlier_supervisors.put(id, ()) }
   for row in @ledger.stations.all() {
     (code, station) = (row.key(), row.value())
-    if station.stage is :entered_once(first) | :disputed(first, _) {
-      @looks.put((any_earlier_supervisor, code, station.round, first.clerk), ())
-    }
-
-    if station.stage is :disputed(_, second) {
-      @looks.put((any_earlier_supervisor, code, station.round, second.clerk), ())
-    }
+    station.for_each_waiting_clerk(clerk => {
+      @looks.put((any_earlier_supervisor, code, station.round, clerk), ())
+    })
   }
 
   @records_looks = true

@@ -73,15 +73,29 @@ pub fn Station.takes_entries_in(self, round: Size) -> Bool {
   round == @round and @stage is :awaiting | :entered_once(_) | :disputed(_, _)
 }
 
-// Whether this clerk has an entry here that's waiting for a second or a third.
+// Visits each clerk whose entry here is waiting for a second or a third. It doesn't return a list,
+// since a start and a clerk's queue may ask this of every station.
+pub inline fn Station.for_each_waiting_clerk(self, visit: fn(Str)) {
+  match @stage {
+    :entered_once(first) => visit(first.clerk)
+    :disputed(first, second) => {
+      visit(first.clerk)
+      visit(second.clerk)
+    }
+    :awaiting | :held(_) | :accepted(_, _) | :annulled => {}
+  }
+}
+
+pub inline fn Station.any_waiting_clerk(self, matches: fn(Str) -> Bool) -> Bool {
+  var found = false
+  @for_each_waiting_clerk(clerk => found = found or matches(clerk))
+  found
+}
+
 pub fn Station.has_waiting_entry(self, clerk: Str) -> Bool {
   claim result == @stage.has_waiting_clerk(clerk)
 
-  match @stage {
-    :entered_once(first) => first.clerk == clerk
-    :disputed(first, second) => first.clerk == clerk or second.clerk == clerk
-    :awaiting | :held(_) | :accepted(_, _) | :annulled => false
-  }
+  @any_waiting_clerk(waiting => waiting == clerk)
 }
 
 // What a worker does to a station. A recount and an annulment each have a reason. An administrator
