@@ -47,12 +47,10 @@ fn check_earlier_clerks(station: Station, round: Size, tx: Tx) {
   }
 }
 
-// The clerk may have read this station's facts as a supervisor. An entry that the station wouldn't
-// take anyway is left to get its usual refusal.
+// The clerk may have read this station's facts as a supervisor. The other bars are left to
+// `Station.after`, which has a refusal for each.
 fn check_is_blind(state: State, code: Code, station: Station, round: Size, tx: Tx) {
-  if station.takes_entries_in(round)
-      and not station.has_waiting_entry(tx.user_id)
-      and state.has_shown_entry(tx.user_id, code, station) {
+  if state.bar_on(tx.user_id, code, station, round) == :figures_seen {
     fail error.conflict(
       "You may have seen this sheet's entries as a supervisor, so another clerk has to enter it.",
       code: "figures_seen",

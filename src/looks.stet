@@ -30,8 +30,20 @@ pub fn State.record_looks(edit self, looks: [Look]) {
   for look in looks { @looks.put(look, ()) }
 }
 
+// What keeps a clerk from entering a station: its round takes no entry, they've made one that's
+// waiting, or they were shown one.
+pub type Bar = round_closed | own_entry | figures_seen
+
+// Returns the first that applies, or none if this clerk may enter the station in that round. An
+// entry's route and the queue both go by it.
+pub fn State.bar_on(self, clerk: Str, code: Str, station: Station, round: Size) -> Bar? {
+  if not station.takes_entries_in(round) { return :round_closed }
+  if station.has_waiting_entry(clerk) { return :own_entry }
+  if @has_shown_entry(clerk, code, station) { :figures_seen } else { none }
+}
+
 // Whether the viewer may have been shown any entry of this station's current round.
-pub fn State.has_shown_entry(self, viewer: Str, code: Str, station: Station) -> Bool {
+fn State.has_shown_entry(self, viewer: Str, code: Str, station: Station) -> Bool {
   claim every clerk: Text {
     if @looks.row((viewer, code, station.round, clerk)) is not none { result }
   }

@@ -33,7 +33,7 @@ fn list_queue(clerk: Clerk, request: Request, filter: QueueFilter, paging: Pagin
     election = error.found(state.election())
     rows = state.ledger.stations.all_by(it => it.worklist).under(filter.status?.name else "queue")
     page = rows.page(paging.from, paging.limit, (code, station) => {
-      is_barred = station.has_waiting_entry(id) or state.has_shown_entry(id, code, station)
+      is_barred = state.bar_on(id, code, station, station.round) is not none
       if is_barred { none } else { StationView.of(election, code, station) }
     })
 
