@@ -4,8 +4,12 @@ import ./election { Code }
 import ./station { Station }
 import ./tally { Area, Column, Tally, contribution }
 
+// The lists of stations that are waiting for a worker. `queue` has those of the next two together.
+// A page's cursor has its list's name in it, so renaming one changes a reply.
+pub type Worklist = queue | entered_once | disputed | held
+
 // `waiting` has the clerks whose entries are waiting for a second or a third. `worklist` has
-// each list that a station is on, with the most voters first. The list "queue" has two statuses.
+// each Worklist that a station is on, with the most voters first.
 pub data StationIndexes {
   district: store.Index<(Text, Text)>,
   status: store.Index<Text>,
@@ -18,14 +22,23 @@ pub StationIndexes is store.Indexes<Text, Station> {
     @district.add((station.region, station.district))
     @status.add(station.status().name)
     station.for_each_waiting_clerk(clerk => @waiting.add(clerk))
-    if station.stage is :entered_once(_) | :disputed(_, _) {
-      @worklist.add(("queue", -station.registered))
-    }
-
-    if station.stage is :entered_once(_) | :disputed(_, _) | :held(_) {
-      @worklist.add((station.status().name, -station.registered))
+    match station.stage {
+      :entered_once(_) => {
+        @add_to(:queue, station)
+        @add_to(:entered_once, station)
+      }
+      :disputed(_, _) => {
+        @add_to(:queue, station)
+        @add_to(:disputed, station)
+      }
+      :held(_) => @add_to(:held, station)
+      :awaiting | :accepted(_, _) | :annulled => {}
     }
   }
+}
+
+fn StationIndexes.add_to(edit self, list: Worklist, station: Station) {
+  @worklist.add((list.name, -station.registered))
 }
 
 // An area that has no stations has no row in `totals`.
@@ -76,6 +89,15 @@ pub fn Ledger.new() -> Ledger { Ledger {} }
 
 pub fn Ledger.has(self, area: Area) -> Bool { @totals.has(key_of(area)) }
 pub fn Ledger.total(self, area: Area) -> Tally { @totals.get(key_of(area)) else Tally {} }
+
+pub fn Ledger.worklist(
+  self,
+  list: Worklist,
+) -> store.Iter<Text, Station, store.InMemory, store.ByIndex<(Text, Int)>> {
+  claim not result.has_started
+
+  @stations.all_by(it => it.worklist).under(list.name)
+}
 
 pub fn Ledger.insert(edit self, code: Str, take station: Station) {
   claim if (old self).is_exact() { @is_exact() }

@@ -9,6 +9,7 @@ import server/verbs { Verbs }
 import ./access { Clerk, Supervisor }
 import ./accounts
 import ./election { Election }
+import ./ledger { Worklist }
 import ./state { database }
 import ./station { Entry, Figure, Sheet, Station }
 import ./stations { Paging, StationPage, StationView }
@@ -21,7 +22,10 @@ pub fn add_routes(edit router: http.Router<Text>) {
   router.with(http.Options { cpu: 1s }, group => group.read("GET /queue", list_queue))
 }
 
-type QueueStatus = entered_once | disputed
+table QueueStatus | list: Worklist {
+  entered_once    | :entered_once
+  disputed        | :disputed
+}
 
 data QueueFilter { status: QueueStatus? }
 QueueFilter is http.Query { null_is_none = false }
@@ -31,7 +35,7 @@ fn list_queue(clerk: Clerk, request: Request, filter: QueueFilter, paging: Pagin
   id = clerk.caller.id
   database.read(request, state => {
     election = error.found(state.election())
-    rows = state.ledger.stations.all_by(it => it.worklist).under(filter.status?.name else "queue")
+    rows = state.ledger.worklist(filter.status?.list else :queue)
     page = rows.page(paging.from, paging.limit, (code, station) => {
       is_barred = state.bar_on(id, code, station, station.round) is not none
       if is_barred { none } else { StationView.of(election, code, station) }
@@ -53,7 +57,7 @@ data HoldPage is Json { stations: List<HoldView>, next: Text? }
 
 fn list_holds(_: Supervisor, request: Request, paging: Paging) -> HoldPage {
   (election, page) = database.read(request, state => {
-    rows = state.ledger.stations.all_by(it => it.worklist).under("held")
+    rows = state.ledger.worklist(:held)
     holds = rows.page(
       paging.from,
       paging.limit,
