@@ -28,7 +28,8 @@ station still needs that second or third. A station's status says how far it has
 
 A held station's **doubt** says why it's held. It's `entries_differ` if no two of the three entries
 agree in every figure. If two do, it's `does_not_add_up` when the votes and the invalid ballots don't
-make the sheet's own total, and otherwise `exceeds_register` when there are more ballots than voters.
+make the sheet's own total, and otherwise `exceeds_register` when there are more ballots, valid or
+not, than registered voters.
 
 A supervisor can order an annulment or a **recount**. A recount has no figures of its own. It withdraws
 the station's sheet, or its annulment, and begins a new **round**, in which the clerks enter the
